@@ -1,0 +1,67 @@
+// These tests run the real main on a simulated network and clock.
+import tasks
+import server/scenarios { checkpoint, send_sigterm, udp_connect_to, write_bytes }
+
+with scenarios
+
+fn with_server(scenario: fn()) {
+  scenarios.run(main, settings: ["--listen", "127.0.0.1:8090"], () => {
+    udp_connect_to("desk", 8090)
+    scenario()
+  })
+}
+
+// Sends a datagram and returns the reply, which is empty if there's none.
+fn ask(request: [u8], client: Str = "desk") -> Text {
+  write_bytes(client, request, 1s).bytes().utf8_lossy()
+}
+
+fn request(headline: Str, max_bytes: Int, id: Str = "a") -> Text {
+  `{"id":"` + id + `","headline":"` + headline + `","max_bytes":` + "{max_bytes}}"
+}
+
+test "a headline fits in exactly its bytes, and not in one fewer" {
+  with_server(() => {
+    expect ask(request("पाऊस", 12)) == `{"status":"fitted","id":"a","lines":["पाऊस"],"bytes":12}`
+    expect ask(request("पाऊस", 11)) == `{"status":"rewrite","id":"a"}`
+  })
+}
+
+test "a request that's wrong is refused, with its id if it has one" {
+  with_server(() => {
+    expect ask(`{"id":"a"}`) == `{"status":"refused","id":"a","error":"\"headline\": is needed"}`
+    expect ask(`{"id":"a","headline":`).starts_with(`{"status":"refused","error":`)
+    expect ask(request("पाऊस", 12) + " ".repeat(16_384))
+      == `{"status":"refused","id":"a","error":"a request must be at most 16384 bytes"}`
+  })
+}
+
+test "a reply, or another protocol's datagram, gets no reply" {
+  with_server(() => {
+    expect ask(ask(request("पाऊस", 12))) == ""
+    expect ask(ask(`{"id":"a"}`)) == ""
+    expect ask([0, 1, 0, 0]) == ""
+  })
+}
+
+test "clients that ask at once each get their own reply" {
+  with_server(() => {
+    for i in 0..3 { udp_connect_to("desk-{i}", 8090) }
+    replies = simulate(only: [], () => {
+      tasks.map_index(3, i => ask(request("पाऊस {i}", 99, id: "{i}"), "desk-{i}"))
+    })
+
+    for i, reply in replies {
+      expect reply.contains("\"id\":\"{i}\",\"lines\":[\"पाऊस {i}\"]")
+    }
+  })
+}
+
+test "the server stops promptly when it's told to" {
+  with_server(() => {
+    expect ask(request("पाऊस", 12)) != ""
+    since = checkpoint()
+    send_sigterm()
+    expect since.exit_codes() == [0] and checkpoint().at - since.at < 1000
+  })
+}
