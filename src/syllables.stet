@@ -1,0 +1,67 @@
+// Groups letters and signs into written syllables (aksharas), such as म, हा, रा and ष्ट्र.
+import unicode
+
+const virama: Char = '\u{94d}'
+
+// One written syllable. Any other character, such as a digit or a comma, stands alone with the
+// marks that are on it.
+pub data Syllable { chars: List<Char> }
+
+pub fn Syllable.text(self) -> Text {
+  var text = ""
+  for c in @chars { text.push_char(c) }
+  text
+}
+
+// The zero-width joiner and non-joiner choose a shape, as in अ‍ॅ or the eyelash र of सुर्‍या.
+pub fn is_joiner(c: Char) -> Bool { c is '\u{200c}' | '\u{200d}' }
+
+// Whether this can only be written on the character before it. The ranges are Devanagari's vowel
+// signs, nukta, virama, anusvara and visarga.
+pub fn is_sign(c: Char) -> Bool {
+  c is '\u{900}'..='\u{903}' | '\u{93a}'..='\u{93c}' | '\u{93e}'..='\u{94f}' | '\u{951}'..='\u{957}'
+      | '\u{962}'..='\u{963}'
+    or is_joiner(c)
+    or unicode.category(c) is :nonspacing_mark | :spacing_mark | :enclosing_mark
+}
+
+fn is_consonant(c: Char) -> Bool {
+  c is '\u{915}'..='\u{939}' | '\u{958}'..='\u{95f}' | '\u{978}'..='\u{97f}'
+}
+
+fn is_vowel(c: Char) -> Bool {
+  c is '\u{904}'..='\u{914}' | '\u{960}'..='\u{961}' | '\u{972}'..='\u{977}'
+}
+
+pub fn Syllable.is_devanagari(self) -> Bool {
+  @chars.first() is some(first) and (is_consonant(first) or is_vowel(first))
+}
+
+// A virama joins the next consonant to its syllable, even across a joiner or a nukta.
+fn Syllable.awaits_consonant(self) -> Bool {
+  for c in reverse @chars {
+    if c == virama { return true }
+    if not is_sign(c) { return false }
+  }
+
+  false
+}
+
+fn Syllable.continues_with(self, next: Char) -> Bool {
+  is_sign(next) or (is_consonant(next) and @awaits_consonant())
+}
+
+pub fn split(text: Str) -> List<Syllable> {
+  var syllables = List<Syllable>()
+  for c in text.char_list() {
+    if syllables.last() is some(last) and last.continues_with(c) {
+      syllables[syllables.size - 1].chars.push(c)
+    } else {
+      syllables.push(Syllable { chars: [c] })
+    }
+  }
+
+  syllables
+}
+
+pub fn text_of(syllables: [Syllable]) -> Text { syllables.map(each => each.text()).join("") }
