@@ -1,4 +1,4 @@
-// headlines --listen HOST:PORT
+// headlines --listen HOST:PORT --style FILE
 //
 // A UDP server that fits Devanagari headlines into the space that's available. Each request is one
 // datagram, and so is its reply. It keeps nothing between requests, so a client that hears nothing
@@ -8,14 +8,17 @@ import cli
 import io
 import net
 import serving
+import settings
 import tasks
 import ./protocol
+import ./style { Style }
 
 // No UDP datagram is larger, so one that's over the protocol's limit can be told so.
 const max_datagram_size = 65_535
 
 data Options is cli.Cli {
   listen: net.Address,  // where clients send their requests
+  style: cli.File,      // the house style, in JSON
 }
 
 data Datagram { sender: net.Peer, bytes: List<u8> }
@@ -29,8 +32,8 @@ fn next_datagram(socket: net.Socket) -> tasks.Next<Datagram> {
   }
 }
 
-fn answer(socket: net.Socket, datagram: Datagram) {
-  reply = protocol.answer(datagram.bytes) else return
+fn answer(socket: net.Socket, house: Style, datagram: Datagram) {
+  reply = protocol.answer(house, datagram.bytes) else return
 
   // A reply that can't be sent is like one that's lost: the client asks again.
   _ = Udp.reply(socket, datagram.sender, reply)
@@ -38,20 +41,28 @@ fn answer(socket: net.Socket, datagram: Datagram) {
 
 // Gives each datagram a task of its own. Returns true if it was canceled, and false if the socket
 // failed.
-fn serve(socket: net.Socket) -> Bool {
+fn serve(socket: net.Socket, house: Style) -> Bool {
   tasks.workers<Datagram>(
     limits: tasks.request_limits,
     () => next_datagram(socket),
-    datagram => answer(socket, datagram),
+    datagram => answer(socket, house, datagram),
   )
   tasks.is_canceled()
 }
 
 fn main() -> u8 {
-  Options { listen } = cli.read<Options>("headlines") catch e { return cli.report(e) }
+  Options { listen, style: style_file } = cli.read<Options>("headlines") catch e {
+    return cli.report(e)
+  }
+
+  house = Style(settings.json_file<style.File>(style_file.path())) catch style.Mistake(mistake) {
+    return io.report(2, "headlines: {style_file}: {mistake.message}")
+  }
+
   _serving = serving.begin()
   socket = net.listen_udp(listen.host, listen.port)
   Console.line("listening on {listen}")
-  was_told_to_stop = tasks.cancel_when(() => serve(socket), () => { _ = Signal.wait_for_term() })
+  was_told_to_stop =
+    tasks.cancel_when(() => serve(socket, house), () => { _ = Signal.wait_for_term() })
   if was_told_to_stop { 0 } else { io.report(1, "headlines: the socket failed") }
 }

@@ -4,8 +4,11 @@ import server/scenarios { checkpoint, send_sigterm, udp_connect_to, write_bytes 
 
 with scenarios
 
+const sample_style: Str = embed "../style.json"
+const arguments: List<Text> = ["--listen", "127.0.0.1:8090", "--style", "style.json"]
+
 fn with_server(scenario: fn()) {
-  scenarios.run(main, settings: ["--listen", "127.0.0.1:8090"], () => {
+  scenarios.run(main, settings: arguments, files: [("style.json", sample_style)], () => {
     udp_connect_to("desk", 8090)
     scenario()
   })
@@ -16,14 +19,21 @@ fn ask(request: [u8], client: Str = "desk") -> Text {
   write_bytes(client, request, 1s).bytes().utf8_lossy()
 }
 
-fn request(headline: Str, max_bytes: Int, id: Str = "a") -> Text {
-  `{"id":"` + id + `","headline":"` + headline + `","max_bytes":` + "{max_bytes}}"
+fn request(headline: Str, max_bytes: Int, max_width: Int = 999, id: Str = "a") -> Text {
+  `{"id":"`
+    + id
+    + `","headline":"`
+    + headline
+    + `","display":"ticker",`
+    + "\"max_bytes\":{max_bytes},\"max_width\":{max_width}}"
 }
 
-test "a headline fits in exactly its bytes, and not in one fewer" {
+test "a headline fits in exactly its bytes and its width, and in no less" {
   with_server(() => {
-    expect ask(request("पाऊस", 12)) == `{"status":"fitted","id":"a","lines":["पाऊस"],"bytes":12}`
+    expect ask(request("पाऊस", 12, max_width: 33))
+      == `{"status":"fitted","id":"a","lines":["पाऊस"],"widths":[33],"bytes":12}`
     expect ask(request("पाऊस", 11)) == `{"status":"rewrite","id":"a"}`
+    expect ask(request("पाऊस", 12, max_width: 32)) == `{"status":"rewrite","id":"a"}`
   })
 }
 
