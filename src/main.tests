@@ -37,6 +37,15 @@ test "a headline fits in exactly its bytes and its width, and in no less" {
   })
 }
 
+test "a text message is counted in UTF-16, with the line feed between its lines" {
+  with_server(() => {
+    expect ask(
+      `{"id":"a","headline":"शाळा आज बंद","display":"phone",`
+        + `"max_bytes":22,"max_width":11,"max_lines":2,"encoding":"utf16"}`
+    ) == `{"status":"fitted","id":"a","lines":["शाळा आज","बंद"],"widths":[11,4],"bytes":22}`
+  })
+}
+
 test "a request that's wrong is refused, with its id if it has one" {
   with_server(() => {
     expect ask(`{"id":"a"}`) == `{"status":"refused","id":"a","error":"\"headline\": is needed"}`

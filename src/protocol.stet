@@ -1,5 +1,7 @@
 // The requests and replies, each of which is a JSON object in one datagram.
 import json { Json }
+import ./fitting
+import ./layout { Encoding, Limit, Space }
 import ./style { Style }
 
 const max_request_size = 16_384
@@ -7,7 +9,15 @@ const max_request_size = 16_384
 // The client chooses this, and gets it back, so that it can tell which request a reply is for.
 type Id = Text where it.size <= 64, "must be at most 64 bytes"
 
-data Request is Json { id: Id, headline: Text, display: Text, max_bytes: Int, max_width: Int }
+data Request is Json {
+  id: Id,
+  headline: Text,
+  display: Text,
+  max_bytes: Limit,
+  max_width: Limit,
+  max_lines: Limit = 1,
+  encoding: Encoding = :utf8,
+}
 
 type Reply = fitted(Fitted) | rewrite(Rewrite) | refused(Refused)
 Reply is Json { tag = :member("status") }
@@ -35,11 +45,16 @@ fn reply_to(house: Style, datagram: [u8]) -> Reply {
 
   // A strict reading, so that a misspelled field can't silently lose what the editor marked.
   request = json.decode_strict<Request>(datagram) catch e { return refusal(datagram, "{e}") }
-  Request { id, headline, display, max_bytes, max_width } = request
+  Request { id, headline, display, max_bytes, max_width, max_lines, encoding } = request
   widths = house.displays.get(display) else return refusal(datagram, "there's no such display")
-  width = widths.measure_text(headline) else return :rewrite(Rewrite { id })
-  if headline.size > max_bytes or width > max_width { return :rewrite(Rewrite { id }) }
-  :fitted(Fitted { id, lines: [headline], widths: [width], bytes: headline.size })
+  space = Space { max_bytes, max_width, max_lines, encoding }
+  lines = fitting.fit(headline, widths, space) else return :rewrite(Rewrite { id })
+  :fitted(Fitted {
+    id,
+    lines,
+    widths: lines.map(line => widths.measure_text(line) else panic("a fitted line was measured")),
+    bytes: encoding.size_of(lines.join("\n")),
+  })
 }
 
 fn refusal(datagram: [u8], error: Str) -> Reply { :refused(Refused { id: id_of(datagram), error }) }

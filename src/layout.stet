@@ -1,0 +1,108 @@
+// Sets words in lines. A line breaks at a space, or between the syllables of a word that's wider
+// than a whole line.
+import json { Json }
+import ./syllables { Syllable }
+import ./widths { Table }
+
+// Text messages in Devanagari are sent as UTF-16.
+pub type Encoding = utf8 | utf16
+pub Encoding is Json
+
+pub fn Encoding.size_of(self, text: Str) -> Int {
+  match self {
+    :utf8 => text.size
+    :utf16 => text.char_list().sum(c => if Int(c) > 0xffff { 4 } else { 2 })
+  }
+}
+
+pub type Limit = Int where it >= 1
+
+// `max_bytes` is for all the lines, with a line feed between each two. `max_width` is for each.
+pub data Space { max_bytes: Limit, max_width: Limit, max_lines: Limit, encoding: Encoding }
+
+// A word, or the part of a split word that's on one line. The width includes any hyphen.
+pub data Piece { syllables: List<Syllable>, width: Int, starts_line: Bool, is_hyphenated: Bool }
+
+pub fn Piece.text(self) -> Text {
+  syllables.text_of(@syllables) + if @is_hyphenated { "-" } else { "" }
+}
+
+// Why a word can't be shown, however many lines there are.
+pub type Obstacle = no_width | too_wide
+
+// Numbers, Latin words and emoji are never split, and punctuation stays with its letter.
+fn can_split_at(word: [Syllable], at: Int) -> Bool {
+  0 < at < word.size and word[at - 1].is_devanagari() and word[at].is_devanagari()
+}
+
+// Returns the longest start of a word that fits on a line.
+fn first_piece(word: [Syllable], widths: Table, max_width: Limit) -> Piece fails Obstacle {
+  var width = 0, best: (Int, Int)? = none
+  for at, syllable in word {
+    if can_split_at(word, at) and width + widths.hyphen <= max_width {
+      best = (at, width + widths.hyphen)
+    }
+
+    width += widths.measure(syllable) else fail :no_width
+    if width > max_width {
+      (end, split_width) = best else fail :too_wide
+      return Piece {
+        syllables: word[..end],
+        width: split_width,
+        starts_line: true,
+        is_hyphenated: true,
+      }
+    }
+  }
+
+  Piece { syllables: word, width, starts_line: false, is_hyphenated: false }
+}
+
+// Returns one piece for a word that fits on a line. Each piece of a wider word starts a line.
+pub fn pieces_of(word: [Syllable], widths: Table, max_width: Limit) -> List<Piece> fails Obstacle {
+  var pieces = List<Piece>(), at = 0
+  while at < word.size {
+    var piece = first_piece(word[at..], widths, max_width)
+    if at > 0 { piece.starts_line = true }
+    at += piece.syllables.size
+    pieces.push(piece)
+  }
+
+  pieces
+}
+
+// How far some pieces reach: the lines that they've begun, and the width of the last.
+pub data Position { lines: Int = 0, width: Int = 0 }
+
+pub fn Position.after(self, piece: Piece, widths: Table, max_width: Limit) -> Position {
+  width = @width + widths.space + piece.width
+  if @lines == 0 or piece.starts_line or width > max_width {
+    Position { lines: @lines + 1, width: piece.width }
+  } else {
+    Position { lines: @lines, width }
+  }
+}
+
+// Fills each line with as many pieces as fit.
+pub fn wrap(pieces: [Piece], widths: Table, max_width: Limit) -> List<List<Piece>> {
+  var lines = List<List<Piece>>(), position = Position {}
+  for piece in pieces {
+    position = position.after(piece, widths, max_width)
+    if position.lines > lines.size {
+      lines.push([piece])
+    } else {
+      lines[lines.size - 1].push(piece)
+    }
+  }
+
+  lines
+}
+
+pub fn text_of(line: [Piece]) -> Text { line.map(piece => piece.text()).join(" ") }
+
+// Judges the finished text, and takes nothing on trust from the steps that made it.
+pub fn Space.holds(self, lines: [Text], widths: Table) -> Bool {
+  1 <= lines.size <= @max_lines
+    and @encoding.size_of(lines.join("\n")) <= @max_bytes
+    and lines.all(line => widths.measure_text(line) is some(width) and width <= @max_width)
+}
