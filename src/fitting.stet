@@ -4,9 +4,9 @@ import ./syllables
 import ./widths { Table }
 
 // Returns the lines, or none if the headline needs a rewrite.
-pub fn fit(headline: Str, widths: Table, space: Space) -> List<Text>? {
+pub fn fit(headline: [Text], widths: Table, space: Space) -> List<Text>? {
   var pieces = List<Piece>()
-  for word in headline.words() {
+  for word in headline {
     pieces.append(layout.pieces_of(syllables.split(word), widths, space.max_width) catch _ {
       return none
     })

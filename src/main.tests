@@ -49,6 +49,7 @@ test "a text message is counted in UTF-16, with the line feed between its lines"
 test "a request that's wrong is refused, with its id if it has one" {
   with_server(() => {
     expect ask(`{"id":"a"}`) == `{"status":"refused","id":"a","error":"\"headline\": is needed"}`
+    expect ask(request(" ", 9)) == `{"status":"refused","id":"a","error":"the headline is blank"}`
     expect ask(`{"id":"a","headline":`).starts_with(`{"status":"refused","error":`)
     expect ask(request("पाऊस", 12) + " ".repeat(16_384))
       == `{"status":"refused","id":"a","error":"a request must be at most 16384 bytes"}`

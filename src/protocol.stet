@@ -3,6 +3,7 @@ import json { Json }
 import ./fitting
 import ./layout { Encoding, Limit, Space }
 import ./style { Style }
+import ./words
 
 const max_request_size = 16_384
 
@@ -47,8 +48,9 @@ fn reply_to(house: Style, datagram: [u8]) -> Reply {
   request = json.decode_strict<Request>(datagram) catch e { return refusal(datagram, "{e}") }
   Request { id, headline, display, max_bytes, max_width, max_lines, encoding } = request
   widths = house.displays.get(display) else return refusal(datagram, "there's no such display")
+  written = words.parse(headline) catch fault { return refusal(datagram, "the headline {fault}") }
   space = Space { max_bytes, max_width, max_lines, encoding }
-  lines = fitting.fit(headline, widths, space) else return :rewrite(Rewrite { id })
+  lines = fitting.fit(written, widths, space) else return :rewrite(Rewrite { id })
   :fitted(Fitted {
     id,
     lines,

@@ -1,0 +1,76 @@
+// Reads a headline or a phrase as words, and finds one in the other.
+import unicode
+import ./syllables
+
+// Several times as many as a headline has. It bounds the search for changes.
+pub const max_words = 100
+
+pub type Fault = blank | too_many_words | control_character | stray_sign
+
+pub Fault is Shown {
+  fn text(self) -> Text {
+    match self {
+      :blank => "is blank"
+      :too_many_words => "has more than {max_words} words"
+      :control_character => "has a control character"
+      :stray_sign => "has a word that begins with a vowel sign or another mark"
+    }
+  }
+}
+
+// A display would break a line at some of these, where nobody had measured.
+fn is_control(c: Char) -> Bool {
+  unicode.category(c) is :control | :line_separator | :paragraph_separator
+}
+
+// Such a sign is already cut off from its syllable, and a line could begin with it. A stray joiner
+// is common in pasted text, and doesn't show.
+fn has_stray_sign(word: Str) -> Bool {
+  word.char_list().first_where(c => not syllables.is_joiner(c)) is some(c) and syllables.is_sign(c)
+}
+
+// Splits at ASCII whitespace, so a no-break space holds its neighbors together.
+pub fn parse(text: Str) -> List<Text> fails Fault {
+  words = text.words().map(word => copy word)
+  if words.is_empty() { fail :blank }
+  if words.size > max_words { fail :too_many_words }
+  if words.any(word => word.char_list().any(is_control)) { fail :control_character }
+  if words.any(word => has_stray_sign(word)) { fail :stray_sign }
+  words
+}
+
+// The form in which texts are compared. Keyboards differ in how they type the eyelash र, ॲ and a
+// nukta, and in the invisible characters that they leave behind.
+pub fn spelling(text: Str) -> Text {
+  var visible = ""
+  for c in text.replace("र\u{94d}\u{200d}", "ऱ\u{94d}").chars {
+    if not unicode.is_default_ignorable(c) { visible.push_char(c) }
+  }
+
+  unicode.nfc(visible).replace("अ\u{945}", "ॲ")
+}
+
+fn is_punctuation(c: Char) -> Bool { unicode.category(c).label.starts_with("P") }
+
+// A text, with the punctuation at its two ends set apart.
+pub data Punctuated { opening: Str, bare: Str, closing: Str }
+
+pub fn punctuated(text: Str) -> Punctuated {
+  (opening, rest) = unicode.split_prefix_where(text, is_punctuation)
+  (bare, closing) = unicode.split_suffix_where(rest, is_punctuation)
+  Punctuated { opening, bare, closing }
+}
+
+pub fn bare_spelling(text: Str) -> Text { punctuated(spelling(text)).bare }
+
+// Returns each position at which the phrase's words stand together in the headline.
+pub fn places_of(phrase: [Text], headline: [Text]) -> List<Size> {
+  var places = List<Size>()
+  for start in 0..headline.size {
+    if start + phrase.size <= headline.size and headline[start..start + phrase.size] == phrase {
+      places.push(start)
+    }
+  }
+
+  places
+}

@@ -1,0 +1,34 @@
+test "words are split at whitespace, but not at a no-break space" {
+  expect parse("  शाळा\tआज \n बंद ") == ["शाळा", "आज", "बंद"]
+  expect parse("५\u{a0}कोटी") == ["५\u{a0}कोटी"]
+  expect parse("\u{200d}आज") == ["\u{200d}आज"]
+}
+
+test "a text that can't be shown safely is refused" {
+  expect parse(each("", " \n")) fails :blank
+  expect parse(each("आज\u{1b}[2J", "आज\u{2028}बंद", "आज\0")) fails :control_character
+  expect parse(each("श ाळा", "श \u{200d}ाळा")) fails :stray_sign
+  expect parse("आज ".repeat(100)).size == 100
+  expect parse("आज ".repeat(101)) fails :too_many_words
+}
+
+test "the ways of typing a word have one spelling" {
+  expect spelling("सुर्\u{200d}या") == spelling("सुऱ्या")
+  expect spelling("सुर\u{93c}\u{94d}या") == spelling("सुऱ्या")
+  expect spelling("सुर्या") != spelling("सुऱ्या")
+  expect spelling("अ\u{200d}\u{945}प") == "ॲप"
+  expect spelling("ना\u{200b}ही") == "नाही"
+}
+
+test "only the punctuation at a text's ends is set apart" {
+  expect punctuated("‘मुंबई-पुणे’?") == Punctuated { opening: "‘", bare: "मुंबई-पुणे", closing: "’?" }
+  expect bare_spelling("₹५।") == "₹५"
+}
+
+test "a phrase is found as whole words, wherever it stands" {
+  headline = parse("आज आजही नाही आज")
+  expect places_of(parse("आज"), headline) == [0, 3]
+  expect places_of(parse("नाही आज"), headline) == [2]
+  expect places_of(parse("आज नाही"), headline).is_empty()
+  expect places_of(headline, parse("आज")).is_empty()
+}
