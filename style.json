@@ -29,5 +29,20 @@
       },
       "other": 2
     }
-  }
+  },
+  "abbreviations": {
+    "महानगरपालिका": "मनपा",
+    "महानगरपालिकेचा": "मनपाचा",
+    "महानगरपालिकेची": "मनपाची",
+    "महानगरपालिकेच्या": "मनपाच्या",
+    "जिल्हा परिषद": "जि.प.",
+    "भारतीय जनता पक्ष": "भाजप",
+    "महाराष्ट्र नवनिर्माण सेना": "मनसे",
+    "महाविकास आघाडी": "मविआ",
+    "किलोमीटर": "किमी",
+    "मिलिमीटर": "मिमी",
+    "रुपये": "रु.",
+    "डॉक्टर": "डॉ."
+  },
+  "essential": ["संभाव्य", "संशयित", "शक्यता"]
 }

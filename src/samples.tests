@@ -1,4 +1,5 @@
 // What several modules' tests share.
+import ./style
 import ./widths
 
 // Letters, digits, spaces and hyphens are 1 wide, signs take no room, and nothing else is listed.
@@ -13,4 +14,11 @@ pub fn narrow_table() -> widths.Table {
     ),
   ])
   widths.Table(widths.Listing { space: 1, hyphen: 1, glyphs }) catch e { panic("{e}") }
+}
+
+pub fn house_style() -> style.Style {
+  abbreviations =
+    Map<Text, Text>.of_pairs([("महानगरपालिका", "मनपा"), ("जिल्हा परिषद", "जि. प."), ("रुपये", "रु.")])
+  file = style.File { displays: Map(), abbreviations, essential: ["संभाव्य"] }
+  style.Style(file) catch e { panic("{e.message}") }
 }

@@ -1,10 +1,20 @@
 // The newsroom's house style, which the operator supplies in a JSON file.
 import json { Json }
+import ./changes { Abbreviations }
 import ./widths
+import ./words
 
-pub data File is Json { displays: Map<Text, widths.Listing> }
+pub data File is Json {
+  displays: Map<Text, widths.Listing>,
+  abbreviations: Map<Text, Text> = Map(),  // from each full form to its short form
+  essential: List<Text> = [],              // words and phrases that are essential in any headline
+}
 
-pub type Style { pub readonly displays: Map<Text, widths.Table> }
+pub type Style {
+  pub readonly displays: Map<Text, widths.Table>,
+  pub readonly abbreviations: Abbreviations,
+  pub readonly essential: List<List<Text>>,  // each phrase's words, in their bare spellings
+}
 
 pub data Mistake { message: Text }
 
@@ -16,5 +26,18 @@ pub fn Style.new(file: File) -> Style fails Mistake {
     }
   }
 
-  Style { displays }
+  var abbreviations = Abbreviations.empty()
+  for full, short in file.abbreviations {
+    abbreviations.approve(full, short) catch e {
+      fail Mistake { message: "the abbreviation of {full} {e}" }
+    }
+  }
+
+  var essential = List<List<Text>>()
+  for index, phrase in file.essential {
+    texts = words.parse(phrase) catch e { fail Mistake { message: "essential[{index}] {e}" } }
+    essential.push(texts.map(text => words.bare_spelling(text)))
+  }
+
+  Style { displays, abbreviations, essential }
 }

@@ -1,0 +1,79 @@
+// The changes that may be made to a headline, none of which touches an essential word.
+import ./words
+
+pub data Word { text: Text, is_essential: Bool }
+
+// Replaces the words from `start` up to `end`.
+pub data Change { start: Size, end: Size, replacement: List<Text> } where start < end
+
+pub fn Change.original(self, headline: [Word]) -> Text {
+  headline[@start..@end].map(word => word.text).join(" ")
+}
+
+pub fn Change.spares_essentials(self, headline: [Word]) -> Bool {
+  @end <= headline.size and headline[@start..@end].all(word => not word.is_essential)
+}
+
+// Returns the headline with these changes made. They're in order, and don't overlap.
+pub fn apply(headline: [Word], changes: [Change]) -> List<Word> {
+  var changed = List<Word>(), at = 0
+  for change in changes {
+    changed.extend(headline[at..change.start])
+    changed.append(change.replacement.map(text => Word { text, is_essential: false }))
+    at = change.end
+  }
+
+  changed.extend(headline[at..])
+  changed
+}
+
+// The approved abbreviations, by the spelling of their full forms.
+pub type Abbreviations { short_forms: Map<Text, Text>, most_words: Int }
+
+pub fn Abbreviations.empty() -> Abbreviations {
+  Abbreviations { short_forms: Map(), most_words: 0 }
+}
+
+pub type AbbreviationError = unreadable(words.Fault) | punctuated | listed_twice
+
+pub AbbreviationError is Shown {
+  fn text(self) -> Text {
+    match self {
+      :unreadable(fault) => "{fault}"
+      :punctuated => "has punctuation around its full form"
+      :listed_twice => "is listed twice"
+    }
+  }
+}
+
+pub fn Abbreviations.approve(edit self, full: Str, short: Str) fails AbbreviationError {
+  full_words = words.parse(full) catch fault { fail :unreadable(fault) }
+  short_words = words.parse(short) catch fault { fail :unreadable(fault) }
+  key = words.spelling(full_words.join(" "))
+  if words.bare_spelling(key) != key { fail :punctuated }
+  if @short_forms.has(key) { fail :listed_twice }
+  @short_forms[key] = short_words.join(" ")
+  @most_words = max(@most_words, full_words.size)
+}
+
+// The punctuation around the full form stays, so that no question mark or quote is lost.
+fn Abbreviations.shorten(self, phrase: Str) -> List<Text>? {
+  parts = words.punctuated(phrase)
+  short = try @short_forms.get(words.spelling(parts.bare))
+  closing = if short.ends_with(".") and parts.closing == "." { "" } else { parts.closing }
+  "{parts.opening}{short}{closing}".words().map(word => copy word)
+}
+
+// Lists every place where one can be used, beginning with those that save the most bytes.
+pub fn Abbreviations.find(self, headline: [Word]) -> List<Change> {
+  var found = List<Change>()
+  for start in 0..headline.size {
+    for end in start + 1..min(start + @most_words, headline.size) + 1 {
+      phrase = headline[start..end].map(word => word.text).join(" ")
+      if @shorten(phrase) is some(replacement) { found.push(Change { start, end, replacement }) }
+    }
+  }
+
+  found.sort_by(change => change.replacement.join(" ").size - change.original(headline).size)
+  found
+}

@@ -1,0 +1,63 @@
+import ./samples { house_style }
+
+fn draft(headline: Str, optional: [Text] = [], marks: [Text] = []) -> Draft {
+  Draft(Submission { headline, optional, essential: marks }, house_style())
+}
+
+// Each allowed change, as its position and "old>new".
+fn Draft.listed(self) -> List<Text> {
+  @allowed.map(c => "{c.start} {c.original(@words)}>{c.replacement.join(" ")}")
+}
+
+test "abbreviations come first, by what they save, and then drops, in the editor's order" {
+  expect draft("आज ५ रुपये महानगरपालिका देणार", optional: ["देणार", "आज"]).listed()
+    == ["3 महानगरपालिका>मनपा", "2 रुपये>रु.", "4 देणार>", "0 आज>"]
+}
+
+test "an abbreviation takes whole words, and keeps the punctuation around them" {
+  expect draft("‘महानगरपालिका’?").listed() == ["0 ‘महानगरपालिका’?>‘मनपा’?"]
+  expect draft("जिल्हा परिषद, रुपये.").listed() == ["0 जिल्हा परिषद,>जि. प.,", "2 रुपये.>रु."]
+  expect draft("जिल्हा, परिषद महानगरपालिकाच").listed().is_empty()
+}
+
+test "a phrase with an essential word can't be dropped" {
+  negated = draft("शाळा आज बंद नाहीत", optional: ["बंद नाहीत", "आज"])
+  expect negated.listed() == ["1 आज>"] and negated.protected == ["बंद नाहीत"]
+  expect draft("शाळा आज, बंद", optional: ["आज,"], marks: ["आज"]).protected == ["आज,"]
+  expect draft("शाळा संभाव्य बंद", optional: ["संभाव्य"]).protected == ["संभाव्य"]
+}
+
+test "an essential word can't be abbreviated" {
+  expect draft("जिल्हा परिषद बंद", marks: ["परिषद"]).listed().is_empty()
+}
+
+test "a repeated phrase is optional in each place, unless that place is marked essential" {
+  expect draft("मोठा निर्णय मोठा भाऊ", optional: ["मोठा"]).listed() == ["0 मोठा>", "2 मोठा>"]
+  expect draft("मोठा निर्णय मोठा भाऊ", optional: ["मोठा"], marks: ["मोठा भाऊ"]).listed()
+    == ["0 मोठा>"]
+}
+
+test "a mark that isn't in the headline is refused" {
+  expect draft("शाळा बंद", marks: ["बंद", "शाळ"]) fails Mistake {
+    message: "essential[1] isn't in the headline as whole words",
+  }
+
+  expect draft("शाळा बंद आज?", optional: ["आज"]) fails Mistake {
+    message: "optional[0] isn't in the headline as whole words",
+  }
+
+  expect draft("शाळा बंद", optional: [""]) fails Mistake { message: "optional[0] is blank" }
+}
+
+test "optional phrases may be in a hundred places" {
+  expect draft("आज ".repeat(100), optional: ["आज"]).allowed.size == 100
+  expect draft("आज ".repeat(100), optional: ["आज", "आज आज"]) fails Mistake {
+    message: "optional phrases are in more than 100 places",
+  }
+}
+
+test "changes replace just their own words" {
+  all_three = draft("आज जिल्हा परिषद नाही रुपये", optional: ["आज"])
+  changed = changes.apply(all_three.words, all_three.allowed.sorted_by(change => change.start))
+  expect changed.map(word => word.text) == ["जि.", "प.", "नाही", "रु."]
+}

@@ -1,0 +1,26 @@
+fn read(text: Str) -> Style { Style(json.decode_strict<File>(text)) }
+
+fn with_abbreviations(entries: Str) -> Style {
+  read(`{"displays":{},"abbreviations":{` + entries + `}}`)
+}
+
+test "a mistake in the style says where it is" {
+  expect read(`{"displays":{"led":{"space":1,"hyphen":1,"glyphs":{"क क":2}}}}`) fails Mistake {
+    message: "in the display led, the glyph क has two widths",
+  }
+
+  expect read(`{"displays":{},"essential":[" "]}`) fails Mistake {
+    message: "essential[0] is blank",
+  }
+}
+
+test "an abbreviation can't be blank, punctuated or ambiguous" {
+  expect with_abbreviations(`"आज":""`) fails Mistake { message: "the abbreviation of आज is blank" }
+  expect with_abbreviations(`"आज,":"आ"`) fails Mistake {
+    message: "the abbreviation of आज, has punctuation around its full form",
+  }
+
+  expect with_abbreviations(`"आज":"आ"," आज":"ज"`) fails Mistake {
+    message: "the abbreviation of  आज is listed twice",
+  }
+}
