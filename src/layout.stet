@@ -59,7 +59,7 @@ fn first_piece(word: [Syllable], widths: Table, max_width: Limit) -> Piece fails
 }
 
 // Returns one piece for a word that fits on a line. Each piece of a wider word starts a line.
-pub fn pieces_of(word: [Syllable], widths: Table, max_width: Limit) -> List<Piece> fails Obstacle {
+fn pieces_of(word: [Syllable], widths: Table, max_width: Limit) -> List<Piece> fails Obstacle {
   var pieces = List<Piece>(), at = 0
   while at < word.size {
     var piece = first_piece(word[at..], widths, max_width)
@@ -71,12 +71,23 @@ pub fn pieces_of(word: [Syllable], widths: Table, max_width: Limit) -> List<Piec
   pieces
 }
 
+pub fn pieces_of_all(texts: [Text], widths: Table, max_width: Limit) -> List<Piece> fails Obstacle {
+  var pieces = List<Piece>()
+  for text in texts {
+    pieces.append(pieces_of(syllables.split(text), widths, max_width))
+  }
+
+  pieces
+}
+
 // How far some pieces reach: the lines that they've begun, and the width of the last.
 pub data Position { lines: Int = 0, width: Int = 0 }
 
+pub fn Position.is_empty(self) -> Bool { @lines == 0 }
+
 pub fn Position.after(self, piece: Piece, widths: Table, max_width: Limit) -> Position {
   width = @width + widths.space + piece.width
-  if @lines == 0 or piece.starts_line or width > max_width {
+  if @is_empty() or piece.starts_line or width > max_width {
     Position { lines: @lines + 1, width: piece.width }
   } else {
     Position { lines: @lines, width }

@@ -2,11 +2,7 @@ import ./samples { narrow_table }
 
 fn lines_of(text: Str, max_width: Limit) -> List<Text> {
   widths = narrow_table()
-  var pieces = List<Piece>()
-  for word in text.words() {
-    pieces.append(pieces_of(syllables.split(word), widths, max_width))
-  }
-
+  pieces = pieces_of_all(text.words().map(word => copy word), widths, max_width)
   wrap(pieces, widths, max_width).map(line => text_of(line))
 }
 

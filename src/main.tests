@@ -31,9 +31,14 @@ fn request(headline: Str, max_bytes: Int, max_width: Int = 999, id: Str = "a") -
 test "a headline fits in exactly its bytes and its width, and in no less" {
   with_server(() => {
     expect ask(request("पाऊस", 12, max_width: 33))
-      == `{"status":"fitted","id":"a","lines":["पाऊस"],"widths":[33],"bytes":12}`
-    expect ask(request("पाऊस", 11)) == `{"status":"rewrite","id":"a"}`
-    expect ask(request("पाऊस", 12, max_width: 32)) == `{"status":"rewrite","id":"a"}`
+      == `{"status":"fitted","id":"a","lines":["पाऊस"],"widths":[33],"bytes":12,`
+        + `"changes":[],"protected":[]}`
+    expect ask(request("पाऊस", 11))
+      == `{"status":"rewrite","id":"a","reason":"too_long","least_bytes":12,"least_lines":1,`
+        + `"protected":[]}`
+    expect ask(request("पाऊस", 12, max_width: 32))
+      == `{"status":"rewrite","id":"a","reason":"too_long","least_bytes":14,"least_lines":2,`
+        + `"protected":[]}`
   })
 }
 
@@ -42,7 +47,40 @@ test "a text message is counted in UTF-16, with the line feed between its lines"
     expect ask(
       `{"id":"a","headline":"शाळा आज बंद","display":"phone",`
         + `"max_bytes":22,"max_width":11,"max_lines":2,"encoding":"utf16"}`
-    ) == `{"status":"fitted","id":"a","lines":["शाळा आज","बंद"],"widths":[11,4],"bytes":22}`
+    )
+      == `{"status":"fitted","id":"a","lines":["शाळा आज","बंद"],"widths":[11,4],"bytes":22,`
+        + `"changes":[],"protected":[]}`
+  })
+}
+
+test "a reply lists its changes, and the optional phrases that had to stay" {
+  with_server(() => {
+    expect ask(
+      `{"id":"a","headline":"महानगरपालिका आज सकाळी पाणी देणार नाही","essential":["आज"],`
+        + `"optional":["नाही","आज","सकाळी"],"display":"ticker","max_bytes":61,"max_width":999}`
+    )
+      == `{"status":"fitted","id":"a","lines":["मनपा आज पाणी देणार नाही"],"widths":[161],`
+        + `"bytes":61,"changes":[`
+        + `{"kind":"abbreviated","word":0,"original":"महानगरपालिका","replacement":"मनपा"},`
+        + `{"kind":"dropped","word":2,"original":"सकाळी"}],"protected":["नाही","आज"]}`
+  })
+}
+
+test "a rewrite names a word that the display can't show" {
+  with_server(() => {
+    expect ask(request("आज IPL", 99))
+      == `{"status":"rewrite","id":"a","reason":"no_width","word":"IPL","protected":[]}`
+    expect ask(request("आज २०२७", 99, max_width: 30))
+      == `{"status":"rewrite","id":"a","reason":"too_wide","word":"२०२७","protected":[]}`
+  })
+}
+
+test "a misspelled field, an unknown display or a limit below 1 is refused" {
+  with_server(() => {
+    good = request("पाऊस", 12)
+    expect ask(good.replace(`"id"`, `"esential":[],"id"`)).contains("esential isn't allowed here")
+    expect ask(good.replace("ticker", "radio")).contains("there's no such display")
+    expect ask(request("पाऊस", each(0, -1))).contains(`"error":"\"max_bytes\"`)
   })
 }
 

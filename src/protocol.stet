@@ -1,9 +1,12 @@
 // The requests and replies, each of which is a JSON object in one datagram.
 import json { Json }
+import ./changes { Change }
+import ./draft { Draft, Submission }
 import ./fitting
 import ./layout { Encoding, Limit, Space }
+import ./search { Shortfall }
 import ./style { Style }
-import ./words
+import ./widths { Table }
 
 const max_request_size = 16_384
 
@@ -13,6 +16,8 @@ type Id = Text where it.size <= 64, "must be at most 64 bytes"
 data Request is Json {
   id: Id,
   headline: Text,
+  essential: List<Text> = [],
+  optional: List<Text> = [],
   display: Text,
   max_bytes: Limit,
   max_width: Limit,
@@ -23,8 +28,30 @@ data Request is Json {
 type Reply = fitted(Fitted) | rewrite(Rewrite) | refused(Refused)
 Reply is Json { tag = :member("status") }
 
-data Fitted { id: Id, lines: List<Text>, widths: List<Int>, bytes: Int }
-data Rewrite { id: Id }
+data Fitted {
+  id: Id,
+  lines: List<Text>,
+  widths: List<Int>,
+  bytes: Int,
+  changes: List<Edit>,
+  protected: List<Text>,
+}
+
+// `word` counts from 0 in the headline that was sent.
+data Edit { kind: EditKind, word: Int, original: Text, replacement: Text? }
+type EditKind = abbreviated | dropped
+
+data Rewrite {
+  id: Id,
+  reason: RewriteReason,
+  least_bytes: Int? = none,
+  least_lines: Int? = none,
+  word: Text? = none,
+  protected: List<Text>,
+}
+
+type RewriteReason = too_long | too_wide | no_width
+
 data Refused { id: Id?, error: Text }
 
 // Returns the reply to a datagram, or none if it shouldn't get one.
@@ -46,17 +73,55 @@ fn reply_to(house: Style, datagram: [u8]) -> Reply {
 
   // A strict reading, so that a misspelled field can't silently lose what the editor marked.
   request = json.decode_strict<Request>(datagram) catch e { return refusal(datagram, "{e}") }
-  Request { id, headline, display, max_bytes, max_width, max_lines, encoding } = request
+  Request { id, headline, essential, optional, display, .. } = request
+  Request { max_bytes, max_width, max_lines, encoding, .. } = request
   widths = house.displays.get(display) else return refusal(datagram, "there's no such display")
-  written = words.parse(headline) catch fault { return refusal(datagram, "the headline {fault}") }
-  space = Space { max_bytes, max_width, max_lines, encoding }
-  lines = fitting.fit(written, widths, space) else return :rewrite(Rewrite { id })
+  marked = Draft(Submission { headline, essential, optional }, house) catch mistake {
+    return refusal(datagram, mistake.message)
+  }
+
+  fit_or_rewrite(id, marked, widths, Space { max_bytes, max_width, max_lines, encoding })
+}
+
+fn fit_or_rewrite(id: Id, headline: Draft, widths: Table, space: Space) -> Reply {
+  fit = fitting.fit(headline, widths, space) catch shortfall {
+    return :rewrite(rewrite_for(id, shortfall, headline.protected))
+  }
+
   :fitted(Fitted {
     id,
-    lines,
-    widths: lines.map(line => widths.measure_text(line) else panic("a fitted line was measured")),
-    bytes: encoding.size_of(lines.join("\n")),
+    lines: fit.lines,
+    widths: fit.lines.map(
+      line => widths.measure_text(line) else panic("a line that fits has a width")
+    ),
+    bytes: space.encoding.size_of(fit.lines.join("\n")),
+    changes: fit.changes.map(change => edit_for(change, headline)),
+    protected: headline.protected,
   })
+}
+
+fn edit_for(change: Change, headline: Draft) -> Edit {
+  word = change.start
+  original = change.original(headline.words)
+  if change.replacement.is_empty() {
+    Edit { kind: :dropped, word, original, replacement: none }
+  } else {
+    Edit { kind: :abbreviated, word, original, replacement: change.replacement.join(" ") }
+  }
+}
+
+fn rewrite_for(id: Id, shortfall: Shortfall, protected: [Text]) -> Rewrite {
+  match shortfall {
+    :too_long(least_bytes, least_lines) => Rewrite {
+      id,
+      reason: :too_long,
+      least_bytes,
+      least_lines,
+      protected,
+    }
+    :blocked(word, :too_wide) => Rewrite { id, reason: :too_wide, word, protected }
+    :blocked(word, :no_width) => Rewrite { id, reason: :no_width, word, protected }
+  }
 }
 
 fn refusal(datagram: [u8], error: Str) -> Reply { :refused(Refused { id: id_of(datagram), error }) }

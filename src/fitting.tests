@@ -1,0 +1,51 @@
+import ./samples { house_style, narrow_table }
+
+fn fitted(text: Str, optional: [Text], width: Int, bytes: Int = 999, lines: Int = 1) -> Text {
+  headline = Draft(draft.Submission { headline: text, optional }, house_style())
+  space = Space { max_bytes: bytes, max_width: width, max_lines: lines, encoding: :utf8 }
+  fit(headline, narrow_table(), space).lines.join("/")
+}
+
+test "abbreviations are tried before drops, and drops go in the editor's order" {
+  text = "महानगरपालिका आज सकाळी ५ रुपये देणार"
+  optional: List<Text> = ["सकाळी", "आज"]
+  expect fitted(text, optional, 25) == text
+  expect fitted(text, optional, 24) == "मनपा आज सकाळी ५ रुपये देणार"
+  expect fitted(text, optional, 19) == "मनपा आज सकाळी ५ रु. देणार"
+  expect fitted(text, optional, 15) == "मनपा आज ५ रु. देणार"
+  expect fitted(text, optional, 12) == "मनपा ५ रु. देणार"
+  expect fitted(text, optional, 11) fails :too_long(_, 2)
+}
+
+test "an abbreviation or a drop is taken back if a later drop makes it needless" {
+  expect fitted("रुपये आज सकाळी बंद", ["आज", "सकाळी"], 9) == "रु. सकाळी बंद"
+  expect fitted("रुपये सकाळी बंद", ["सकाळी"], 6) == "रुपये बंद"
+  expect fitted("बंद ५ महाराष्ट्र", ["५", "महाराष्ट्र"], 4) == "बंद ५"
+}
+
+test "the byte limit alone can call for changes" {
+  text = "जिल्हा परिषद महानगरपालिका"
+  expect fitted(text, [], 99, bytes: 69) == "जिल्हा परिषद मनपा"
+  expect fitted(text, [], 99, bytes: 25) == "जि. प. मनपा"
+  expect fitted(text, [], 99, bytes: 24) fails :too_long(25, 1)
+}
+
+test "the hyphen and the line feed of a split word count toward the bytes" {
+  expect fitted("महाराष्ट्र", [], 5, bytes: 32, lines: 2) == "महारा-/ष्ट्र"
+  expect fitted("महाराष्ट्र", [], 5, bytes: 31, lines: 2) fails :too_long(32, 2)
+}
+
+test "a headline is never dropped whole" {
+  expect fitted("शाळा", ["शाळा"], 9, bytes: 1) fails :too_long(12, 1)
+  expect fitted("शाळा बंद", ["शाळा बंद", "शाळा"], 9, bytes: 9) == "बंद"
+  expect fitted("z", ["z"], 9) fails :blocked("z", :no_width)
+}
+
+test "a word that can't be shown is dropped if it may be, and otherwise named" {
+  expect fitted("z बंद", ["z"], 9) == "बंद"
+  expect fitted("z १२३४ बंद zz", ["z", "zz"], 3, lines: 9) fails :blocked("१२३४", :too_wide)
+}
+
+test "a negation stays, even if the editor marked it optional and dropping it would fit" {
+  expect fitted("शाळा बंद नाही", ["नाही"], 5) fails :too_long(35, 2)
+}

@@ -1,0 +1,146 @@
+// Chooses which changes to make.
+//
+// Making every change doesn't always give the shortest headline: changes can overlap, and an
+// abbreviation can save bytes but take more width. So this follows every version at once, a word at
+// a time, and forgets a version only when another is no worse in both room and bytes.
+import ./changes { Change }
+import ./draft { Draft }
+import ./layout { Obstacle, Piece, Position, Space }
+import ./widths { Table }
+
+// Why no version of a headline fits.
+pub type Shortfall =
+  | too_long(least_bytes: Int, least_lines: Int)  // which may be those of different versions
+  | blocked(word: Text, obstacle: Obstacle)
+
+// One way to show the words up to `end`: a word as it's written, or else a change.
+data Step { end: Size, pieces: List<Piece>, bytes: Int, change: Size? }
+
+// The room that one version of the words so far takes.
+data Extent { position: Position, bytes: Int }
+
+// The versions of a headline. Each is a path of steps from its first word to its end.
+type Versions {
+  steps: List<List<Step>>,     // by the word that they start at
+  obstacles: List<Obstacle?>,  // for each word that can't be shown as it's written
+  widths: read Table,
+  space: Space,
+}
+
+fn step_over(texts: [Text], end: Size, widths: Table, space: Space) -> Step fails Obstacle {
+  pieces = layout.pieces_of_all(texts, widths, space.max_width)
+  Step {
+    end,
+    pieces,
+    bytes: pieces.sum(piece => space.encoding.size_of(piece.text())),
+    change: none,
+  }
+}
+
+fn Versions.new(headline: Draft, widths: Table, space: Space) -> Versions {
+  var steps = List.filled(headline.words.size, List<Step>())
+  var obstacles: List<Obstacle?> = List.filled_by(headline.words.size, _ => none)
+  for at, word in headline.words {
+    steps[at].push(step_over([word.text], at + 1, widths, space) catch obstacle {
+      obstacles[at] = obstacle
+      continue
+    })
+  }
+
+  for index, change in headline.allowed {
+    // An abbreviation that this display can't show is of no use.
+    step = step_over(change.replacement, change.end, widths, space) catch _ { continue }
+    steps[change.start].push(Step { ..step, change: index })
+  }
+
+  Versions { steps, obstacles, widths, space }
+}
+
+fn Versions.after(self, extent: Extent, step: Step) -> Extent {
+  separator = @space.encoding.size_of(" ")  // A line feed is the same size.
+  var position = extent.position, bytes = extent.bytes + step.bytes
+  for piece in step.pieces {
+    if not position.is_empty() { bytes += separator }
+    position = position.after(piece, @widths, @space.max_width)
+  }
+
+  Extent { position, bytes }
+}
+
+// Leaves out each extent that another beats. One with no words beats nothing, since it may never
+// become a headline.
+fn unbeaten(extents: [Extent]) -> List<Extent> {
+  var kept = List<Extent>()
+  for extent in extents.sorted_by(e => (e.position.lines, e.position.width, e.bytes)) {
+    is_beaten = kept.last() is some(last)
+      and last.bytes <= extent.bytes
+      and last.position.is_empty() == extent.position.is_empty()
+    if not is_beaten { kept.push(extent) }
+  }
+
+  kept
+}
+
+// Returns the extents that reach each word, and then the end, using only the permitted changes.
+fn Versions.explore(self, is_permitted: [Bool]) -> List<List<Extent>> {
+  var reached = List.filled(@steps.size + 1, List<Extent>())
+  reached[0].push(Extent { position: Position {}, bytes: 0 })
+  for start, steps in @steps {
+    extents = unbeaten(reached[start])
+    for step in steps {
+      if step.change is some(index) and not is_permitted[index] { continue }
+      for extent in extents { reached[step.end].push(@after(extent, step)) }
+    }
+  }
+
+  reached[@steps.size].retain(extent => not extent.position.is_empty())
+  reached
+}
+
+fn Versions.any_fits(self, is_permitted: [Bool]) -> Bool {
+  @explore(is_permitted)[@steps.size].any(extent => {
+    extent.bytes <= @space.max_bytes and extent.position.lines <= @space.max_lines
+  })
+}
+
+fn Versions.shortfall(self, headline: Draft) -> Shortfall {
+  reached = @explore(List.filled(headline.allowed.size, true))
+  whole = reached[@steps.size]
+  if whole.map(extent => extent.bytes).min() is some(least_bytes)
+      and whole.map(extent => extent.position.lines).min() is some(least_lines) {
+    return :too_long(least_bytes, least_lines)
+  }
+
+  // The last such word that any version reaches is the one that no change gets around.
+  for at in reverse 0..@steps.size {
+    if @obstacles[at] is some(obstacle) and not reached[at].is_empty() {
+      return :blocked(headline.words[at].text, obstacle)
+    }
+  }
+
+  panic("a headline with no obstacle can be shown as it's written")
+}
+
+// Returns the changes to make, in the headline's order.
+//
+// It begins by permitting them all, and withdraws each one that it can do without, starting with
+// the one that it would least like to make. Each that's left is needed, so any version that still
+// fits makes every one of them, and they can't overlap.
+pub fn choose(headline: Draft, widths: Table, space: Space) -> List<Change> fails Shortfall {
+  versions = Versions(headline, widths, space)
+  if versions.any_fits(List.filled(headline.allowed.size, false)) { return [] }
+
+  var is_permitted = List.filled(headline.allowed.size, true)
+  if not versions.any_fits(is_permitted) { fail versions.shortfall(headline) }
+
+  var chosen = List<Change>()
+  for index, change in reverse headline.allowed {
+    is_permitted[index] = false
+    if not versions.any_fits(is_permitted) {
+      is_permitted[index] = true
+      chosen.push(change)
+    }
+  }
+
+  chosen.sorted_by(change => change.start)
+}
