@@ -75,5 +75,5 @@ pub fn Draft.new(sent: Submission, house: Style) -> Draft fails Mistake {
   drops = find_drops(texts, sent.optional)
   allowed = (house.abbreviations.find(headline) + drops).filter(c => c.spares_essentials(headline))
   protected = drops.filter(c => not c.spares_essentials(headline)).map(c => c.original(headline))
-  Draft { words: headline, allowed, protected }
+  Draft { words: headline, allowed, protected: Set.of(protected).keys() }
 }

@@ -27,6 +27,10 @@ test "a phrase with an essential word can't be dropped" {
   expect draft("शाळा संभाव्य बंद", optional: ["संभाव्य"]).protected == ["संभाव्य"]
 }
 
+test "a protected phrase is listed once" {
+  expect draft("नको नको", optional: ["नको"]).protected == ["नको"]
+}
+
 test "an essential word can't be abbreviated" {
   expect draft("जिल्हा परिषद बंद", marks: ["परिषद"]).listed().is_empty()
 }

@@ -102,6 +102,19 @@ test "a reply, or another protocol's datagram, gets no reply" {
   })
 }
 
+test "a reply that would dwarf its request is sent only once the request is padded" {
+  with_server(() => {
+    short = request("{"क ".repeat(30)}ख", 3).replace(`"id"`, `"optional":["क"],"id"`)
+    expect ask(short)
+      == `{"status":"refused","id":"a",`
+        + `"error":"pad the request with spaces to 446 bytes, to allow its reply"}`
+    expect ask(short + " ".repeat(445 - short.size)) == ask(short)
+
+    reply = ask(short + " ".repeat(446 - short.size))
+    expect reply.contains(`"lines":["ख"]`) and reply.size <= 3 * 446 + 128
+  })
+}
+
 test "clients that ask at once each get their own reply" {
   with_server(() => {
     for i in 0..3 { udp_connect_to("desk-{i}", 8090) }

@@ -54,10 +54,27 @@ type RewriteReason = too_long | too_wide | no_width
 
 data Refused { id: Id?, error: Text }
 
+// A sender's address can be forged, so large replies to small requests could be used to flood
+// someone else. The extra bytes leave room to say what's wrong with a very short request.
+const reply_factor = 3
+const reply_extra = 128
+
+fn max_reply_size(request_size: Size) -> Int { reply_factor * request_size + reply_extra }
+
 // Returns the reply to a datagram, or none if it shouldn't get one.
 pub fn answer(house: Style, datagram: [u8]) -> Text? {
   if not is_meant_as_request(datagram) { return none }
-  json.encode(reply_to(house, datagram))
+  reply = json.encode(reply_to(house, datagram))
+  if reply.size <= max_reply_size(min(datagram.size, max_request_size)) { return reply }
+
+  notice = json.encode(refusal(datagram, padding_advice(reply.size)))
+  if notice.size <= max_reply_size(datagram.size) { notice } else { none }
+}
+
+fn padding_advice(reply_size: Size) -> Text {
+  needed = (reply_size - reply_extra).ceil_div(reply_factor)
+  if needed > max_request_size { return "the reply would be too large to send" }
+  "pad the request with spaces to {needed} bytes, to allow its reply"
 }
 
 // Replies and other protocols' datagrams are ignored. Otherwise one forged datagram could set two
