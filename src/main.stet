@@ -5,6 +5,7 @@
 // can just ask again.
 
 import cli
+import cores
 import io
 import net
 import serving
@@ -15,6 +16,9 @@ import ./style { Style }
 
 // No UDP datagram is larger, so one that's over the protocol's limit can be told so.
 const max_datagram_size = 65_535
+
+// Further datagrams wait in the system's buffer, which drops them when it's full.
+const max_requests_at_once = 64
 
 data Options is cli.Cli {
   listen: net.Address,  // where clients send their requests
@@ -33,7 +37,8 @@ fn next_datagram(socket: net.Socket) -> tasks.Next<Datagram> {
 }
 
 fn answer(socket: net.Socket, house: Style, datagram: Datagram) {
-  reply = protocol.answer(house, datagram.bytes) else return
+  // On a helper thread, so that a hard headline doesn't hold up the others.
+  some(some(reply)) = cores.compute(() => protocol.answer(house, datagram.bytes)) else return
 
   // A reply that can't be sent is like one that's lost: the client asks again.
   _ = Udp.reply(socket, datagram.sender, reply)
@@ -43,6 +48,7 @@ fn answer(socket: net.Socket, house: Style, datagram: Datagram) {
 // failed.
 fn serve(socket: net.Socket, house: Style) -> Bool {
   tasks.workers<Datagram>(
+    max_tasks: max_requests_at_once,
     limits: tasks.request_limits,
     () => next_datagram(socket),
     datagram => answer(socket, house, datagram),

@@ -1,0 +1,100 @@
+#!/usr/bin/env python3
+"""Runs the built server on real sockets, with its largest and slowest requests and many clients."""
+import json
+import os
+import socket
+import subprocess
+import time
+from concurrent.futures import ThreadPoolExecutor
+
+PORT = int(os.environ["PORT"])
+LETTERS = "कखगघचछजझटठडढणतथदधपफबभमयरलवशषहळ"
+
+
+def command(style):
+    with open("style.json", "w", encoding="utf-8") as file:
+        json.dump(style, file, ensure_ascii=False)
+    return [os.environ["PROGRAM"], "--listen", f"127.0.0.1:{PORT}", "--style", "style.json"]
+
+
+def ask(headline, padded_to=0, **fields):
+    request = {"id": "a", "headline": headline, "display": "led", **fields}
+    datagram = json.dumps(request, ensure_ascii=False, separators=(",", ":")).encode()
+    with socket.socket(socket.AF_INET, socket.SOCK_DGRAM) as client:
+        client.settimeout(30)
+        client.sendto(datagram.ljust(padded_to), ("127.0.0.1", PORT))
+        return json.loads(client.recv(65535))
+
+
+def timed(name, run):
+    start = time.monotonic()
+    result = run()
+    print(f"{name}: {time.monotonic() - start:.3f} s")
+    return result
+
+
+# Each of these words is wide, and its short form is narrow but has more bytes. So few versions of
+# the headline beat one another, and the search has the most to remember.
+WIDE = [LETTERS[i % 30] + LETTERS[i // 30] + "W" * (1 + i * 7 % 41) for i in range(100)]
+STYLE = {
+    "displays": {"led": {"space": 1, "hyphen": 1, "glyphs": {"W": 10, ".": 0}, "other": 1}},
+    "abbreviations": {word: word[:2] + "." * (2 * word.count("W")) for word in WIDE},
+}
+
+
+def slowest():
+    headline = " ".join(WIDE)
+    size = len(headline.encode())
+    reply = ask(headline, 16384, optional=WIDE, max_bytes=size + 900, max_width=12000)
+    assert reply["status"] == "fitted" and reply["changes"], reply
+    reply = ask(headline, 16384, optional=WIDE, max_bytes=size // 2, max_width=9000)
+    assert reply["status"] == "fitted" and reply["bytes"] <= size // 2, reply
+
+
+def longest_word():
+    word = "क्षी" * 1350
+    reply = ask(word, 16384, max_bytes=99999, max_width=5, max_lines=9999)
+    assert reply["lines"] == ["क्षी-"] * 1349 + ["क्षी"], reply
+
+
+def longest_syllable():
+    syllable = "क्" * 2700 + "क"
+    assert ask(syllable, max_bytes=99999, max_width=5401)["lines"] == [syllable]
+    assert ask(syllable, max_bytes=99999, max_width=5400, max_lines=9)["reason"] == "too_wide"
+
+
+def most_marks():
+    reply = ask("x " * 100, essential=["x"] * 4000, optional=["x"], max_bytes=9, max_width=999)
+    assert reply["reason"] == "too_long" and reply["protected"] == ["x"], reply
+
+
+def largest_datagram():
+    assert ask("आज", 65507, max_bytes=9, max_width=9)["status"] == "refused"
+
+
+def ordinary(client):
+    for i in range(100):
+        name = f"{client}.{i}"
+        reply = ask(f"शाळा आज बंद नाहीत {name}", id=name, optional=["नाहीत", "आज"],
+                    max_bytes=39 + len(name), max_width=99)
+        assert reply["id"] == name and reply["lines"] == [f"शाळा बंद नाहीत {name}"], reply
+
+
+broken = subprocess.run(command({**STYLE, "essential": [""]}), capture_output=True, timeout=30)
+assert broken.returncode == 2 and b"essential[0] is blank" in broken.stderr, broken
+
+server = subprocess.Popen(command(STYLE), stdout=subprocess.PIPE)
+try:
+    assert server.stdout.readline().startswith(b"listening on")
+    for check in [longest_word, longest_syllable, most_marks, largest_datagram, slowest]:
+        timed(check.__name__, check)
+
+    with ThreadPoolExecutor(21) as pool:
+        slow = pool.submit(slowest)
+        timed("2,000 requests beside the slowest", lambda: list(pool.map(ordinary, range(20))))
+        slow.result()
+
+    server.terminate()
+    assert server.wait(10) == 0
+finally:
+    server.kill()
