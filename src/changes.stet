@@ -3,6 +3,8 @@ import ./words
 
 pub data Word { text: Text, is_essential: Bool }
 
+pub spec fn essentials_in(headline: [Word]) -> [Word] { headline.filter(word => word.is_essential) }
+
 // Replaces the words from `start` up to `end`.
 pub data Change { start: Size, end: Size, replacement: List<Text> } where start < end
 
@@ -16,8 +18,13 @@ pub fn Change.spares_essentials(self, headline: [Word]) -> Bool {
 
 // Returns the headline with these changes made. They're in order, and don't overlap.
 pub fn apply(headline: [Word], changes: [Change]) -> List<Word> {
+  proved require every change in changes { change.spares_essentials(headline) }
+  claim essentials_in(result) == essentials_in(headline)
+
   var changed = List<Word>(), at = 0
   for change in changes {
+    invariant 0 <= at <= headline.size and essentials_in(changed) == essentials_in(headline[..at])
+
     changed.extend(headline[at..change.start])
     changed.append(change.replacement.map(text => Word { text, is_essential: false }))
     at = change.end

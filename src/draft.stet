@@ -12,6 +12,7 @@ pub type Draft {
   pub readonly allowed: List<Change>,  // beginning with the change that's made most readily
   pub readonly protected: List<Text>,  // optional phrases that have an essential word, and so stay
 }
+  claim every change in @allowed { change.spares_essentials(@words) }
 
 pub data Mistake { message: Text }
 

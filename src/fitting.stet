@@ -1,20 +1,44 @@
 // Fits a headline into a space.
-import ./changes { Change }
+import ./changes { Change, essentials_in }
 import ./draft { Draft }
-import ./layout { Space }
+import ./layout { Piece, Space, syllables_in }
 import ./search { Shortfall }
+import ./syllables
 import ./widths { Table }
 
-pub data Fit { lines: List<Text>, changes: List<Change> }
+pub data Fit { lines: List<List<Piece>>, changes: List<Change> }
+
+pub fn Fit.texts(self) -> List<Text> { @lines.map(line => layout.text_of(line)) }
 
 pub fn fit(headline: Draft, widths: Table, space: Space) -> Fit fails Shortfall {
+  claim if succeeds { space.holds(result.texts(), widths) }
+  claim if succeeds {
+    every change in result.changes { headline.allowed.has(change) }
+  }
+
+  // The changes leave every essential word as it was, and in its order.
+  claim if succeeds {
+    essentials_in(changes.apply(headline.words, result.changes)) == essentials_in(headline.words)
+  }
+
+  // The lines have every syllable that the changes leave, each whole and in its order.
+  claim if succeeds {
+    syllables_in(result.lines.flat_map(line => line))
+      == changes.apply(headline.words, result.changes)
+        .map(word => word.text)
+        .flat_map(text => syllables.split(text))
+  }
+
   chosen = search.choose(headline, widths, space)
   texts = changes.apply(headline.words, chosen).map(word => word.text)
   pieces = layout.pieces_of_all(texts, widths, space.max_width) catch _ {
     panic("the search chose a word that can't be shown")
   }
 
-  lines = layout.wrap(pieces, widths, space.max_width).map(line => layout.text_of(line))
-  if not space.holds(lines, widths) { panic("the search chose a headline that doesn't fit") }
-  Fit { lines, changes: chosen }
+  fitted = Fit { lines: layout.wrap(pieces, widths, space.max_width), changes: chosen }
+  if not space.holds(fitted.texts(), widths) {
+    panic("the search chose a headline that doesn't fit")
+  }
+
+  fitted
 }

@@ -3,7 +3,7 @@ import ./samples { house_style, narrow_table }
 fn fitted(text: Str, optional: [Text], width: Int, bytes: Int = 999, lines: Int = 1) -> Text {
   headline = Draft(draft.Submission { headline: text, optional }, house_style())
   space = Space { max_bytes: bytes, max_width: width, max_lines: lines, encoding: :utf8 }
-  fit(headline, narrow_table(), space).lines.join("/")
+  fit(headline, narrow_table(), space).texts().join("/")
 }
 
 test "abbreviations are tried before drops, and drops go in the editor's order" {

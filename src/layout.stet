@@ -27,6 +27,10 @@ pub fn Piece.text(self) -> Text {
   syllables.text_of(@syllables) + if @is_hyphenated { "-" } else { "" }
 }
 
+pub spec fn syllables_in(pieces: [Piece]) -> [Syllable] {
+  pieces.flat_map(piece => piece.syllables)
+}
+
 // Why a word can't be shown, however many lines there are.
 pub type Obstacle = no_width | too_wide
 
@@ -37,6 +41,8 @@ fn can_split_at(word: [Syllable], at: Int) -> Bool {
 
 // Returns the longest start of a word that fits on a line.
 fn first_piece(word: [Syllable], widths: Table, max_width: Limit) -> Piece fails Obstacle {
+  claim if succeeds { result.syllables.is_prefix_of(word) }
+
   var width = 0, best: (Int, Int)? = none
   for at, syllable in word {
     if can_split_at(word, at) and width + widths.hyphen <= max_width {
@@ -60,8 +66,12 @@ fn first_piece(word: [Syllable], widths: Table, max_width: Limit) -> Piece fails
 
 // Returns one piece for a word that fits on a line. Each piece of a wider word starts a line.
 fn pieces_of(word: [Syllable], widths: Table, max_width: Limit) -> List<Piece> fails Obstacle {
+  claim if succeeds { syllables_in(result) == word }
+
   var pieces = List<Piece>(), at = 0
   while at < word.size {
+    invariant 0 <= at <= word.size and syllables_in(pieces) == word[..at]
+
     var piece = first_piece(word[at..], widths, max_width)
     if at > 0 { piece.starts_line = true }
     at += piece.syllables.size
@@ -72,6 +82,10 @@ fn pieces_of(word: [Syllable], widths: Table, max_width: Limit) -> List<Piece> f
 }
 
 pub fn pieces_of_all(texts: [Text], widths: Table, max_width: Limit) -> List<Piece> fails Obstacle {
+  claim if succeeds {
+    syllables_in(result) == texts.flat_map(text => syllables.split(text))
+  }
+
   var pieces = List<Piece>()
   for text in texts {
     pieces.append(pieces_of(syllables.split(text), widths, max_width))
@@ -96,13 +110,20 @@ pub fn Position.after(self, piece: Piece, widths: Table, max_width: Limit) -> Po
 
 // Fills each line with as many pieces as fit.
 pub fn wrap(pieces: [Piece], widths: Table, max_width: Limit) -> List<List<Piece>> {
+  claim result.flat_map(line => line) == pieces
+
   var lines = List<List<Piece>>(), position = Position {}
-  for piece in pieces {
+  for at, piece in pieces {
+    invariant lines.flat_map(line => line) == pieces[..at]
+
     position = position.after(piece, widths, max_width)
     if position.lines > lines.size {
       lines.push([piece])
     } else {
+      spec before = lines
       lines[lines.size - 1].push(piece)
+      prove before == before[..before.size - 1] + [before[before.size - 1]]
+      prove lines == before[..before.size - 1] + [lines[before.size - 1]]
     }
   }
 

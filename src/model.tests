@@ -165,7 +165,7 @@ fn compare(terms: [Term], optional: [List<Term>], marked: Term?, room: Room) -> 
   }
 
   expected = best else panic("the model found no version that fits")
-  expect fit.lines == expected.lines
+  expect fit.texts() == expected.lines
   expect fit.changes.map(c => (Int(c.start), Int(c.end), c.replacement.join(" ")))
     == expected.edits.map(e => (e.start, e.end, e.short?.text() else ""))
   fit.changes.size

@@ -63,6 +63,8 @@ fn max_reply_size(request_size: Size) -> Int { reply_factor * request_size + rep
 
 // Returns the reply to a datagram, or none if it shouldn't get one.
 pub fn answer(house: Style, datagram: [u8]) -> Text? {
+  claim if result is some(sent) { sent.size <= 3 * datagram.size + 128 }
+
   if not is_meant_as_request(datagram) { return none }
   reply = json.encode(reply_to(house, datagram))
   if reply.size <= max_reply_size(min(datagram.size, max_request_size)) { return reply }
@@ -105,13 +107,12 @@ fn fit_or_rewrite(id: Id, headline: Draft, widths: Table, space: Space) -> Reply
     return :rewrite(rewrite_for(id, shortfall, headline.protected))
   }
 
+  lines = fit.texts()
   :fitted(Fitted {
     id,
-    lines: fit.lines,
-    widths: fit.lines.map(
-      line => widths.measure_text(line) else panic("a line that fits has a width")
-    ),
-    bytes: space.encoding.size_of(fit.lines.join("\n")),
+    lines,
+    widths: lines.map(line => widths.measure_text(line) else panic("a line that fits has a width")),
+    bytes: space.encoding.size_of(lines.join("\n")),
     changes: fit.changes.map(change => edit_for(change, headline)),
     protected: headline.protected,
   })

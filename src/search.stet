@@ -127,6 +127,10 @@ fn Versions.shortfall(self, headline: Draft) -> Shortfall {
 // the one that it would least like to make. Each that's left is needed, so any version that still
 // fits makes every one of them, and they can't overlap.
 pub fn choose(headline: Draft, widths: Table, space: Space) -> List<Change> fails Shortfall {
+  claim if succeeds {
+    every change in result { headline.allowed.has(change) }
+  }
+
   versions = Versions(headline, widths, space)
   if versions.any_fits(List.filled(headline.allowed.size, false)) { return [] }
 

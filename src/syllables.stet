@@ -52,10 +52,28 @@ fn Syllable.continues_with(self, next: Char) -> Bool {
 }
 
 pub fn split(text: Str) -> List<Syllable> {
+  // Nothing is lost, added or moved.
+  claim result.flat_map(syllable => syllable.chars) == text.char_list()
+  claim every syllable in result { syllable.chars.size > 0 }
+  claim every i in 1..result.size { not result[i - 1].continues_with(result[i].chars[0]) }
+
+  // The same from the reader's side, without the helpers: no vowel sign or virama is cut from its
+  // letter, and no consonant from the virama before it.
+  claim every i in 1..result.size { result[i].chars[0] is not '\u{93e}'..='\u{94d}' }
+  claim every i in 1..result.size {
+    not (result[i - 1].chars.last() == '\u{94d}' and result[i].chars[0] is 'क'..='ह')
+  }
+
+  chars = text.char_list()
   var syllables = List<Syllable>()
-  for c in text.char_list() {
+  for at, c in chars {
+    invariant syllables.flat_map(syllable => syllable.chars) == chars[..at]
+
     if syllables.last() is some(last) and last.continues_with(c) {
+      spec before = syllables
       syllables[syllables.size - 1].chars.push(c)
+      prove before == before[..before.size - 1] + [before[before.size - 1]]
+      prove syllables == before[..before.size - 1] + [syllables[before.size - 1]]
     } else {
       syllables.push(Syllable { chars: [c] })
     }
