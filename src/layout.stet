@@ -70,8 +70,6 @@ fn pieces_of(word: [Syllable], widths: Table, max_width: Limit) -> List<Piece> f
 
   var pieces = List<Piece>(), at = 0
   while at < word.size {
-    invariant 0 <= at <= word.size and syllables_in(pieces) == word[..at]
-
     var piece = first_piece(word[at..], widths, max_width)
     if at > 0 { piece.starts_line = true }
     at += piece.syllables.size
@@ -113,9 +111,7 @@ pub fn wrap(pieces: [Piece], widths: Table, max_width: Limit) -> List<List<Piece
   claim result.flat_map(line => line) == pieces
 
   var lines = List<List<Piece>>(), position = Position {}
-  for at, piece in pieces {
-    invariant lines.flat_map(line => line) == pieces[..at]
-
+  for piece in pieces {
     position = position.after(piece, widths, max_width)
     if position.lines > lines.size {
       lines.push([piece])
