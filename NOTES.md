@@ -7,6 +7,8 @@
   If an editor marks one as optional, it's kept all the same, and the reply says so.
 - **Who supplies the width table and the abbreviations?** Here the operator does, in a file, since
   the spec doesn't list them among what a request carries.
+- **Are the lists of negations and attributions right?** They're in src/essential.stet, and no
+  Marathi editor has reviewed them.
 - **Which bytes count?** Those of the lines with one line feed between each two, in the encoding
   that the request names.
 
@@ -19,3 +21,27 @@
    marked optional, and the reply lists every change.
 5. No phrase is dropped if abbreviations would do, and no change is made that isn't needed.
 6. An editor is asked for a rewrite only if no allowed changes make the headline fit.
+
+## Other rules
+- Runs of ASCII whitespace in a headline become one space. A no-break space joins its neighbors into
+  one word.
+- A headline is refused if it's blank, has a control character, or has a word that begins with a
+  vowel sign or another mark.
+- A request is refused if it has an unknown field, a limit below 1, or an essential or optional
+  phrase that isn't in the headline.
+- Phrases match however the eyelash र, ॲ or a nukta was typed, and invisible characters are ignored.
+  The words that stay keep the editor's own bytes.
+- An essential phrase matches whatever punctuation is around its words.
+- A phrase that occurs more than once is marked in each place. To protect one place of an optional
+  phrase, mark it essential together with a neighboring word.
+- Optional phrases may be in at most 100 places in all.
+- A phrase is dropped whole or not at all, and two changes that overlap are never both made.
+- A headline is never dropped whole.
+- Among abbreviations, those that save the most bytes are preferred, and then the earlier ones.
+- An abbreviation keeps the punctuation around its full form, but doesn't double a full stop.
+- An abbreviation isn't used on a display that can't show it.
+- Splitting a word that's wider than a line isn't a change, so it's preferred to abbreviating it.
+- A speaker is up to four words after the last colon or dash, unless fewer words lead up to it. The
+  word that carries the mark is essential too.
+- A joiner has no width unless the table lists it. Each width in a table is from 0 to 65,535.
+- A datagram gets no reply if it doesn't begin with `{`, or if it's one of this server's replies.

@@ -1,3 +1,108 @@
 # Headline Fitting Service
 
-A UDP server that fits Devanagari headlines into byte and width limits.
+A UDP server that fits Devanagari headlines into byte and width limits, for tickers, phone alerts
+and text messages. It tries approved abbreviations, then drops optional phrases, and otherwise asks
+for a rewrite. It never breaks a syllable or removes an essential word.
+
+## Running it
+
+    stet build
+    tmp/main --listen 127.0.0.1:7400 --style style.json
+
+It doesn't check who is asking, so listen only on a network that you trust. To try it:
+
+    python3 - <<'END'
+    import socket
+    client = socket.socket(socket.AF_INET, socket.SOCK_DGRAM)
+    client.settimeout(2)
+    client.sendto("""{"id": "t1",
+      "headline": "पुणे महानगरपालिका उद्या सकाळपासून पाणी सोडणार नाही: आयुक्त",
+      "optional": ["सकाळपासून"], "essential": ["उद्या"],
+      "display": "ticker", "max_bytes": 120, "max_width": 160, "max_lines": 2
+    }""".encode(), ("127.0.0.1", 7400))
+    print(client.recv(65535).decode())
+    END
+
+The reply is one line, which is spread out here:
+
+    {"status":"fitted","id":"t1",
+     "lines":["पुणे मनपा उद्या पाणी","सोडणार नाही: आयुक्त"],"widths":[116,128],"bytes":106,
+     "changes":[{"kind":"abbreviated","word":1,"original":"महानगरपालिका","replacement":"मनपा"},
+                {"kind":"dropped","word":3,"original":"सकाळपासून"}],
+     "protected":[]}
+
+## Requests
+A request is a JSON object in one datagram of at most 16,384 bytes. The server keeps nothing, so if
+no reply comes, send it again.
+
+| Field | Meaning |
+|-|-|
+| `id` | Up to 64 bytes of text, which the reply repeats |
+| `headline` | Up to 100 words |
+| `optional` | Phrases that may be dropped, the least missed first. Each is whole words, with their punctuation. Default: none |
+| `essential` | Words or phrases that must stay as they are. Default: none |
+| `display` | The name of a width table in the style file |
+| `max_bytes` | The limit for all the lines together, with one line feed between each two |
+| `max_width` | The limit for each line, in the width table's units |
+| `max_lines` | Default: 1 |
+| `encoding` | How bytes are counted: `utf8` (the default), or `utf16` for text messages |
+
+## Replies
+| `status` | Other fields |
+|-|-|
+| `fitted` | `lines`, their `widths`, their `bytes`, and the `changes`. A change's `word` counts from 0 in the headline that was sent |
+| `rewrite` | A `reason`. `too_long` comes with the `least_bytes` and the `least_lines` that any allowed version takes at this width. `too_wide` and `no_width` come with the `word` that can't be shown |
+| `refused` | An `error` that says what's wrong with the request |
+
+The first two also have `protected`: the optional phrases that can't be dropped because they have an
+essential word.
+
+A sender's address can be forged, so a reply is at most three times the size of its request, plus
+128 bytes. On the rare occasion that it needs more, the refusal says how far to pad the request with
+spaces.
+
+## How a headline is fitted
+- **Essential words** are those that the request marks, those that the style file lists, and the
+  negations and attributions that the server finds. It looks for the Marathi forms in
+  src/essential.stet, such as नाही, मिळेना and दावा, for the one word that names an attribution's
+  source, and for a speaker after a closing colon or dash. No list is complete, so mark a longer
+  source, or a negative word such as अपात्र, if it's inside an optional phrase.
+- **Changes.** A phrase is dropped only if abbreviations can't do the job, and only if the phrases
+  listed before it can't either. No change is made that isn't needed.
+- **Lines** break at spaces. A word that's wider than a whole line starts a new one, and is split
+  between Devanagari syllables with a hyphen. Numbers and Latin words are never split.
+
+## The style file
+style.json is a sample. Its widths are made up, so replace them with those of your fonts.
+
+- `displays` has a width table for each name. `space` and `hyphen` are those characters' widths. Each
+  key of `glyphs` lists characters, half forms, conjuncts or whole syllables that have the same
+  width, with spaces between them. A syllable is measured from its start, taking the longest listed
+  glyph each time. `other`, if it's given, is the width of any character that isn't listed.
+- `abbreviations` maps each full form to its short form. They match whole words, so list each
+  inflected form.
+- `essential` lists words and phrases that are essential in every headline.
+
+The file is read at startup, and a mistake in it stops the server with exit code 2.
+
+## What's proved, checked and tested
+**Proved**
+- Grouping text into syllables loses nothing, and never cuts a vowel sign or a virama from its
+  letter, or a consonant from the virama before it.
+- The lines have every syllable of the changed headline, whole and in order. Writing those lines out
+  as text and JSON is only tested.
+- Once a word is known to be essential, no change removes, alters or reorders it. Finding the
+  essential words is only tested.
+- Every change that's made is on the headline's list of allowed changes. Making that list from the
+  request and the style file is only tested.
+- A reply is at most three times the size of its request, plus 128 bytes.
+
+**Checked on every call**
+- The finished text is measured afresh against the byte, width and line limits. If a bug made it too
+  large, the server would log that and send nothing. The measuring itself is tested.
+
+**Only tested**
+- That abbreviations come before drops, that no change is needless, and that a rewrite is asked for
+  only when nothing fits. These are compared with a model that tries every set of changes.
+- That no syllable ends inside one of Unicode's grapheme clusters, for Devanagari text.
+- The protocol, on a simulated network, and the largest requests and many clients, on real sockets.
