@@ -94,7 +94,7 @@ The file is read at startup, and a mistake in it stops the server with exit code
 - Once a word is known to be essential, no change removes, alters or reorders it. Finding the
   essential words is only tested.
 - Every change that's made is on the headline's list of allowed changes. Making that list from the
-  request and the style file is only tested.
+  request and the style file is only tested, and so is leaving the other words alone.
 - A reply is at most three times the size of its request, plus 128 bytes.
 
 **Checked on every call**

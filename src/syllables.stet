@@ -59,9 +59,14 @@ pub fn split(text: Str) -> List<Syllable> {
 
   // The same from the reader's side, without the helpers: no vowel sign or virama is cut from its
   // letter, and no consonant from the virama before it.
-  claim every i in 1..result.size { result[i].chars[0] is not '\u{93e}'..='\u{94d}' }
   claim every i in 1..result.size {
-    not (result[i - 1].chars.last() == '\u{94d}' and result[i].chars[0] is 'क'..='ह')
+    result[i].chars[0] is not '\u{93a}'..='\u{93b}' | '\u{93e}'..='\u{94f}' | '\u{955}'..='\u{957}'
+      | '\u{962}'..='\u{963}'
+  }
+
+  claim every i in 1..result.size {
+    not (result[i - 1].chars.last() == '\u{94d}'
+      and result[i].chars[0] is 'क'..='ह' | '\u{958}'..='\u{95f}' | '\u{978}'..='\u{97f}')
   }
 
   chars = text.char_list()
