@@ -51,22 +51,43 @@ fn Syllable.continues_with(self, next: Char) -> Bool {
   is_sign(next) or (is_consonant(next) and @awaits_consonant())
 }
 
+// The claims' own list, from Unicode's chart for Devanagari. Keep it apart from `is_sign`, so that
+// one slip can't change both.
+spec fn cannot_stand_alone(c: Char) -> Bool {
+  c is '\u{900}'..='\u{902}'  // candrabindus and anusvara
+    or c == '\u{903}'                                      // visarga
+    or c == '\u{93c}'                                      // nukta
+    or c == '\u{94d}'                                      // virama
+    or c is '\u{93e}'..='\u{94c}'                          // the everyday vowel signs
+    or c is '\u{93a}' | '\u{93b}' | '\u{94e}' | '\u{94f}'  // rarer ones
+    or c is '\u{955}'..='\u{957}' | '\u{962}' | '\u{963}'
+    or c is '\u{951}'..='\u{954}'    // accents
+    or c is '\u{200c}' | '\u{200d}'  // joiners
+}
+
+// Whether `next` is a consonant that follows a virama, with at most signs and joiners between them.
+spec fn is_joined(before: [Char], next: Char) -> Bool {
+  next is 'क'..='ह' | '\u{958}'..='\u{95f}' | '\u{978}'..='\u{97f}' and any at in 0..before.size {
+    before[at] == '\u{94d}' and every i in at + 1..before.size { cannot_stand_alone(before[i]) }
+  }
+}
+
 pub fn split(text: Str) -> List<Syllable> {
   // Nothing is lost, added or moved.
   claim result.flat_map(syllable => syllable.chars) == text.char_list()
   claim every syllable in result { syllable.chars.size > 0 }
   claim every i in 1..result.size { not result[i - 1].continues_with(result[i].chars[0]) }
 
-  // The same from the reader's side, without the helpers: no vowel sign or virama is cut from its
-  // letter, and no consonant from the virama before it.
-  claim every i in 1..result.size {
-    result[i].chars[0] is not '\u{93a}'..='\u{93b}' | '\u{93e}'..='\u{94f}' | '\u{955}'..='\u{957}'
-      | '\u{962}'..='\u{963}'
-  }
+  // The same from the reader's side, without the code's helpers: no sign is cut from its letter,
+  // and no consonant from the virama that joins it.
+  claim every i in 1..result.size { not cannot_stand_alone(result[i].chars[0]) }
+  claim every i in 1..result.size { not is_joined(result[i - 1].chars, result[i].chars[0]) }
 
-  claim every i in 1..result.size {
-    not (result[i - 1].chars.last() == '\u{94d}'
-      and result[i].chars[0] is 'क'..='ह' | '\u{958}'..='\u{95f}' | '\u{978}'..='\u{97f}')
+  // Nor are syllables run together: a letter is only added to one that has a virama.
+  claim every syllable in result {
+    every at in 1..syllable.chars.size {
+      is_sign(syllable.chars[at]) or syllable.chars[..at].has('\u{94d}')
+    }
   }
 
   chars = text.char_list()

@@ -15,6 +15,13 @@ test "both spellings of Marathi's eyelash र and of ॲ are one syllable" {
   expect dotted("अ\u{200d}\u{0945}प") == "अ\u{200d}\u{0945}·प"
 }
 
+test "a nukta or a candrabindu stays on its letter, and doesn't undo a virama" {
+  expect dotted("ज\u{93c}रा") == "ज\u{93c}·रा"
+  expect dotted("हँस") == "हँ·स"
+  expect dotted("सुर\u{93c}\u{94d}या") == "सु·र\u{93c}\u{94d}या"
+  expect dotted("सुर\u{94d}\u{93c}या") == "सु·र\u{94d}\u{93c}या"
+}
+
 test "a visible virama still joins a consonant, but nothing else" {
   expect dotted("उद्\u{200c}घाटन") == "उ·द्\u{200c}घा·ट·न"
   expect dotted("अर्थात्,") == "अ·र्था·त्·,"
