@@ -31,7 +31,9 @@
   phrase that isn't in the headline.
 - Phrases match however the eyelash र, ॲ or a nukta was typed, and invisible characters are ignored.
   The words that stay keep the editor's own bytes.
-- An essential phrase matches whatever punctuation is around its words.
+- An essential phrase is matched by its runs of letters or of digits, whatever punctuation, symbol
+  or no-break space is on them or joins them. All of a word that has one of those runs is essential,
+  as शक्यता,शाळा is for शक्यता. An inflected form, such as शक्यतेने, doesn't match.
 - A phrase that occurs more than once is marked in each place. To protect one place of an optional
   phrase, mark it essential together with a neighboring word.
 - Optional phrases may be in at most 100 places in all.

@@ -29,24 +29,45 @@ fn require_found(places: [Size], name: Str) fails Mistake {
   }
 }
 
-// An essential phrase is found whatever punctuation it has.
-fn mark_essentials(texts: [Text], marks: [Text], house: Style) -> List<Word> fails Mistake {
-  bare = texts.map(text => words.bare_spelling(text))
-  var phrases = copy house.essential
+// A headline's runs, each with the position of the word that it's in.
+data Runs { texts: List<Text>, positions: List<Size> }
+
+fn Runs.new(headline: [Text]) -> Runs {
+  var texts = List<Text>(), positions = List<Size>()
+  for position, word in headline {
+    texts.append(words.runs_of(word))
+    positions.grow_to(texts.size, position)
+  }
+
+  Runs { texts, positions }
+}
+
+fn parse_marks(marks: [Text], runs: Runs) -> List<List<Text>> fails Mistake {
+  var phrases = List<List<Text>>()
   for index, mark in marks {
-    phrase = parse(mark, "essential[{index}]").map(text => words.bare_spelling(text))
-    require_found(words.places_of(phrase, bare), "essential[{index}]")
+    name = "essential[{index}]"
+    phrase = words.parse_runs(mark) catch fault { fail Mistake { message: "{name} {fault}" } }
+    require_found(words.places_of(phrase, runs.texts), name)
     phrases.push(phrase)
   }
 
-  var is_essential = essential.find(texts)
-  for phrase in phrases {
-    for start in words.places_of(phrase, bare) {
-      for at in start..start + phrase.size { is_essential[at] = true }
-    }
-  }
+  phrases
+}
 
+// An essential phrase is found by its runs, whatever punctuation is around them or joins them to a
+// neighbor.
+fn mark_essentials(texts: [Text], marks: [Text], house: Style) -> List<Word> fails Mistake {
+  runs = Runs(texts)
+  phrases = house.essential + parse_marks(marks, runs)
+  var is_essential = essential.find(texts)
+  for phrase in phrases { mark_phrase(edit is_essential, phrase, runs) }
   List.filled_by(texts.size, at => Word { text: texts[at], is_essential: is_essential[at] })
+}
+
+fn mark_phrase(edit is_essential: [Bool], phrase: [Text], runs: Runs) {
+  for start in words.places_of(phrase, runs.texts) {
+    for at in start..start + phrase.size { is_essential[runs.positions[at]] = true }
+  }
 }
 
 // An optional phrase has to match with its punctuation, so that a question mark or a closing quote

@@ -27,6 +27,24 @@ test "a phrase with an essential word can't be dropped" {
   expect draft("शाळा संभाव्य बंद", optional: ["संभाव्य"]).protected == ["संभाव्य"]
 }
 
+test "an essential word is found where it's joined to a neighbor" {
+  joint = each(",", "\u{a0}", "-", "/", "|")
+  joined = each("संभाव्य{joint}शाळा", "शाळा{joint}संभाव्य", "आज{joint}शाळा", "शाळा{joint}आज{joint}५")
+  expect draft("आज {joined} बंद", optional: [joined], marks: ["आज"]).protected == [joined]
+}
+
+test "an essential phrase is found however its words are joined" {
+  mark = each("मोठा भाऊ", "मोठा\u{a0}भाऊ", "मोठा-भाऊ")
+  written = each("मोठा भाऊ", "मोठा\u{a0}भाऊ", "तो,मोठा भाऊ,ती")
+  marked = draft("मोठा {written} भाऊ", marks: [mark]).words.filter(word => word.is_essential)
+  expect marked.map(word => word.text).join(" ") == written
+}
+
+test "a mark can have a word with no letters" {
+  marked = draft("आज / उद्या 😀 बंद 🙂", marks: ["/ उद्या", "😀"]).words
+  expect marked.map(word => word.is_essential) == [false, true, true, true, false, false]
+}
+
 test "a protected phrase is listed once" {
   expect draft("नको नको", optional: ["नको"]).protected == ["नको"]
 }

@@ -2,9 +2,7 @@
 //
 // It errs toward finding too many. A word that's kept needlessly costs at most a rewrite, but a
 // lost "not" reverses the news.
-import unicode
-import ./syllables
-import ./words
+import ./words { runs_of }
 
 // In these lists, * stands for any letters, since Marathi joins endings to its words.
 // U+0947 is the vowel sign of मिळेना.
@@ -43,14 +41,6 @@ fn matches(run: Str, pattern: Str) -> Bool {
 }
 
 fn is_listed(run: Str, list: Str) -> Bool { list.words().any(pattern => matches(run, pattern)) }
-
-// A word's runs of letters, so that punctuation can't hide one, as in नाही,मंत्री.
-fn runs_of(word: Str) -> List<Text> {
-  spelled = words.spelling(word)
-  unicode
-    .split_where(spelled, c => not unicode.is_letter(c) and not syllables.is_sign(c))
-    .map(run => copy run)
-}
 
 fn has_listed(word: Str, list: Str) -> Bool { runs_of(word).any(run => is_listed(run, list)) }
 

@@ -66,6 +66,17 @@ test "a reply lists its changes, and the optional phrases that had to stay" {
   })
 }
 
+test "a house essential word stays, though a comma joins it to its neighbor" {
+  with_server(() => {
+    expect ask(
+      `{"id":"a","headline":"पावसाची शक्यता,शाळा बंद","optional":["शक्यता,शाळा"],`
+        + `"display":"ticker","max_bytes":62,"max_width":999}`
+    )
+      == `{"status":"rewrite","id":"a","reason":"too_long","least_bytes":63,"least_lines":1,`
+        + `"protected":["शक्यता,शाळा"]}`
+  })
+}
+
 test "a rewrite names a word that the display can't show" {
   with_server(() => {
     expect ask(request("आज IPL", 99))

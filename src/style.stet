@@ -13,7 +13,7 @@ pub data File is Json {
 pub type Style {
   pub readonly displays: Map<Text, widths.Table>,
   pub readonly abbreviations: Abbreviations,
-  pub readonly essential: List<List<Text>>,  // each phrase's words, in their bare spellings
+  pub readonly essential: List<List<Text>>,  // each phrase's runs
 }
 
 pub data Mistake { message: Text }
@@ -35,8 +35,8 @@ pub fn Style.new(file: File) -> Style fails Mistake {
 
   var essential = List<List<Text>>()
   for index, phrase in file.essential {
-    texts = words.parse(phrase) catch e { fail Mistake { message: "essential[{index}] {e}" } }
-    essential.push(texts.map(text => words.bare_spelling(text)))
+    runs = words.parse_runs(phrase) catch e { fail Mistake { message: "essential[{index}] {e}" } }
+    essential.push(runs)
   }
 
   Style { displays, abbreviations, essential }

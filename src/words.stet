@@ -63,6 +63,35 @@ pub fn punctuated(text: Str) -> Punctuated {
 
 pub fn bare_spelling(text: Str) -> Text { punctuated(spelling(text)).bare }
 
+type Kind = letter | digit | other
+
+fn kind_of(c: Char) -> Kind {
+  if unicode.is_letter(c) or syllables.is_sign(c) { return :letter }
+  if unicode.is_digit(c) { :digit } else { :other }
+}
+
+// Spells a word's runs of letters or of digits, so that punctuation or a no-break space can't hide
+// one, as in नाही,मंत्री. A word with none, such as a dash or an emoji, counts as one run.
+pub fn runs_of(word: Str) -> List<Text> {
+  var runs = List<Text>(), previous = Kind.other
+  for c in spelling(word).chars {
+    kind = kind_of(c)
+    if kind != :other {
+      if kind != previous { runs.push("") }
+      runs[runs.size - 1].push_char(c)
+    }
+
+    previous = kind
+  }
+
+  if runs.is_empty() { [bare_spelling(word)] } else { runs }
+}
+
+// Reads an essential phrase as the runs of all its words.
+pub fn parse_runs(text: Str) -> List<Text> fails Fault {
+  parse(text).flat_map(word => runs_of(word))
+}
+
 // Returns each position at which the phrase's words stand together in the headline.
 pub fn places_of(phrase: [Text], headline: [Text]) -> List<Size> {
   var places = List<Size>()

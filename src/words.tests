@@ -25,6 +25,18 @@ test "only the punctuation at a text's ends is set apart" {
   expect bare_spelling("₹५।") == "₹५"
 }
 
+test "a word's runs are its letters or its digits, whatever joins them" {
+  joint = each(",", "\u{a0}", "\u{202f}", "-", "/", "|", "।", "…", "’+‘", "😀")
+  expect runs_of("‘शक्यता{joint}शाळा?") == ["शक्यता", "शाळा"]
+  expect runs_of("₹५०कोटी{joint}IPL18") == ["५०", "कोटी", "IPL", "18"]
+}
+
+test "a sign or a joiner doesn't end a run, and a word with no letters is one run" {
+  expect runs_of("दुःखांच्\u{200d}या") == ["दुःखांच्या"]
+  expect runs_of("(😀)") == ["😀"]
+  expect runs_of("–") == [""]
+}
+
 test "a phrase is found as whole words, wherever it stands" {
   headline = parse("आज आजही नाही आज")
   expect places_of(parse("आज"), headline) == [0, 3]
