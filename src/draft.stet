@@ -1,6 +1,7 @@
 // A headline with its essential words marked, and the changes that are allowed to it.
 import ./changes { Change, Word }
 import ./essential
+import ./named { Runs, protects, runs_by_word }
 import ./style { Style }
 import ./words
 
@@ -29,20 +30,11 @@ fn require_found(places: [Size], name: Str) fails Mistake {
   }
 }
 
-// A headline's runs, each with the position of the word that it's in.
-data Runs { texts: List<Text>, positions: List<Size> }
-
-fn Runs.new(headline: [Text]) -> Runs {
-  var texts = List<Text>(), positions = List<Size>()
-  for position, word in headline {
-    texts.append(words.runs_of(word))
-    positions.grow_to(texts.size, position)
+fn parse_marks(marks: [Text], runs: Runs) -> List<List<Text>> fails Mistake {
+  claim if succeeds {
+    every mark in marks { words.parse_runs(mark) returns phrase and result.has(phrase) }
   }
 
-  Runs { texts, positions }
-}
-
-fn parse_marks(marks: [Text], runs: Runs) -> List<List<Text>> fails Mistake {
   var phrases = List<List<Text>>()
   for index, mark in marks {
     name = "essential[{index}]"
@@ -54,20 +46,36 @@ fn parse_marks(marks: [Text], runs: Runs) -> List<List<Text>> fails Mistake {
   phrases
 }
 
-// An essential phrase is found by its runs, whatever punctuation is around them or joins them to a
-// neighbor.
 fn mark_essentials(texts: [Text], marks: [Text], house: Style) -> List<Word> fails Mistake {
-  runs = Runs(texts)
+  claim if succeeds { result.map(word => word.text) == texts }
+  claim if succeeds {
+    every phrase in house.essential { protects(result, runs_by_word(texts), phrase) }
+  }
+
+  claim if succeeds {
+    every mark in marks {
+      words.parse_runs(mark) returns phrase and protects(result, runs_by_word(texts), phrase)
+    }
+  }
+
+  claim if succeeds {
+    every at, word in result {
+      if essential.find(texts)[at] { word.is_essential }
+    }
+  }
+
+  runs = Runs(runs_by_word(texts))
   phrases = house.essential + parse_marks(marks, runs)
   var is_essential = essential.find(texts)
-  for phrase in phrases { mark_phrase(edit is_essential, phrase, runs) }
-  List.filled_by(texts.size, at => Word { text: texts[at], is_essential: is_essential[at] })
-}
+  spec found = is_essential
+  for index, phrase in phrases {
+    invariant named.keeps_marks(found, is_essential)
+    invariant every done in phrases[..index] { runs.has_marked(is_essential, done) }
 
-fn mark_phrase(edit is_essential: [Bool], phrase: [Text], runs: Runs) {
-  for start in words.places_of(phrase, runs.texts) {
-    for at in start..start + phrase.size { is_essential[runs.positions[at]] = true }
+    runs.mark(phrase, edit is_essential)
   }
+
+  List.filled_by(texts.size, at => Word { text: texts[at], is_essential: is_essential[at] })
 }
 
 // An optional phrase has to match with its punctuation, so that a question mark or a closing quote
@@ -92,6 +100,10 @@ fn find_drops(texts: [Text], optional: [Text]) -> List<Change> fails Mistake {
 }
 
 pub fn Draft.new(sent: Submission, house: Style) -> Draft fails Mistake {
+  claim if succeeds {
+    result.words == mark_essentials(words.parse(sent.headline), sent.essential, house)
+  }
+
   texts = parse(sent.headline, "the headline")
   headline = mark_essentials(texts, sent.essential, house)
   drops = find_drops(texts, sent.optional)

@@ -70,6 +70,8 @@ fn start_of_speaker(headline: [Text]) -> Size? {
 
 // Returns whether each word is a negation or part of an attribution.
 pub fn find(headline: [Text]) -> List<Bool> {
+  claim result.size == headline.size
+
   var found = headline.map(word => is_negation(word) or has_listed(word, hedges))
   for at, word in headline {
     if has_listed(word, attributions) {

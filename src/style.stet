@@ -19,6 +19,10 @@ pub type Style {
 pub data Mistake { message: Text }
 
 pub fn Style.new(file: File) -> Style fails Mistake {
+  claim if succeeds {
+    every phrase in file.essential { result.essential.has(words.parse_runs(phrase)) }
+  }
+
   var displays = Map<Text, widths.Table>()
   for name, listing in file.displays {
     displays[name] = widths.Table(listing) catch e {

@@ -92,8 +92,17 @@ pub fn parse_runs(text: Str) -> List<Text> fails Fault {
   parse(text).flat_map(word => runs_of(word))
 }
 
+pub spec fn stands_at(phrase: [Text], headline: [Text], start: Int) -> Bool {
+  0 <= start <= headline.size - phrase.size and headline[start..start + phrase.size] == phrase
+}
+
 // Returns each position at which the phrase's words stand together in the headline.
 pub fn places_of(phrase: [Text], headline: [Text]) -> List<Size> {
+  claim every start in result { stands_at(phrase, headline, start) }
+  claim every start in 0..headline.size {
+    if stands_at(phrase, headline, start) { result.has(start) }
+  }
+
   var places = List<Size>()
   for start in 0..headline.size {
     if start + phrase.size <= headline.size and headline[start..start + phrase.size] == phrase {

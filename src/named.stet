@@ -1,0 +1,93 @@
+// Finds the words that a request or the house style names as essential. A phrase is found by its
+// runs, whatever punctuation is around them or joins them to a neighbor.
+import ./changes { Word }
+import ./words
+
+pub fn runs_by_word(texts: [Text]) -> List<List<Text>> { texts.map(text => words.runs_of(text)) }
+
+// A headline's runs, each with the position of the word that it's in.
+pub type Runs { pub readonly texts: List<Text>, positions: List<Size> }
+
+// Where a word's runs begin among all of the headline's.
+spec fn first_run(by_word: [List<Text>], position: Int) -> Int {
+  by_word.first_items(position).flat_map(runs => runs).size
+}
+
+spec fn Runs.are_of(self, by_word: [List<Text>]) -> Bool {
+  @texts == by_word.flat_map(runs => runs)
+    and @positions.size == @texts.size
+    and every position in 0..by_word.size {
+      every at in first_run(by_word, position)..first_run(by_word, position + 1) {
+        @positions.get(at) == position
+      }
+    }
+}
+
+pub fn Runs.new(by_word: [List<Text>]) -> Runs {
+  claim result.are_of(by_word)
+
+  var texts = List<Text>(), positions = List<Size>()
+  for position, runs in by_word {
+    invariant texts == by_word[..position].flat_map(each => each) and positions.size == texts.size
+    invariant every done in 0..position {
+      every at in first_run(by_word, done)..first_run(by_word, done + 1) {
+        positions.get(at) == done
+      }
+    }
+
+    texts.extend(runs)
+    positions.grow_to(texts.size, position)
+  }
+
+  Runs { texts, positions }
+}
+
+// Whether, wherever the phrase stands, each word that has one of its runs is essential.
+pub spec fn protects(headline: [Word], by_word: [List<Text>], phrase: [Text]) -> Bool {
+  all_runs = by_word.flat_map(runs => runs)
+  every start in 0..all_runs.size {
+    if words.stands_at(phrase, all_runs, start) {
+      every position, word in headline {
+        every at in first_run(by_word, position)..first_run(by_word, position + 1) {
+          if start <= at < start + phrase.size { word.is_essential }
+        }
+      }
+    }
+  }
+}
+
+// Whether the words that have the runs from `start` up to `end` are all marked.
+spec fn Runs.are_marked(self, is_essential: [Bool], start: Int, end: Int) -> Bool {
+  every at in start..end {
+    @positions.get(at) is some(position) and is_essential.get(position) == true
+  }
+}
+
+pub spec fn Runs.has_marked(self, is_essential: [Bool], phrase: [Text]) -> Bool {
+  every start in 0..@texts.size {
+    if words.stands_at(phrase, @texts, start) {
+      @are_marked(is_essential, start, start + phrase.size)
+    }
+  }
+}
+
+pub spec fn keeps_marks(before: [Bool], after: [Bool]) -> Bool {
+  before.size == after.size and every at in 0..before.size { after[at] or not before[at] }
+}
+
+pub fn Runs.mark(self, phrase: [Text], edit is_essential: [Bool]) {
+  claim keeps_marks(old is_essential, is_essential) and @has_marked(is_essential, phrase)
+
+  places = words.places_of(phrase, @texts)
+  for index, start in places {
+    invariant keeps_marks(old is_essential, is_essential)
+    invariant every done in places[..index] { @are_marked(is_essential, done, done + phrase.size) }
+
+    spec before = is_essential
+    for at in start..start + phrase.size {
+      invariant keeps_marks(before, is_essential) and @are_marked(is_essential, start, at)
+
+      is_essential[@positions[at]] = true
+    }
+  }
+}
