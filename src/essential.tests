@@ -8,29 +8,51 @@ fn found_in(text: Str) -> Text {
   kept.join(" ")
 }
 
-test "a negation is found in each of its forms" {
-  negation = each(
-    "नाही",
-    "नाहीत",
-    "नाहीच",
-    "न",
-    "नको",
-    "नका",
-    "नये",
-    "नव्हते",
-    "नव्हे",
-    "नसल्याने",
-    "नसून",
-    "मिळेना",
-    "दिसेना",
-    "होईना",
-    "विनापरवाना",
-    "परवानगीशिवाय",
-    "नकार",
-    "नाकारली",
-    "फेटाळला",
+// Real words for every entry of the lists. They're written out, so that a lost entry fails a test.
+const negation_examples: Str = """
+  न ना नच नाही नाहीत नाहीच होणारनाही नहीं नव्हते नव्हे नको नकोच नका नये नयेत नाय
+  नसताना नसल्याने नसणार नसेल नसून नसावा नसो नसोत नसशील
+  मिळेना दिसेना मिळेनाच मिळेनात दिसेनासा दिसेनाशी होईना होईनाच होईनात
+  विनापरवाना पाण्याविना चर्चेविनाच बिनाशर्त बिगरशेती परवानगीशिवाय चर्चेशिवायच
+  नकार नकारघंटा नाकारली नामंजूर अमान्य इन्कार इन्कारानंतर खंडन खंडनानंतर फेटाळला
+  """
+
+const attribution_examples: Str = """
+  म्हणाले म्हणतात म्हणणे म्हणे म्हटले सांगितले सांगतात सांगण्यावरून सर्वेक्षणानुसार मते मत
+  दावा दावे दाव्याने आरोप आरोपानंतर माहिती वृत्त अहवाल अहवालात वक्तव्य वक्तव्यावर विधान प्रतिक्रिया
+  इशारा अंदाज संशय टीका खुलासा स्पष्टीकरण कबुली ग्वाही आश्वासन घोषणा
+  """
+
+const hedge_examples: Str = "कथित कथितरीत्या तथाकथित सूत्र सूत्रांकडून"
+const lookalike_examples: Str = "सेना शिवसेना वायुसेना नौसेना विनायक विनायकराव"
+
+test "a negation or a hedge is found in each of its forms" {
+  for word in each(negation_examples, hedge_examples).words() {
+    expect found_in("पाणी {word} आज") == word
+  }
+}
+
+test "an attribution is found in each of its forms" {
+  for word in attribution_examples.words() {
+    expect found_in("पाऊस पोलीस {word} आज") == "पोलीस {word}"
+  }
+}
+
+test "a name that's listed as a lookalike isn't a negation" {
+  expect found_in(lookalike_examples) == ""
+}
+
+test "every entry of a list has an example that no other entry matches" {
+  (list, examples) = each(
+    (negations, negation_examples),
+    (attributions, attribution_examples),
+    (hedges, hedge_examples),
+    (lookalikes, lookalike_examples),
   )
-  expect found_in("पाणी {negation} आज") == negation
+
+  matched =
+    examples.words().map(word => list.words().filter(entry => matches(word, entry)).join(" "))
+  for entry in list.words() { expect matched.has(entry) }
 }
 
 test "punctuation and invisible characters don't hide a negation" {
