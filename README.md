@@ -64,9 +64,11 @@ spaces.
 ## How a headline is fitted
 - **Essential words** are those that the request marks, those that the style file lists, and the
   negations and attributions that the server finds. It looks for the Marathi forms in
-  src/essential.stet, such as नाही, मिळेना and दावा, for the one word that names an attribution's
-  source, and for a speaker after a closing colon or dash. No list is complete, so mark a longer
-  source, or a negative word such as अपात्र, if it's inside an optional phrase.
+  src/essential.stet, such as नाही, मिळेना and दावा, for a speaker after a closing colon or dash,
+  and for the last word of an attribution's source. It knows a source by its ending, as in
+  राऊत यांचा मोठा दावा, or by its place, as in पवार म्हणाले. No list is complete, so mark the rest of
+  a name, a source with no ending that stands apart from its verb, or a negative word such as
+  अपात्र, if it's inside an optional phrase.
 - **Changes.** A phrase is dropped only if abbreviations can't do the job, and only if the phrases
   listed before it can't either. No change is made that isn't needed.
 - **Lines** break at spaces. A word that's wider than a whole line starts a new one, and is split

@@ -17,7 +17,7 @@ const negations: Str = """
 // Common names that only look like negations.
 const lookalikes: Str = "सेना शिवसेना वायुसेना नौसेना विनायक*"
 
-// Each of these follows its source, as in पोलिसांचा दावा.
+// Each of these has a source, as in पोलिसांचा दावा.
 const attributions: Str = """
   म्हणाल* म्हणत* म्हणण* म्हणे म्हटल* सांगितल* सांगत* सांगण* *नुसार मते मत
   दावा दावे दाव्या* आरोप आरोपा* माहिती वृत्त अहवाल* वक्तव्य* विधान प्रतिक्रिया
@@ -26,6 +26,26 @@ const attributions: Str = """
 
 // These name no source, or are the source.
 const hedges: Str = "कथित* तथाकथित सूत्र*"
+
+// The endings of whoever claims something, as in पोलिसांचा दावा or पोलिसांनी सांगितले.
+const owner_endings: Str = "*चा *ची *चे *चं *च्या"
+const agent_endings: Str = "*ने *नी *नं *कडून"
+
+// The endings of where, when or how it's said, or to or about whom, as in पवार पुण्यात म्हणाले. Some
+// names end this way too, such as थोरात. U+093E is the vowel sign of पुण्यात.
+const circumstance_endings: Str = """
+  *\u{093e}त *\u{0940}त *\u{0947}त *ईत *मध्ये *वर *ला *ना *शी *बाबत *बद्दल *वेळी *पणे
+  """
+
+// These stand between a source and its attribution, and are never the source. गंभीर isn't here,
+// since it's also a name.
+const modifiers: Str = """
+  मोठा मोठी मोठे मोठं नवा नवी नवे नवं खळबळजनक धक्कादायक जोरदार थेट स्पष्ट स्पष्टच सूचक
+  असा अशी असे असं आज काल पुन्हा काय
+  """
+
+// One of these follows a name, and takes its ending, as in पवार यांचा दावा.
+const honorifics: Str = "यां* ह्यां*"
 
 // The most words that are taken for a speaker's name after a closing colon or dash.
 const max_speaker_words = 4
@@ -42,15 +62,68 @@ fn matches(run: Str, pattern: Str) -> Bool {
 
 fn is_listed(run: Str, list: Str) -> Bool { list.words().any(pattern => matches(run, pattern)) }
 
-fn has_listed(word: Str, list: Str) -> Bool { runs_of(word).any(run => is_listed(run, list)) }
+fn has_listed(runs: [Text], list: Str) -> Bool { runs.any(run => is_listed(run, list)) }
 
-fn is_negation(word: Str) -> Bool {
-  runs_of(word).any(run => is_listed(run, negations) and not is_listed(run, lookalikes))
+fn is_negation(runs: [Text]) -> Bool {
+  runs.any(run => is_listed(run, negations) and not is_listed(run, lookalikes))
 }
 
-// The source is the word before an attribution, or before an honorific, as in पवार यांचा दावा.
-fn start_of_source(headline: [Text], attribution: Size) -> Size {
-  headline[..attribution].find_last_where(word => not has_listed(word, "यां*")) else 0
+type Role = owner | agent | circumstance | modifier | unknown
+
+// What a word's form says about whether it names a source.
+data Clue { role: Role, is_honorific: Bool, ends_clause: Bool }
+
+fn role_of(runs: [Text]) -> Role {
+  if runs.all(run => is_listed(run, modifiers)) { return :modifier }
+  if has_listed(runs, agent_endings) { return :agent }
+  if has_listed(runs, owner_endings) { return :owner }
+  if has_listed(runs, circumstance_endings) { :circumstance } else { :unknown }
+}
+
+fn clues_in(headline: [Text]) -> List<Clue> {
+  headline.map(word => {
+    runs = runs_of(word)
+    Clue {
+      role: role_of(runs),
+      is_honorific: has_listed(runs, honorifics),
+      ends_clause: [",", ";", ":", "?", "!", "।"].any(mark => word.ends_with(mark)),
+    }
+  })
+}
+
+// Finds the nearest word that could be a name, and each one in the clause that has a source's
+// ending, since in विभागाचा पावसाचा इशारा the nearest isn't the source. A comma may only be part of
+// a list, so the search goes past it until it has seen such an ending.
+fn source_before(clues: [Clue], attribution: Size) -> List<Size> {
+  var source = List<Size>(), wants_name = true, has_seen_ending = false
+  for at in reverse 0..attribution {
+    clue = clues[at]
+    if clue.ends_clause and has_seen_ending and not wants_name { break }
+    if clue.role == :modifier { continue }
+
+    has_ending = clue.role is :owner | :agent
+    if has_ending { has_seen_ending = true }
+    if has_ending or wants_name {
+      source.push(at)
+      wants_name = clue.is_honorific or clue.role == :circumstance
+    }
+  }
+
+  source
+}
+
+// Finds a source that comes later in the clause, as in असा दावा राऊत यांनी केला.
+fn source_after(clues: [Clue], attribution: Size) -> List<Size> {
+  var source = List<Size>()
+  for at in attribution + 1..clues.size {
+    if clues[at - 1].ends_clause { break }
+    if clues[at].role == :agent {
+      if clues[at].is_honorific { source.push(at - 1) }
+      source.push(at)
+    }
+  }
+
+  source
 }
 
 fn introduces_speaker(word: Str) -> Bool {
@@ -72,10 +145,14 @@ fn start_of_speaker(headline: [Text]) -> Size? {
 pub fn find(headline: [Text]) -> List<Bool> {
   claim result.size == headline.size
 
-  var found = headline.map(word => is_negation(word) or has_listed(word, hedges))
-  for at, word in headline {
-    if has_listed(word, attributions) {
-      for i in start_of_source(headline, at)..=at { found[i] = true }
+  runs = headline.map(word => runs_of(word))
+  var found = runs.map(word => is_negation(word) or has_listed(word, hedges))
+  is_attribution = runs.map(word => has_listed(word, attributions))
+  if is_attribution.has(true) {
+    clues = clues_in(headline)
+    for at in 0..headline.size {
+      if not is_attribution[at] { continue }
+      for i in source_before(clues, at) + [at] + source_after(clues, at) { found[i] = true }
     }
   }
 

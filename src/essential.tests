@@ -25,6 +25,17 @@ const attribution_examples: Str = """
 
 const hedge_examples: Str = "कथित कथितरीत्या तथाकथित सूत्र सूत्रांकडून"
 const lookalike_examples: Str = "सेना शिवसेना वायुसेना नौसेना विनायक विनायकराव"
+const owner_examples: Str = "सरकारचा सरकारची सरकारचे सरकारचं सरकारच्या"
+const agent_examples: Str = "सरकारने मंत्र्यांनी सरकारनं सरकारकडून"
+const circumstance_examples: Str = """
+  पुण्यात दिल्लीत सभेत मुंबईत नाशिकमध्ये निकालावर सरकारला बोलताना पत्रकारांशी युतीबाबत युतीबद्दल
+  यावेळी ठामपणे
+  """
+
+const modifier_examples: Str = """
+  मोठा मोठी मोठे मोठं नवा नवी नवे नवं खळबळजनक धक्कादायक जोरदार थेट स्पष्ट स्पष्टच सूचक
+  असा अशी असे असं आज काल पुन्हा काय
+  """
 
 test "a negation or a hedge is found in each of its forms" {
   for word in each(negation_examples, hedge_examples).words() {
@@ -48,6 +59,10 @@ test "every entry of a list has an example that no other entry matches" {
     (attributions, attribution_examples),
     (hedges, hedge_examples),
     (lookalikes, lookalike_examples),
+    (owner_endings, owner_examples),
+    (agent_endings, agent_examples),
+    (circumstance_endings, circumstance_examples),
+    (modifiers, modifier_examples),
   )
 
   matched =
@@ -70,6 +85,48 @@ test "an attribution is found with its source" {
   expect found_in("सरकार पडणार, राऊत यांचा दावा") == "राऊत यांचा दावा"
   expect found_in("अहवालानुसार महागाई वाढली") == "अहवालानुसार"
   expect found_in("मोठा कथित घोटाळा उघड") == "कथित"
+}
+
+test "a source is found past an adjective, which is kept too unless it's a known one" {
+  expect found_in("सरकार पडणार, संजय राऊत यांचा मोठा दावा") == "राऊत यांचा दावा"
+  expect found_in("संजय राऊत ह्यांचा अत्यंत सनसनाटी दावा") == "राऊत ह्यांचा सनसनाटी दावा"
+  expect found_in("राऊतांचा अजब, सनसनाटी दावा") == "राऊतांचा सनसनाटी दावा"
+  expect found_in("मुंबई पोलिसांची महत्त्वाची माहिती") == "पोलिसांची महत्त्वाची माहिती"
+  expect found_in("मोठी घोषणा") == "घोषणा"
+}
+
+test "a source is found past what it speaks of, or where" {
+  expect found_in("हवामान विभागाचा मुसळधार पावसाचा इशारा") == "विभागाचा पावसाचा इशारा"
+  expect found_in("राऊत यांची नरेंद्र मोदी यांच्यावर टीका") == "राऊत यांची मोदी यांच्यावर टीका"
+  expect found_in("राऊतांचा शिंदे, मोदी, शहांवर आरोप") == "राऊतांचा मोदी, शहांवर आरोप"
+  for word in circumstance_examples.words() {
+    expect found_in("अजित पवार {word} म्हणाले") == "पवार {word} म्हणाले"
+  }
+}
+
+test "a known modifier isn't taken for the source, but a name that's also an adjective is" {
+  for word in modifier_examples.words() {
+    expect found_in("अजित पवार {word} म्हणाले") == "पवार म्हणाले"
+  }
+
+  expect found_in("गौतम गंभीर म्हणाला") == "गंभीर म्हणाला"
+  expect found_in("अजित पवार\u{a0}आज म्हणाले") == "पवार\u{a0}आज म्हणाले"
+}
+
+test "a source is found by each of its endings" {
+  for word in each(owner_examples, agent_examples).words() {
+    expect found_in("राज्य {word} अत्यंत अजब दावा") == "{word} अजब दावा"
+  }
+}
+
+test "a source is found after its attribution" {
+  expect found_in("असा दावा संजय राऊत यांनी केला") == "दावा राऊत यांनी"
+  expect found_in("अशी माहिती मुंबई पोलिसांनी दिली") == "माहिती पोलिसांनी"
+}
+
+test "the search for a source stays in the clause that has one" {
+  mark = each(",", ";", ":", "?", "!", "।")
+  expect found_in("पावसाचा जोर{mark} विभागाचा इशारा, पालिकेने शाळा सोडल्या") == "विभागाचा इशारा,"
 }
 
 test "a speaker after a closing colon or dash is found, and a dateline isn't taken for one" {

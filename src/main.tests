@@ -77,6 +77,20 @@ test "a house essential word stays, though a comma joins it to its neighbor" {
   })
 }
 
+test "an attribution loses its adjective, and never its source" {
+  with_server(() => {
+    with_bytes = `{"id":"a","headline":"सरकार पडणार, संजय राऊत यांचा मोठा दावा",`
+      + `"optional":["मोठा","संजय राऊत यांचा"],"display":"phone","max_width":999,"max_bytes":`
+    expect ask(with_bytes + "99}")
+      == `{"status":"fitted","id":"a","lines":["सरकार पडणार, संजय राऊत यांचा दावा"],"widths":[49],`
+        + `"bytes":87,"changes":[{"kind":"dropped","word":5,"original":"मोठा"}],`
+        + `"protected":["संजय राऊत यांचा"]}`
+    expect ask(with_bytes + "86}")
+      == `{"status":"rewrite","id":"a","reason":"too_long","least_bytes":87,"least_lines":1,`
+        + `"protected":["संजय राऊत यांचा"]}`
+  })
+}
+
 test "a rewrite names a word that the display can't show" {
   with_server(() => {
     expect ask(request("आज IPL", 99))
