@@ -91,12 +91,45 @@ fn clues_in(headline: [Text]) -> List<Clue> {
   })
 }
 
+spec fn Clue.has_ending(self) -> Bool { @role == :owner or @role == :agent }
+
+// Whether a word has a source's ending, and is in the attribution's clause or else is the nearest.
+spec fn is_marked_source(clues: [Clue], at: Int, attribution: Int) -> Bool {
+  if not (0 <= at < attribution < clues.size and clues[at].has_ending()) { return false }
+  is_in_clause = every i in at..attribution { not clues[i].ends_clause }
+  is_nearest = every i in at + 1..attribution { not clues[i].has_ending() }
+  is_in_clause or is_nearest
+}
+
+// The words that a reader needs, to tell who is speaking: one with a source's ending, however many
+// adjectives follow it, the name before its honorific, and a name with only modifiers after it.
+spec fn names_source(clues: [Clue], at: Int, attribution: Int) -> Bool {
+  if not (0 <= at < attribution < clues.size) or clues[at].role == :modifier { return false }
+  is_marked_source(clues, at, attribution)
+    or (is_marked_source(clues, at + 1, attribution) and clues[at + 1].is_honorific)
+    or every i in at + 1..attribution { clues[i].role == :modifier }
+}
+
 // Finds the nearest word that could be a name, and each one in the clause that has a source's
 // ending, since in विभागाचा पावसाचा इशारा the nearest isn't the source. A comma may only be part of
 // a list, so the search goes past it until it has seen such an ending.
 fn source_before(clues: [Clue], attribution: Size) -> List<Size> {
+  require attribution < clues.size
+  claim every at in 0..attribution {
+    if names_source(clues, at, attribution) { result.has(at) }
+  }
+
   var source = List<Size>(), wants_name = true, has_seen_ending = false
   for at in reverse 0..attribution {
+    invariant every i in at..attribution {
+      if names_source(clues, i, attribution) { source.has(i) }
+    }
+
+    invariant not has_seen_ending or any i in at..attribution { clues[i].has_ending() }
+    invariant wants_name or any i in at..attribution { clues[i].role != :modifier }
+    invariant wants_name
+      or not (is_marked_source(clues, at, attribution) and clues[at].is_honorific)
+
     clue = clues[at]
     if clue.ends_clause and has_seen_ending and not wants_name { break }
     if clue.role == :modifier { continue }
@@ -141,24 +174,53 @@ fn start_of_speaker(headline: [Text]) -> Size? {
   if following <= max_speaker_words and following <= mark + 1 { mark } else { none }
 }
 
-// Returns whether each word is a negation or part of an attribution.
-pub fn find(headline: [Text]) -> List<Bool> {
-  claim result.size == headline.size
-
-  runs = headline.map(word => runs_of(word))
-  var found = runs.map(word => is_negation(word) or has_listed(word, hedges))
-  is_attribution = runs.map(word => has_listed(word, attributions))
-  if is_attribution.has(true) {
-    clues = clues_in(headline)
-    for at in 0..headline.size {
-      if not is_attribution[at] { continue }
-      for i in source_before(clues, at) + [at] + source_after(clues, at) { found[i] = true }
+// Returns the position of each attribution, and of the words that name its source.
+fn attributed(headline: [Text], is_attribution: [Bool]) -> List<Size> {
+  claim every at in 0..is_attribution.size {
+    if is_attribution[at] {
+      result.has(at) and has_source(result, clues_in(headline), at)
     }
   }
 
-  if start_of_speaker(headline) is some(start) {
-    for i in start..headline.size { found[i] = true }
+  if not is_attribution.has(true) { return [] }
+  clues = clues_in(headline)
+  var found = List<Size>()
+  for at in 0..is_attribution.size {
+    invariant every i in 0..at {
+      if is_attribution[i] { found.has(i) and has_source(found, clues, i) }
+    }
+
+    if is_attribution[at] {
+      found += source_before(clues, at) + [at] + source_after(clues, at)
+    }
   }
 
   found
+}
+
+spec fn has_source(found: [Size], clues: [Clue], attribution: Int) -> Bool {
+  every at in 0..attribution {
+    if names_source(clues, at, attribution) { found.has(at) }
+  }
+}
+
+// Returns whether each word is a negation or part of an attribution.
+pub fn find(headline: [Text]) -> List<Bool> {
+  claim result.size == headline.size
+  claim every at, word in headline {
+    if is_negation(runs_of(word)) or has_listed(runs_of(word), hedges) { result[at] }
+  }
+
+  claim every at, word in headline {
+    if has_listed(runs_of(word), attributions) {
+      result[at] and every i in 0..at { result[i] or not names_source(clues_in(headline), i, at) }
+    }
+  }
+
+  runs = headline.map(word => runs_of(word))
+  sourced = attributed(headline, runs.map(word => has_listed(word, attributions)))
+  speaker = start_of_speaker(headline) else headline.size
+  List.filled_by(headline.size, at => {
+    is_negation(runs[at]) or has_listed(runs[at], hedges) or sourced.has(at) or at >= speaker
+  })
 }
