@@ -9,10 +9,21 @@ pub type Encoding = utf8 | utf16
 pub Encoding is Json
 
 pub fn Encoding.size_of(self, text: Str) -> Int {
+  claim if self == :utf8 { result == text.bytes.size }
+  claim if self == :utf16 { result == 2 * text.to_utf16().size }
+
+  proof utf16_units(text)
   match self {
     :utf8 => text.size
     :utf16 => text.char_list().sum(c => if Int(c) > 0xffff { 4 } else { 2 })
   }
+}
+
+proof fn utf16_units(text: [u8]) {
+  decreases text.size
+  claim utf16_of_utf8(text).size == utf8_chars(text).sum(code => if code > 0xffff { 2 } else { 1 })
+
+  if text.size > 0 and utf8_whole(text, 0) { utf16_units(text[utf8_width(text[0])..]) }
 }
 
 pub type Limit = Int where it >= 1
