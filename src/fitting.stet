@@ -11,7 +11,18 @@ pub data Fit { lines: List<List<Piece>>, changes: List<Change> }
 pub fn Fit.texts(self) -> List<Text> { @lines.map(line => layout.text_of(line)) }
 
 pub fn fit(headline: Draft, widths: Table, space: Space) -> Fit fails Shortfall {
-  claim if succeeds { space.holds(result.texts(), widths) }
+  // This one rests on the check at the end.
+  claim if succeeds { space.is_met_by(result.texts(), widths) }
+
+  // These two don't: the layout never makes a line too wide.
+  claim if succeeds {
+    every line in result.lines { layout.width_of_line(line, widths) <= space.max_width }
+  }
+
+  claim if succeeds {
+    every piece in result.lines.flat_map(line => line) { piece.is_within(widths, space.max_width) }
+  }
+
   claim if succeeds {
     every change in result.changes { headline.allowed.has(change) }
   }

@@ -42,6 +42,16 @@ pub spec fn syllables_in(pieces: [Piece]) -> [Syllable] {
   pieces.flat_map(piece => piece.syllables)
 }
 
+// Whether a piece's width is that of its syllables and its hyphen, and is within the limit.
+pub spec fn Piece.is_within(self, widths: Table, max_width: Int) -> Bool {
+  hyphen = if @is_hyphenated { widths.hyphen } else { 0 }
+  widths.adds_up(@syllables, @width - hyphen) and @width <= max_width
+}
+
+pub spec fn width_of_line(line: [Piece], widths: Table) -> Int {
+  line.sum(piece => piece.width + widths.space) - widths.space
+}
+
 // Why a word can't be shown, however many lines there are.
 pub type Obstacle = no_width | too_wide
 
@@ -53,9 +63,17 @@ fn can_split_at(word: [Syllable], at: Int) -> Bool {
 // Returns the longest start of a word that fits on a line.
 fn first_piece(word: [Syllable], widths: Table, max_width: Limit) -> Piece fails Obstacle {
   claim if succeeds { result.syllables.is_prefix_of(word) }
+  claim if succeeds { result.is_within(widths, max_width) }
 
   var width = 0, best: (Int, Int)? = none
   for at, syllable in word {
+    invariant widths.adds_up(word[..at], width) and width <= max_width
+    invariant if best is some((cut, cut_width)) {
+      0 <= cut <= at
+        and widths.adds_up(word[..cut], cut_width - widths.hyphen)
+        and cut_width <= max_width
+    }
+
     if can_split_at(word, at) and width + widths.hyphen <= max_width {
       best = (at, width + widths.hyphen)
     }
@@ -78,6 +96,9 @@ fn first_piece(word: [Syllable], widths: Table, max_width: Limit) -> Piece fails
 // Returns one piece for a word that fits on a line. Each piece of a wider word starts a line.
 fn pieces_of(word: [Syllable], widths: Table, max_width: Limit) -> List<Piece> fails Obstacle {
   claim if succeeds { syllables_in(result) == word }
+  claim if succeeds {
+    every piece in result { piece.is_within(widths, max_width) }
+  }
 
   var pieces = List<Piece>(), at = 0
   while at < word.size {
@@ -93,6 +114,10 @@ fn pieces_of(word: [Syllable], widths: Table, max_width: Limit) -> List<Piece> f
 pub fn pieces_of_all(texts: [Text], widths: Table, max_width: Limit) -> List<Piece> fails Obstacle {
   claim if succeeds {
     syllables_in(result) == texts.flat_map(text => syllables.split(text))
+  }
+
+  claim if succeeds {
+    every piece in result { piece.is_within(widths, max_width) }
   }
 
   var pieces = List<Piece>()
@@ -120,9 +145,18 @@ pub fn Position.after(self, piece: Piece, widths: Table, max_width: Limit) -> Po
 // Fills each line with as many pieces as fit.
 pub fn wrap(pieces: [Piece], widths: Table, max_width: Limit) -> List<List<Piece>> {
   claim result.flat_map(line => line) == pieces
+  claim if every piece in pieces { piece.width <= max_width } {
+    every line in result { width_of_line(line, widths) <= max_width }
+  }
 
   var lines = List<List<Piece>>(), position = Position {}
   for piece in pieces {
+    invariant position.lines == lines.size
+    invariant if lines.last() is some(line) { position.width == width_of_line(line, widths) }
+    invariant if every each in pieces { each.width <= max_width } {
+      every line in lines { width_of_line(line, widths) <= max_width }
+    }
+
     position = position.after(piece, widths, max_width)
     if position.lines > lines.size {
       lines.push([piece])
@@ -139,8 +173,20 @@ pub fn wrap(pieces: [Piece], widths: Table, max_width: Limit) -> List<List<Piece
 
 pub fn text_of(line: [Piece]) -> Text { line.map(piece => piece.text()).join(" ") }
 
+// The limits as README.md gives them. Keep this apart from `holds`, so that one slip can't change
+// both.
+pub spec fn Space.is_met_by(self, lines: [Text], widths: Table) -> Bool {
+  sent = lines.join("\n")
+  bytes = if @encoding == :utf16 { 2 * utf16_of_utf8(sent).size } else { sent.size }
+  bytes <= @max_bytes and 0 < lines.size <= @max_lines and every line in lines {
+    widths.measure_text(line) is some(width) and width <= @max_width
+  }
+}
+
 // Judges the finished text, and takes nothing on trust from the steps that made it.
 pub fn Space.holds(self, lines: [Text], widths: Table) -> Bool {
+  claim if result { @is_met_by(lines, widths) }
+
   1 <= lines.size <= @max_lines
     and @encoding.size_of(lines.join("\n")) <= @max_bytes
     and lines.all(line => widths.measure_text(line) is some(width) and width <= @max_width)
