@@ -52,7 +52,7 @@ no reply comes, send it again.
 |-|-|
 | `fitted` | `lines`, their `widths`, their `bytes`, and the `changes`. A change's `word` counts from 0 in the headline that was sent |
 | `rewrite` | A `reason`. `too_long` comes with the `least_bytes` and the `least_lines` that any allowed version takes at this width. `too_wide` and `no_width` come with the `word` that can't be shown |
-| `refused` | An `error` that says what's wrong with the request |
+| `refused` | An `error` that says what's wrong with the request, or that a bug stopped the server's work on it |
 
 The first two also have `protected`: the optional phrases that can't be dropped because they have an
 essential word.

@@ -36,9 +36,19 @@ fn next_datagram(socket: net.Socket) -> tasks.Next<Datagram> {
   }
 }
 
+// Works on a helper thread, so that a hard headline doesn't hold up the others. If a bug stops the
+// work, the editor is told, since asking again would only meet the same bug.
+fn reply_or_apologize(request: [u8], work: pure fn() -> Text?) -> Text? {
+  reply = tasks.isolated(() => cores.compute(() => work())) catch tasks.StopReport(_) {
+    return protocol.apology(request)
+  }
+
+  try reply
+}
+
 fn answer(socket: net.Socket, house: Style, datagram: Datagram) {
-  // On a helper thread, so that a hard headline doesn't hold up the others.
-  some(some(reply)) = cores.compute(() => protocol.answer(house, datagram.bytes)) else return
+  request = datagram.bytes
+  reply = reply_or_apologize(request, () => protocol.answer(house, request)) else return
 
   // A reply that can't be sent is like one that's lost: the client asks again.
   _ = Udp.reply(socket, datagram.sender, reply)

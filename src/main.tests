@@ -1,4 +1,5 @@
 // These tests run the real main on a simulated network and clock.
+import sim
 import tasks
 import server/scenarios { checkpoint, send_sigterm, udp_connect_to, write_bytes }
 
@@ -138,6 +139,15 @@ test "a reply that would dwarf its request is sent only once the request is padd
     reply = ask(short + " ".repeat(446 - short.size))
     expect reply.contains(`"lines":["ख"]`) and reply.size <= 3 * 446 + 128
   })
+}
+
+test "a request that meets a bug is refused, and not left without a reply" {
+  sim.allow_panics(3)
+  error = `"error":"the server failed on this request, so fit it by hand"}`
+  expect reply_or_apologize(request("पाऊस", 12), () => panic("a bug"))
+    == `{"status":"refused","id":"a",` + error
+  expect reply_or_apologize("\{", () => panic("a bug")) == `{"status":"refused",` + error
+  expect reply_or_apologize(`{"status":"refused"}`, () => panic("a bug")) is none
 }
 
 test "clients that ask at once each get their own reply" {

@@ -68,8 +68,19 @@ pub fn answer(house: Style, datagram: [u8]) -> Text? {
   if not is_meant_as_request(datagram) { return none }
   reply = json.encode(reply_to(house, datagram))
   if reply.size <= max_reply_size(min(datagram.size, max_request_size)) { return reply }
+  small_refusal(datagram, padding_advice(reply.size))
+}
 
-  notice = json.encode(refusal(datagram, padding_advice(reply.size)))
+// Returns the reply to a datagram that `answer` couldn't finish.
+pub fn apology(datagram: [u8]) -> Text? {
+  claim if result is some(sent) { sent.size <= 3 * datagram.size + 128 }
+
+  if not is_meant_as_request(datagram) { return none }
+  small_refusal(datagram, "the server failed on this request, so fit it by hand")
+}
+
+fn small_refusal(datagram: [u8], error: Str) -> Text? {
+  notice = json.encode(refusal(datagram, error))
   if notice.size <= max_reply_size(datagram.size) { notice } else { none }
 }
 
