@@ -1,69 +1,109 @@
-// Compares the fitting with a slow model that tries every set of changes. The model is written from
-// README.md, and calls none of the real code: its words come already split and measured.
+// Compares the server's replies with a slow model that tries every set of changes. The model is
+// written from README.md, and calls none of the real code: its words come already split and
+// measured.
+import json { Json }
 import random
-import ./draft { Draft, Submission }
-import ./fitting
-import ./layout { Space }
-import ./samples { narrow_table }
-import ./style
+import ./protocol
+import ./samples { narrow_listing }
+import ./style { Style }
+import ./widths { Listing }
 
-// A dot is between each two syllables. Only the first ten can be in a headline.
-table Term   | dotted: Str   | widths: Str {
-  today      | "आ·ज"         | "11"
-  state      | "म·हा·रा·ष्ट्र" | "1113"
-  district   | "जि·ल्हा"      | "12"
-  council    | "प·रि·ष·द"    | "1111"
-  woman      | "स्त्री"        | "3"
-  negation   | "ना·ही"       | "11"
-  number     | "१·२·३"       | "111"
-  five       | "५"           | "1"
-  emoji      | "😀"          | "1"
-  unknown    | "z"           | "?"
-  short_a    | "म·हा"        | "11"
-  short_b    | "जि·प"        | "11"
-  wide_latin | "a·b·a·b"     | "1111"
+// A dot is wherever a word may be split, and each part has a digit for its width. Those from
+// short_state on are never in a headline.
+table Term       | dotted: Str      | widths: Str {
+  today          | "आ·ज"            | "11"
+  state          | "म·हा·रा·ष्ट्र"    | "1113"
+  district       | "जि·ल्हा"         | "12"
+  council        | "प·रि·ष·द"       | "1111"
+  woman          | "स्त्री"           | "3"
+  negation       | "ना·ही"          | "11"
+  number         | "१२३"            | "3"
+  five           | "५"              | "1"
+  emoji          | "😀"             | "1"
+  unknown        | "z"              | "?"
+  quoted_state   | "‘म·हा·रा·ष्ट्र’?" | "2115"
+  district_comma | "जि·ल्हा,"        | "13"
+  council_stop   | "प·रि·ष·द."      | "1112"
+  five_today     | "५\u{a0}आ·ज"     | "31"
+  likely         | "सं·भा·व्य"        | "112"
+  likely_today   | "सं·भा·व्य,आ·ज"    | "1141"
+  knives         | "सु·ऱ्या"          | "12"
+  joiner_knives  | "सु·र्\u{200d}या"  | "12"
+  joiner_today   | "\u{200d}आ·ज"    | "11"
+  short_state    | "म·हा"           | "11"
+  short_quoted   | "‘म·हा’?"        | "23"
+  short_district | "जि."            | "2"
+  short_council  | "प."             | "2"
+  five_stop      | "५."             | "2"
+  short_knives   | "सु"              | "1"
+  wide_latin     | "abab"           | "4"
 }
 
 fn Term.text(self) -> Text { @dotted.replace("·", "") }
+fn Term.spelled(self) -> Text { @text().replace("र्\u{200d}", "ऱ्").replace("\u{200d}", "") }
 
-// The first two overlap. The last saves bytes, but is wider.
-const short_forms: List<(List<Term>, Term)> = [
-  ([:district, :council], :short_b),
-  ([:council], :five),
-  ([:state], :short_a),
-  ([:woman], :wide_latin),
-]
+fn Term.runs(self) -> List<Text> {
+  var text = @spelled()
+  for mark in ["‘", "’", "?", ",", ".", "\u{a0}"] { text = text.replace(mark, " ") }
+  text.words().map(run => copy run)
+}
 
 fn written(terms: [Term]) -> Text { terms.map(term => term.text()).join(" ") }
 
-data Room { bytes: Int, width: Int, lines: Int, is_utf16: Bool }
-data Edit { start: Int, end: Int, short: Term? }
+// The first two overlap. The last saves bytes, but is wider.
+const approved: List<(List<Term>, List<Term>)> = [
+  ([:district, :council], [:short_district, :short_council]),
+  ([:council], [:five]),
+  ([:state], [:short_state]),
+  ([:knives], [:short_knives]),
+  ([:woman], [:wide_latin]),
+]
 
-// Returns the lines, or none if a word can't be shown.
-fn set_in_lines(terms: [Term], max_width: Int) -> List<Text>? {
-  var lines = List<Text>(), used = 0
+// What those make of words that have punctuation, or were typed another way.
+const implied: List<(List<Term>, List<Term>)> = [
+  ([:district, :council_stop], [:short_district, :short_council]),
+  ([:council_stop], [:five_stop]),
+  ([:quoted_state], [:short_quoted]),
+  ([:joiner_knives], [:short_knives]),
+]
+
+const house_essentials: List<List<Term>> = [[:likely], [:today, :state]]
+
+fn house_with(space: Int, hyphen: Int) -> Style {
+  Style(style.File {
+    displays: Map<Text, Listing>.of_pairs([("led", Listing { ..narrow_listing(), space, hyphen })]),
+    abbreviations: Map.of(approved, ((full, short)) => (written(full), written(short))),
+    essential: house_essentials.map(phrase => written(phrase)),
+  })
+}
+
+// `space` and `hyphen` are those characters' widths.
+data Room { bytes: Int, width: Int, lines: Int, is_utf16: Bool, space: Int, hyphen: Int }
+data Case { terms: List<Term>, optional: List<List<Term>>, essential: List<List<Term>>, room: Room }
+data Edit { start: Int, end: Int, short: List<Term> }
+
+// Returns the lines, each with its width, or none if a word can't be shown.
+fn set_in_lines(terms: [Term], room: Room) -> List<(Text, Int)>? {
+  var lines = List<(Text, Int)>()
   for term in terms {
     if term == :unknown { return none }
     var parts = term.dotted.split_text("·").map(part => copy part)
     var sizes = term.widths.bytes.map(digit => Int(digit - '0'))
-    if not lines.is_empty() and used + 1 + sizes.sum() <= max_width {
-      lines[lines.size - 1].add(" {term.text()}")
-      used += 1 + sizes.sum()
+    if lines.last() is some((text, used)) and used + room.space + sizes.sum() <= room.width {
+      lines[lines.size - 1] = ("{text} {term.text()}", used + room.space + sizes.sum())
       continue
     }
 
-    while sizes.sum() > max_width {
-      if term is :number | :wide_latin { return none }
+    while sizes.sum() > room.width {
       var count = 0
-      while sizes[..count + 1].sum() + 1 <= max_width { count += 1 }
+      while sizes[..count + 1].sum() + room.hyphen <= room.width { count += 1 }
       if count == 0 { return none }
-      lines.push("{parts[..count].join("")}-")
+      lines.push(("{parts[..count].join("")}-", sizes[..count].sum() + room.hyphen))
       parts.remove_range(0, count)
       sizes.remove_range(0, count)
     }
 
-    lines.push(parts.join(""))
-    used = sizes.sum()
+    lines.push((parts.join(""), sizes.sum()))
   }
 
   lines
@@ -80,7 +120,7 @@ fn edited(terms: [Term], edits: [Edit]) -> List<Term>? {
   for at, term in terms {
     match edits.filter(edit_ => edit_.start <= at < edit_.end) {
       [] => kept.push(term)
-      [only] => if only.start == at and only.short is some(short) { kept.push(short) }
+      [only] => if only.start == at { kept.extend(only.short) }
       else => return none
     }
   }
@@ -88,33 +128,51 @@ fn edited(terms: [Term], edits: [Edit]) -> List<Term>? {
   if kept.is_empty() { none } else { kept }
 }
 
-// Lists the allowed edits, beginning with the one that's made most readily.
-fn allowed_edits(terms: [Term], optional: [List<Term>], marked: Term?) -> List<Edit> {
+fn Case.is_essential(self, at: Int) -> Bool {
+  runs = @terms.flat_map(term => term.runs())
+  first = @terms[..at].sum(term => term.runs().size)
+  for phrase in house_essentials + @essential {
+    wanted = phrase.flat_map(term => term.runs())
+    for start in max(first + 1 - wanted.size, 0)..first + @terms[at].runs().size {
+      if runs[start..].first_items(wanted.size) == wanted { return true }
+    }
+  }
+
+  @terms[at] == :negation
+}
+
+fn Case.abbreviations(self) -> List<Edit> {
   var edits = List<Edit>()
-  for start in 0..terms.size {
-    for (full, short) in short_forms {
-      if terms[start..].first_items(full.size) == full {
+  for start in 0..@terms.size {
+    for (full, short) in approved + implied {
+      if @terms[start..].first_items(full.size) == full {
         edits.push(Edit { start, end: start + full.size, short })
       }
     }
   }
 
-  edits.sort_by(e => (e.short?.text() else "").size - written(terms[e.start..e.end]).size)
-  for phrase in optional {
-    for start in 0..terms.size {
-      if terms[start..].first_items(phrase.size) == phrase {
-        edits.push(Edit { start, end: start + phrase.size, short: none })
+  edits.sorted_by(e => written(e.short).size - written(@terms[e.start..e.end]).size)
+}
+
+fn Case.drops(self) -> List<Edit> {
+  spelled = @terms.map(term => term.spelled())
+  var edits = List<Edit>()
+  for phrase in @optional {
+    for start in 0..@terms.size {
+      if spelled[start..].first_items(phrase.size) == phrase.map(term => term.spelled()) {
+        edits.push(Edit { start, end: start + phrase.size, short: [] })
       }
     }
   }
 
-  edits.filter(e => terms[e.start..e.end].all(term => term != :negation and term != marked))
+  edits
 }
 
-data Version { edits: List<Edit>, lines: List<Text> }
+data Version { edits: List<Edit>, lines: List<Text>, widths: List<Int>, bytes: Int }
 
-// Counting in binary lists the sets of edits from the most preferred to the least.
-fn all_versions(terms: [Term], allowed: [Edit], max_width: Int) -> List<Version> {
+// `allowed` begins with the edit that's made most readily, so counting in binary lists the sets of
+// edits from the most preferred to the least.
+fn Case.versions(self, allowed: [Edit]) -> List<Version> {
   var versions = List<Version>()
   for set in 0..1 << allowed.size {
     var edits = List<Edit>()
@@ -122,78 +180,152 @@ fn all_versions(terms: [Term], allowed: [Edit], max_width: Int) -> List<Version>
       if ((set >> i) & 1) == 1 { edits.push(each_edit) }
     }
 
-    lines = set_in_lines(edited(terms, edits) else continue, max_width) else continue
-    versions.push(Version { edits: edits.sorted_by(e => e.start), lines })
+    measured = set_in_lines(edited(@terms, edits) else continue, @room) else continue
+    lines = measured.map(line => line.0)
+    versions.push(Version {
+      edits: edits.sorted_by(e => e.start),
+      lines,
+      widths: measured.map(line => line.1),
+      bytes: bytes_in(lines, @room.is_utf16),
+    })
   }
 
   versions
 }
 
-fn compare(terms: [Term], optional: [List<Term>], marked: Term?, room: Room) -> Int? {
-  abbreviations = Map.of(short_forms, ((full, short)) => (written(full), short.text()))
-  headline = Draft(
-    Submission {
-      headline: written(terms),
-      optional: optional.map(phrase => written(phrase)),
-      essential: if marked is some(term) { [term.text()] } else { [] },
-    },
-    style.Style(style.File { displays: Map(), abbreviations }),
-  )
-  space = Space {
-    max_bytes: room.bytes,
-    max_width: room.width,
-    max_lines: room.lines,
-    encoding: if room.is_utf16 { :utf16 } else { :utf8 },
-  }
-
-  versions = all_versions(terms, allowed_edits(terms, optional, marked), room.width)
-  best = versions.first_where(version => {
-    version.lines.size <= room.lines and bytes_in(version.lines, room.is_utf16) <= room.bytes
-  })
-
-  fit = fitting.fit(headline, narrow_table(), space) catch shortfall {
-    expect best is none
-    match shortfall {
-      :too_long(least_bytes, least_lines) => {
-        expect versions.map(v => bytes_in(v.lines, room.is_utf16)).min() == least_bytes
-        expect versions.map(v => v.lines.size).min() == least_lines
-      }
-      :blocked(_, _) => expect versions.is_empty()
-    }
-
-    return none
-  }
-
-  expected = best else panic("the model found no version that fits")
-  expect fit.texts() == expected.lines
-  expect fit.changes.map(c => (Int(c.start), Int(c.end), c.replacement.join(" ")))
-    == expected.edits.map(e => (e.start, e.end, e.short?.text() else ""))
-  fit.changes.size
+// The protocol, as a client would declare it.
+data Request is Json {
+  id: Text,
+  headline: Text,
+  optional: List<Text>,
+  essential: List<Text>,
+  display: Text,
+  max_bytes: Int,
+  max_width: Int,
+  max_lines: Int,
+  encoding: Text,
 }
 
-test "fitting agrees with trying every set of changes" {
-  var rng = random.new(1), rewrites = 0, with_several_changes = 0
-  for _ in 0..3000 {
-    var terms = List<Term>()
-    for _ in 0..1 + rng.below(6) {
-      terms.push(if terms.last() == :district { :council } else { Term.all[rng.below(10)] })
-    }
+data Listed { kind: Text, word: Int, original: Text, replacement: Text? }
 
-    optional = List.filled_by(rng.below(4), _ => {
-      copy terms[rng.below(terms.size)..].first_items(1 + rng.below(2))
+data Reply is Json {
+  status: Text,
+  id: Text,
+  protected: List<Text>,
+  lines: List<Text>? = none,
+  widths: List<Int>? = none,
+  bytes: Int? = none,
+  changes: List<Listed>? = none,
+  reason: Text? = none,
+  least_bytes: Int? = none,
+  least_lines: Int? = none,
+  word: Text? = none,
+}
+
+// There's one, unless several words can't be shown, and then a rewrite may name any of them.
+fn Case.right_replies(self) -> List<Reply> {
+  is_essential = List.filled_by(@terms.size, at => @is_essential(at))
+  var protected = List<Text>()
+  for e in @drops() {
+    if is_essential[e.start..e.end].has(true) {
+      protected.push_unique(written(@terms[e.start..e.end]))
+    }
+  }
+
+  allowed = (@abbreviations() + @drops()).filter(e => not is_essential[e.start..e.end].has(true))
+  versions = @versions(allowed)
+  if versions.first_where(v => v.lines.size <= @room.lines and v.bytes <= @room.bytes)
+      is some(best) {
+    changes = best.edits.map(e => Listed {
+      kind: if e.short.is_empty() { "dropped" } else { "abbreviated" },
+      word: e.start,
+      original: written(@terms[e.start..e.end]),
+      replacement: if e.short.is_empty() { none } else { written(e.short) },
     })
 
-    marked = if rng.below(3) == 0 { terms.get(rng.below(terms.size)) } else { none }
-    room = Room {
+    Version { lines, widths, bytes, .. } = best
+    return [Reply { status: "fitted", id: "m", protected, lines, widths, bytes, changes }]
+  }
+
+  rewrite = Reply { status: "rewrite", id: "m", protected }
+  if versions.is_empty() {
+    return @terms.filter(term => set_in_lines([term], @room) is none).map(term => {
+      Reply {
+        ..rewrite,
+        reason: if term == :unknown { "no_width" } else { "too_wide" },
+        word: term.text(),
+      }
+    })
+  }
+
+  least_bytes = versions.map(version => version.bytes).min()
+  least_lines = versions.map(version => Int(version.lines.size)).min()
+  [Reply { ..rewrite, reason: "too_long", least_bytes, least_lines }]
+}
+
+fn Case.ask(self, house: Style) -> Reply {
+  request = json.encode(Request {
+    id: "m",
+    headline: written(@terms),
+    optional: @optional.map(phrase => written(phrase)),
+    essential: @essential.map(phrase => written(phrase)),
+    display: "led",
+    max_bytes: @room.bytes,
+    max_width: @room.width,
+    max_lines: @room.lines,
+    encoding: if @room.is_utf16 { "utf16" } else { "utf8" },
+  })
+
+  json.decode_strict<Reply>(protocol.answer(house, request) else panic("no reply"))
+}
+
+fn draw_phrases(edit rng: random.Rng, terms: [Term], count: Int) -> List<List<Term>> {
+  List.filled_by(count, _ => copy terms[rng.below(terms.size)..].first_items(1 + rng.below(2)))
+}
+
+fn draw_case(edit rng: random.Rng, space: Int, hyphen: Int) -> Case {
+  // Half of the cases have only plain words, which repeat and overlap more often.
+  choices = Int(if rng.below(2) == 0 { Term.quoted_state } else { Term.short_state })
+  var terms = List<Term>()
+  for _ in 0..1 + rng.below(6) {
+    council = if rng.below(3) == 0 { Term.council_stop } else { Term.council }
+    terms.push(
+      if terms.last() is some(:district | :district_comma) {
+        council
+      } else {
+        Term.all[rng.below(choices)]
+      }
+    )
+  }
+
+  optional_count = rng.below(4)
+  essential_count = [0, 0, 0, 0, 1, 2][rng.below(6)]
+  Case {
+    terms,
+    optional: draw_phrases(edit rng, terms, optional_count),
+    essential: draw_phrases(edit rng, terms, essential_count),
+    room: Room {
       bytes: 1 + rng.below(written(terms).size + 9),
       width: 2 + rng.below(12),
       lines: 1 + rng.below(4),
       is_utf16: rng.below(2) == 0,
-    }
+      space,
+      hyphen,
+    },
+  }
+}
 
-    match compare(terms, optional, marked, room) {
+test "a reply agrees with trying every set of changes" {
+  (space, hyphen) = each((1, 1), (2, 0), (0, 2))
+  house = house_with(space, hyphen)
+  var rng = random.new(space), rewrites = 0, with_several_changes = 0
+  for _ in 0..3000 {
+    case = draw_case(edit rng, space, hyphen)
+    reply = case.ask(house)
+    expect case.right_replies().has(reply)
+    match reply.changes {
       none => rewrites += 1
-      some(count) => if count > 1 { with_several_changes += 1 }
+      some(changes) => if changes.size > 1 { with_several_changes += 1 }
     }
   }
 
