@@ -65,9 +65,11 @@ pub fn Abbreviations.approve(edit self, full: Str, short: Str) fails Abbreviatio
 
 // The punctuation around the full form stays, so that no question mark or quote is lost.
 fn Abbreviations.shorten(self, phrase: Str) -> List<Text>? {
-  parts = words.punctuated(phrase)
-  short = try @short_forms.get(words.spelling(parts.bare))
-  closing = if short.ends_with(".") and parts.closing == "." { "" } else { parts.closing }
+  spelled = words.spelling(phrase)
+  parts = words.punctuated(spelled)
+  short = try @short_forms.get(parts.bare)
+  has_full_stop = parts.closing.starts_with(".") and not parts.closing.starts_with("..")
+  closing = if short.ends_with(".") and has_full_stop { parts.closing[1..] } else { parts.closing }
   "{parts.opening}{short}{closing}".words().map(word => copy word)
 }
 

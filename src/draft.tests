@@ -20,6 +20,16 @@ test "an abbreviation takes whole words, and keeps the punctuation around them" 
   expect draft("जिल्हा, परिषद महानगरपालिकाच").listed().is_empty()
 }
 
+test "an abbreviation doesn't double a full stop inside a quote, and keeps an ellipsis" {
+  expect draft("‘५ रुपये.’").listed() == ["1 रुपये.’>रु.’"]
+  expect draft("५ रुपये...").listed() == ["1 रुपये...>रु...."]
+}
+
+test "an invisible character outside the punctuation doesn't hide a full form" {
+  expect draft("\u{200e}‘महानगरपालिका’\u{200b}").allowed.map(change => change.replacement.join(" "))
+    == ["‘मनपा’"]
+}
+
 test "a phrase with an essential word can't be dropped" {
   negated = draft("शाळा आज बंद नाहीत", optional: ["बंद नाहीत", "आज"])
   expect negated.listed() == ["1 आज>"] and negated.protected == ["बंद नाहीत"]
