@@ -40,6 +40,14 @@ pub fn fit(headline: Draft, widths: Table, space: Space) -> Fit fails Shortfall 
         .flat_map(text => syllables.split(text))
   }
 
+  // Each listed change is made once, and the other words are left alone.
+  claim if succeeds { changes.are_apart(result.changes) }
+  claim if succeeds {
+    syllables_in(result.lines.flat_map(line => line))
+      == changes.shown(headline.words, result.changes, headline.words.size)
+        .flat_map(text => syllables.split(text))
+  }
+
   chosen = search.choose(headline, widths, space)
   texts = changes.apply(headline.words, chosen).map(word => word.text)
   pieces = layout.pieces_of_all(texts, widths, space.max_width) catch _ {
