@@ -117,6 +117,8 @@ pub fn Abbreviations.approve(edit self, full: Str, short: Str) fails Abbreviatio
 
 // The punctuation around the full form stays, so that no question mark or quote is lost.
 fn Abbreviations.shorten(self, phrase: Str) -> List<Text>? {
+  claim (result is not none) == @short_forms.has(words.bare_spelling(phrase))
+
   spelled = words.spelling(phrase)
   parts = words.punctuated(spelled)
   short = try @short_forms.get(parts.bare)
@@ -125,8 +127,15 @@ fn Abbreviations.shorten(self, phrase: Str) -> List<Text>? {
   "{parts.opening}{short}{closing}".words().map(word => copy word)
 }
 
+// Whether the change replaces a listed full form with what `shorten` makes of it.
+pub spec fn Abbreviations.approves(self, change: Change, headline: [Word]) -> Bool {
+  change.end <= headline.size and @shorten(change.original(headline)) == change.replacement
+}
+
 // Lists every place where one can be used, beginning with those that save the most bytes.
 pub fn Abbreviations.find(self, headline: [Word]) -> List<Change> {
+  claim every change in result { @approves(change, headline) }
+
   var found = List<Change>()
   for start in 0..headline.size {
     for end in start + 1..min(start + @most_words, headline.size) + 1 {

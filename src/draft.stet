@@ -78,13 +78,29 @@ fn mark_essentials(texts: [Text], marks: [Text], house: Style) -> List<Word> fai
   List.filled_by(texts.size, at => Word { text: texts[at], is_essential: is_essential[at] })
 }
 
+fn spellings(texts: [Text]) -> List<Text> { texts.map(text => words.spelling(text)) }
+
+// Whether the change takes out this phrase, and no more.
+spec fn is_drop_of(change: Change, mark: Str, texts: [Text]) -> Bool {
+  change.replacement.size == 0
+    and words.parse(mark) returns phrase
+    and change.end == change.start + phrase.size
+    and words.stands_at(spellings(phrase), spellings(texts), change.start)
+}
+
 // An optional phrase has to match with its punctuation, so that a question mark or a closing quote
 // only goes if the editor said that it may.
 fn find_drops(texts: [Text], optional: [Text]) -> List<Change> fails Mistake {
-  spelled = texts.map(text => words.spelling(text))
+  claim if succeeds {
+    every change in result {
+      any mark in optional { is_drop_of(change, mark, texts) }
+    }
+  }
+
+  spelled = spellings(texts)
   var drops = List<Change>()
   for index, mark in optional {
-    phrase = parse(mark, "optional[{index}]").map(text => words.spelling(text))
+    phrase = spellings(parse(mark, "optional[{index}]"))
     places = words.places_of(phrase, spelled)
     require_found(places, "optional[{index}]")
     for start in places {
@@ -102,6 +118,13 @@ fn find_drops(texts: [Text], optional: [Text]) -> List<Change> fails Mistake {
 pub fn Draft.new(sent: Submission, house: Style) -> Draft fails Mistake {
   claim if succeeds {
     result.words == mark_essentials(words.parse(sent.headline), sent.essential, house)
+  }
+
+  claim if succeeds {
+    every change in result.allowed {
+      house.abbreviations.approves(change, result.words)
+        or any mark in sent.optional { is_drop_of(change, mark, words.parse(sent.headline)) }
+    }
   }
 
   texts = parse(sent.headline, "the headline")

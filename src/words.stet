@@ -31,6 +31,8 @@ fn has_stray_sign(word: Str) -> Bool {
 
 // Splits at ASCII whitespace, so a no-break space holds its neighbors together.
 pub fn parse(text: Str) -> List<Text> fails Fault {
+  claim if succeeds { result == text.word_list() }
+
   words = text.words().map(word => copy word)
   if words.is_empty() { fail :blank }
   if words.size > max_words { fail :too_many_words }
