@@ -47,6 +47,8 @@ fn reply_or_apologize(request: [u8], work: pure fn() -> Text?) -> Text? {
 }
 
 fn answer(socket: net.Socket, house: Style, datagram: Datagram) {
+  claim before Udp.reply(_, _, sent) { sent.size <= 3 * datagram.bytes.size + 128 }
+
   request = datagram.bytes
   reply = reply_or_apologize(request, () => protocol.answer(house, request)) else return
 

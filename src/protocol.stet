@@ -2,7 +2,7 @@
 import json { Json }
 import ./changes { Change }
 import ./draft { Draft, Submission }
-import ./fitting
+import ./fitting { Fit }
 import ./layout { Encoding, Limit, Space }
 import ./search { Shortfall }
 import ./style { Style }
@@ -64,6 +64,10 @@ fn max_reply_size(request_size: Size) -> Int { reply_factor * request_size + rep
 // Returns the reply to a datagram, or none if it shouldn't get one.
 pub fn answer(house: Style, datagram: [u8]) -> Text? {
   claim if result is some(sent) { sent.size <= 3 * datagram.size + 128 }
+  claim if result is some(sent) {
+    whole = json.encode(reply_to(house, datagram))
+    sent == whole or result == small_refusal(datagram, padding_advice(whole.size))
+  }
 
   if not is_meant_as_request(datagram) { return none }
   reply = json.encode(reply_to(house, datagram))
@@ -96,7 +100,48 @@ fn is_meant_as_request(datagram: [u8]) -> Bool {
   datagram.trim_start().starts_with("\{") and not datagram.starts_with(`{"status":`)
 }
 
+spec fn Edit.describes(self, change: Change, headline: Draft) -> Bool {
+  if change.end > headline.words.size { return false }
+  has_replacement = match @replacement {
+    none => @kind == :dropped and change.replacement.size == 0
+    some(text) =>
+      @kind == :abbreviated and change.replacement.size > 0 and text == change.replacement.join(" ")
+  }
+
+  has_replacement
+    and @word == change.start
+    and @original == headline.words[change.start..change.end].map(word => word.text).join(" ")
+}
+
+// Whether the reply has the fit's lines, and lists all of its changes and no others.
+spec fn Fitted.reports(self, fit: Fit, headline: Draft) -> Bool {
+  @lines == fit.texts()
+    and @changes.size == fit.changes.size
+    and every at, change in fit.changes { @changes[at].describes(change, headline) }
+}
+
 fn reply_to(house: Style, datagram: [u8]) -> Reply {
+  // This carries the claims of `Draft.new` and `fit` from the request's own fields to the reply.
+  claim if result is :fitted(reply) {
+    asked = json.decode_strict<Request>(datagram)
+    sent = Submission {
+      headline: asked.headline,
+      essential: asked.essential,
+      optional: asked.optional,
+    }
+
+    limits = Space {
+      max_bytes: asked.max_bytes,
+      max_width: asked.max_width,
+      max_lines: asked.max_lines,
+      encoding: asked.encoding,
+    }
+
+    house.displays.get(asked.display) is some(its_widths)
+      and limits.is_met_by(reply.lines, its_widths)
+      and reply.reports(fitting.fit(Draft(sent, house), its_widths, limits), Draft(sent, house))
+  }
+
   if datagram.size > max_request_size {
     return refusal(datagram, "a request must be at most {max_request_size} bytes")
   }
@@ -114,6 +159,11 @@ fn reply_to(house: Style, datagram: [u8]) -> Reply {
 }
 
 fn fit_or_rewrite(id: Id, headline: Draft, widths: Table, space: Space) -> Reply {
+  claim if result is :fitted(reply) {
+    space.is_met_by(reply.lines, widths)
+      and reply.reports(fitting.fit(headline, widths, space), headline)
+  }
+
   fit = fitting.fit(headline, widths, space) catch shortfall {
     return :rewrite(rewrite_for(id, shortfall, headline.protected))
   }
