@@ -8,7 +8,11 @@ import ./widths { Table }
 
 pub data Fit { lines: List<List<Piece>>, changes: List<Change> }
 
-pub fn Fit.texts(self) -> List<Text> { @lines.map(line => layout.text_of(line)) }
+pub fn Fit.texts(self) -> List<Text> {
+  claim result == @lines.map(line => line.map(piece => piece.bytes()).join(" "))
+
+  @lines.map(line => layout.text_of(line))
+}
 
 pub fn fit(headline: Draft, widths: Table, space: Space) -> Fit fails Shortfall {
   // This one rests on the check at the end.

@@ -34,7 +34,13 @@ pub data Space { max_bytes: Limit, max_width: Limit, max_lines: Limit, encoding:
 // A word, or the part of a split word that's on one line. The width includes any hyphen.
 pub data Piece { syllables: List<Syllable>, width: Int, starts_line: Bool, is_hyphenated: Bool }
 
+pub spec fn Piece.bytes(self) -> [u8] {
+  @syllables.flat_map(each => each.bytes()) + if @is_hyphenated { "-" } else { "" }
+}
+
 pub fn Piece.text(self) -> Text {
+  claim result == @bytes()
+
   syllables.text_of(@syllables) + if @is_hyphenated { "-" } else { "" }
 }
 
@@ -171,7 +177,12 @@ pub fn wrap(pieces: [Piece], widths: Table, max_width: Limit) -> List<List<Piece
   lines
 }
 
-pub fn text_of(line: [Piece]) -> Text { line.map(piece => piece.text()).join(" ") }
+pub fn text_of(line: [Piece]) -> Text {
+  // A space or a hyphen only ever goes after a piece's last syllable.
+  claim result == line.map(piece => piece.bytes()).join(" ")
+
+  line.map(piece => piece.text()).join(" ")
+}
 
 // The limits as README.md gives them. Keep this apart from `holds`, so that one slip can't change
 // both.

@@ -7,7 +7,11 @@ const virama: Char = '\u{94d}'
 // marks that are on it.
 pub data Syllable { chars: List<Char> }
 
+pub spec fn Syllable.bytes(self) -> [u8] { @chars.flat_map(c => "{c}") }
+
 pub fn Syllable.text(self) -> Text {
+  claim result == @bytes()
+
   var text = ""
   for c in @chars { text.push_char(c) }
   text
@@ -108,4 +112,10 @@ pub fn split(text: Str) -> List<Syllable> {
   syllables
 }
 
-pub fn text_of(syllables: [Syllable]) -> Text { syllables.map(each => each.text()).join("") }
+pub fn text_of(syllables: [Syllable]) -> Text {
+  claim result == syllables.flat_map(each => each.bytes())
+
+  var text = ""
+  for syllable in syllables { text.add(syllable.text()) }
+  text
+}
