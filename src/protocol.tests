@@ -1,3 +1,6 @@
+import random
+import unicode
+
 const sample_style: Str = embed "../style.json"
 
 fn house() -> Style { Style(json.decode_strict<style.File>(sample_style)) }
@@ -27,4 +30,68 @@ test "any text and any limits get a reply" (text: Text, bytes: Limit, width: Lim
   }
 
   expect answer(house(), json.encode(request)) is not none
+}
+
+// The search adds up a word at a time, and the final check measures whole lines. They'd be
+// likeliest to disagree where a virama or a joiner meets a space, a hyphen or an abbreviation.
+const scraps: List<Text> = [
+  " क",
+  " र",
+  " \u{200d}त",
+  " \u{200c}य",
+  "क",
+  "ष",
+  "य",
+  "त्र",
+  "क्",
+  "र्",
+  "ऱ्",
+  "र्\u{200d}",
+  "द्\u{200c}",
+  "की",
+  "कं",
+  "कः",
+  "ज\u{93c}",
+  "आ",
+  "-",
+  ",",
+  "५",
+  " रुपये",
+  " ‘डॉक्टर’",
+]
+
+test "oddly written headlines are fitted within their limits, and broken between syllables" (
+  seed: u32,
+) {
+  sample = house()
+  var rng = random.new(seed)
+  for _ in 0..20 {
+    request = Request {
+      id: "a",
+      headline: List.filled_by(1 + rng.below(16), _ => scraps[rng.below(scraps.size)]).join(""),
+      display: "ticker",
+      max_bytes: 1 + rng.below(200),
+      max_width: 10 + rng.below(90),
+      max_lines: 1 + rng.below(9),
+      encoding: Encoding.all[rng.below(2)],
+    }
+
+    reply = json.decode<Reply>(answer(sample, json.encode(request)) else panic("no reply"))
+    expect reply is not :refused(_)
+    :fitted(fitted) = reply else continue
+
+    text = fitted.lines.join("\n")
+    expect fitted.bytes
+      == if request.encoding == :utf8 { text.size } else { 2 * text.to_utf16().size }
+    expect fitted.bytes <= request.max_bytes and fitted.lines.size <= request.max_lines
+    expect fitted.widths.all(width => width <= request.max_width)
+    if fitted.changes.is_empty() { expect clusters_in(text) == clusters_in(request.headline) }
+  }
+}
+
+// Unicode's grapheme clusters, apart from those that a line break may add or take away.
+fn clusters_in(text: Str) -> List<Str> {
+  unicode.graphemes(text).filter(cluster => {
+    cluster.char_list().any(c => c is not ' ' | '\n' | '-' | '\u{200c}' | '\u{200d}')
+  })
 }
