@@ -92,6 +92,7 @@ test "a source is found past an adjective, which is kept too unless it's a known
   expect found_in("संजय राऊत ह्यांचा अत्यंत सनसनाटी दावा") == "राऊत ह्यांचा सनसनाटी दावा"
   expect found_in("राऊतांचा अजब, सनसनाटी दावा") == "राऊतांचा सनसनाटी दावा"
   expect found_in("मुंबई पोलिसांची महत्त्वाची माहिती") == "पोलिसांची महत्त्वाची माहिती"
+  expect found_in("संजय राऊत, यांचा मोठा दावा") == "राऊत, यांचा दावा"
   expect found_in("मोठी घोषणा") == "घोषणा"
 }
 
@@ -136,6 +137,18 @@ test "a speaker after a closing colon or dash is found, and a dateline isn't tak
   expect found_in("निर्णय उद्या होणार -पवार") == "-पवार"
   expect found_in("पुणे: शाळा आज बंद") == ""
   expect found_in("आज रात्री मुंबई-पुणे मार्ग बंद") == ""
+}
+
+test "a speaker follows the last mark, of any kind" {
+  mark = each(":", "–", "—", "-")
+  expect found_in("पुणे: निर्णय उद्या होणार{mark} पवार") == "होणार{mark} पवार"
+}
+
+test "a speaker has at most four words, and no more than lead up to it" {
+  expect found_in("क ख ग घ ङ: च छ ज झ") == "ङ: च छ ज झ"
+  expect found_in("क ख ग घ ङ: च छ ज झ ञ") == ""
+  expect found_in("क ख: च छ") == "ख: च छ"
+  expect found_in("क ख: च छ ज") == ""
 }
 
 test "every listed word is in the spelling that words are compared in" {

@@ -30,6 +30,10 @@ test "the byte limit alone can call for changes" {
   expect fitted(text, [], 99, bytes: 24) fails :too_long(25, 1)
 }
 
+test "a wider version is remembered if it saves a single byte" {
+  expect fitted("ab क ५ बंद", ["ab क", "क ५"], 99, bytes: 12) == "ab बंद"
+}
+
 test "the hyphen and the line feed of a split word count toward the bytes" {
   expect fitted("महाराष्ट्र", [], 5, bytes: 32, lines: 2) == "महारा-/ष्ट्र"
   expect fitted("महाराष्ट्र", [], 5, bytes: 31, lines: 2) fails :too_long(32, 2)

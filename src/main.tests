@@ -120,6 +120,15 @@ test "a request that's wrong is refused, with its id if it has one" {
   })
 }
 
+test "a request and its id may be exactly as long as their limits" {
+  with_server(() => {
+    longest_id = request("पाऊस", 12, id: "a".repeat(64))
+    expect ask(longest_id + " ".repeat(16_384 - longest_id.size)).contains(`"lines":["पाऊस"]`)
+    expect ask(longest_id + " ".repeat(16_385 - longest_id.size)).contains("at most 16384 bytes")
+    expect ask(request("पाऊस", 12, id: "a".repeat(65))).contains("at most 64 bytes")
+  })
+}
+
 test "a reply, or another protocol's datagram, gets no reply" {
   with_server(() => {
     expect ask(ask(request("पाऊस", 12))) == ""

@@ -20,6 +20,10 @@ test "an abbreviation can't be blank, punctuated or ambiguous" {
     message: "the abbreviation of आज, has punctuation around its full form",
   }
 
+  expect with_abbreviations(`"सुऱ्या":"सु","सुर्\u200dया":"या"`) fails Mistake {
+    message: "the abbreviation of सुर्\u{200d}या is listed twice",
+  }
+
   expect with_abbreviations(`"आज":"आ"," आज":"ज"`) fails Mistake {
     message: "the abbreviation of  आज is listed twice",
   }

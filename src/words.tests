@@ -6,7 +6,7 @@ test "words are split at whitespace, but not at a no-break space" {
 
 test "a text that can't be shown safely is refused" {
   expect parse(each("", " \n")) fails :blank
-  expect parse(each("आज\u{1b}[2J", "आज\u{2028}बंद", "आज\0")) fails :control_character
+  expect parse(each("आज\u{1b}[2J", "आज\u{2028}बंद", "आज\u{2029}बंद", "आज\0")) fails :control_character
   expect parse(each("श ाळा", "श \u{200d}ाळा")) fails :stray_sign
   expect parse("आज ".repeat(100)).size == 100
   expect parse("आज ".repeat(101)) fails :too_many_words
