@@ -10,12 +10,15 @@ const negations: Str = """
   न ना नच *नाही* नहीं नव्ह* नको* नका नये नयेत नाय
   नसत* नसल* नसण* नसे* नसू* नसा* नसो* नसशील
   *\u{0947}ना *\u{0947}नाच *\u{0947}नात *\u{0947}नास* *\u{0947}नाश* *ईना *ईनाच *ईनात
-  विना* *विना *विनाच बिना* बिगर* *शिवाय *शिवायच
+  विना* बिना* बिगर*
   नकार* नाकार* नामंजूर अमान्य इन्कार* खंडन* फेटाळ*
   """
 
 // Common names that only look like negations.
 const lookalikes: Str = "सेना शिवसेना वायुसेना नौसेना विनायक*"
+
+// These mean "without", even on such a name.
+const negative_endings: Str = "*विना *विनाच *शिवाय *शिवायच"
 
 // Each of these has a source, as in पोलिसांचा दावा.
 const attributions: Str = """
@@ -65,7 +68,8 @@ fn is_listed(run: Str, list: Str) -> Bool { list.words().any(pattern => matches(
 fn has_listed(runs: [Text], list: Str) -> Bool { runs.any(run => is_listed(run, list)) }
 
 fn is_negation(runs: [Text]) -> Bool {
-  runs.any(run => is_listed(run, negations) and not is_listed(run, lookalikes))
+  has_listed(runs, negative_endings)
+    or runs.any(run => is_listed(run, negations) and not is_listed(run, lookalikes))
 }
 
 type Role = owner | agent | circumstance | modifier | unknown

@@ -53,9 +53,15 @@ test "a name that's listed as a lookalike isn't a negation" {
   expect found_in(lookalike_examples) == ""
 }
 
+test "a lookalike name can still take a negative ending" {
+  negation = each("विनायकशिवाय", "विनायकरावांशिवायच", "विनायकाविना", "विनायकाविनाच")
+  expect found_in("सभा {negation} झाली") == negation
+}
+
 test "every entry of a list has an example that no other entry matches" {
   (list, examples) = each(
     (negations, negation_examples),
+    (negative_endings, negation_examples),
     (attributions, attribution_examples),
     (hedges, hedge_examples),
     (lookalikes, lookalike_examples),
@@ -152,6 +158,6 @@ test "a speaker has at most four words, and no more than lead up to it" {
 }
 
 test "every listed word is in the spelling that words are compared in" {
-  list = each(negations, lookalikes, attributions, hedges)
+  list = each(negations, negative_endings, lookalikes, attributions, hedges)
   expect words.spelling(list) == list
 }
