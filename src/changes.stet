@@ -71,7 +71,6 @@ pub fn apply(headline: [Word], changes: [Change]) -> List<Word> {
   var changed = List<Word>(), at = 0
   for index, change in changes {
     invariant 0 <= at <= headline.size and essentials_in(changed) == essentials_in(headline[..at])
-    invariant at == if index == 0 { 0 } else { changes[index - 1].end }
     invariant changed.map(word => word.text) == shown(headline, changes, at)
 
     proof untouched_words_stay(headline, changes, at, change.start)

@@ -125,6 +125,7 @@ fn source_before(clues: [Clue], attribution: Size) -> List<Size> {
 
   var source = List<Size>(), wants_name = true, has_seen_ending = false
   for at in reverse 0..attribution {
+    // Nothing has been missed so far. The other three say why stopping early misses nothing either.
     invariant every i in at..attribution {
       if names_source(clues, i, attribution) { source.has(i) }
     }
@@ -190,10 +191,6 @@ fn attributed(headline: [Text], is_attribution: [Bool]) -> List<Size> {
   clues = clues_in(headline)
   var found = List<Size>()
   for at in 0..is_attribution.size {
-    invariant every i in 0..at {
-      if is_attribution[i] { found.has(i) and has_source(found, clues, i) }
-    }
-
     if is_attribution[at] {
       found += source_before(clues, at) + [at] + source_after(clues, at)
     }

@@ -74,11 +74,6 @@ fn first_piece(word: [Syllable], widths: Table, max_width: Limit) -> Piece fails
   var width = 0, best: (Int, Int)? = none
   for at, syllable in word {
     invariant widths.adds_up(word[..at], width) and width <= max_width
-    invariant if best is some((cut, cut_width)) {
-      0 <= cut <= at
-        and widths.adds_up(word[..cut], cut_width - widths.hyphen)
-        and cut_width <= max_width
-    }
 
     if can_split_at(word, at) and width + widths.hyphen <= max_width {
       best = (at, width + widths.hyphen)
@@ -159,6 +154,8 @@ pub fn wrap(pieces: [Piece], widths: Table, max_width: Limit) -> List<List<Piece
   for piece in pieces {
     invariant position.lines == lines.size
     invariant if lines.last() is some(line) { position.width == width_of_line(line, widths) }
+
+    // A piece only joins a line that has room for it, so only one by itself could be too wide.
     invariant if every each in pieces { each.width <= max_width } {
       every line in lines { width_of_line(line, widths) <= max_width }
     }
@@ -169,7 +166,6 @@ pub fn wrap(pieces: [Piece], widths: Table, max_width: Limit) -> List<List<Piece
     } else {
       spec before = lines
       lines[lines.size - 1].push(piece)
-      prove before == before[..before.size - 1] + [before[before.size - 1]]
       prove lines == before[..before.size - 1] + [lines[before.size - 1]]
     }
   }

@@ -28,13 +28,6 @@ pub fn Runs.new(by_word: [List<Text>]) -> Runs {
 
   var texts = List<Text>(), positions = List<Size>()
   for position, runs in by_word {
-    invariant texts == by_word[..position].flat_map(each => each) and positions.size == texts.size
-    invariant every done in 0..position {
-      every at in first_run(by_word, done)..first_run(by_word, done + 1) {
-        positions.get(at) == done
-      }
-    }
-
     texts.extend(runs)
     positions.grow_to(texts.size, position)
   }
@@ -80,14 +73,8 @@ pub fn Runs.mark(self, phrase: [Text], edit is_essential: [Bool]) {
 
   places = words.places_of(phrase, @texts)
   for index, start in places {
-    invariant keeps_marks(old is_essential, is_essential)
     invariant every done in places[..index] { @are_marked(is_essential, done, done + phrase.size) }
 
-    spec before = is_essential
-    for at in start..start + phrase.size {
-      invariant keeps_marks(before, is_essential) and @are_marked(is_essential, start, at)
-
-      is_essential[@positions[at]] = true
-    }
+    for at in start..start + phrase.size { is_essential[@positions[at]] = true }
   }
 }

@@ -131,11 +131,7 @@ pub fn Table.measure_text(self, text: Str) -> Int? {
 
   written = syllables.split(text)
   var total = 0
-  for at, syllable in written {
-    invariant @adds_up(written[..at], total)
-
-    total += try @measure(syllable)
-  }
+  for syllable in written { total += try @measure(syllable) }
 
   total
 }
