@@ -7,8 +7,8 @@
   If an editor marks one as optional, it's kept all the same, and the reply says so.
 - **Who supplies the width table and the abbreviations?** Here the operator does, in a file, since
   the spec doesn't list them among what a request carries.
-- **Are the lists of negations and attributions right?** They're in src/essential.stet, and no
-  Marathi editor has reviewed them.
+- **Are the lists of negations, attributions and sources' endings right?** They're in
+  src/essential.stet, and no Marathi editor has reviewed them.
 - **How much of a source is essential?** Here it's the last word of the name, with its honorific. So
   संजय may be dropped from संजय राऊत यांचा दावा, if the editor made that word optional by itself.
 - **Which bytes count?** Those of the lines with one line feed between each two, in the encoding
@@ -47,8 +47,9 @@
 - Splitting a word that's wider than a line isn't a change, so it's preferred to abbreviating it.
 - An attribution's source is the nearest word before it that isn't a known modifier, such as मोठा.
   If that's an honorific or a circumstance, such as यांचा or पुण्यात, the word before it counts too.
-- So is each earlier word in the clause that has a source's ending, such as -चा or -ने, and each
-  later one that has an agent's, such as -नी. If no earlier one has, the clauses before are searched.
+- The source also takes in each earlier word in the clause that has a source's ending, such as -चा
+  or -ने, and each later one that has an agent's, such as -नी. If no earlier one has, the clauses
+  before are searched.
 - A speaker is up to four words after the last colon or dash, unless fewer words lead up to it. The
   word that carries the mark is essential too.
 - A joiner has no width unless the table lists it. Each width in a table is from 0 to 65,535.

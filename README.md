@@ -88,23 +88,46 @@ style.json is a sample. Its widths are made up, so replace them with those of yo
 The file is read at startup, and a mistake in it stops the server with exit code 2.
 
 ## What's proved, checked and tested
-**Proved**
-- Grouping text into syllables loses nothing, and never cuts a vowel sign or a virama from its
-  letter, or a consonant from the virama before it.
-- The lines have every syllable of the changed headline, whole and in order. Writing those lines out
-  as text and JSON is only tested.
-- Once a word is known to be essential, no change removes, alters or reorders it. Finding the
-  essential words is only tested.
-- Every change that's made is on the headline's list of allowed changes. Making that list from the
-  request and the style file is only tested, and so is leaving the other words alone.
-- A reply is at most three times the size of its request, plus 128 bytes.
+The proofs about a headline run from the request's fields to those of a `fitted` reply. They don't
+say that any headline gets fitted, which is only tested.
 
-**Checked on every call**
-- The finished text is measured afresh against the byte, width and line limits. If a bug made it too
-  large, the server would log that and send nothing. The measuring itself is tested.
+**Syllables**
+- Proved: grouping a word into syllables loses nothing. It never cuts a vowel sign, virama, anusvara,
+  candrabindu, visarga, nukta or joiner from its letter, or a consonant from the virama before it,
+  even across a joiner, as in the eyelash र.
+- Proved: the reply's lines have every syllable of the changed headline, whole and in order.
+- Only tested: that no syllable ends inside one of Unicode's grapheme clusters, for Devanagari text,
+  and which words get split.
+
+**Essential words**
+- Proved: once a word is known to be essential, no change removes, alters or reorders it.
+- Proved: a phrase that the request or the style file names is essential wherever its runs of letters
+  or digits stand together in the headline. Spelling a word and cutting it into runs is only tested.
+- Proved: a word that's recognized as a negation or an attribution is essential. So is the nearest
+  word before an attribution that has a source's ending, however many words come between, and the
+  name before it if it's an honorific. Recognizing those words and endings is only tested, with an
+  example for each listed negation, attribution and ending.
+- Only tested: finding a speaker, or a source that follows its attribution.
+
+**Changes**
+- Proved: each change drops a phrase that the editor marked optional, or replaces a full form from
+  the table of abbreviations. Reading that table from the style file, and writing the short form
+  with its punctuation, are only tested.
+- Proved: the reply lists every change and no others, no two overlap, and the other words keep their
+  characters and their order. The spaces between them are only tested.
+
+**Limits**
+- Proved: a syllable is measured by the longest listed glyph each time, and the layout never makes a
+  line whose syllables, spaces and hyphens are over the width limit. Reading the widths from the
+  style file is only tested.
+- Checked on every call: the finished text is measured afresh against the byte, width and line
+  limits. It's proved that no `fitted` reply skips that check, that the limits are the request's own,
+  and that the bytes are those of UTF-8 or UTF-16. That the search always passes the check is only
+  tested. If a bug made it fail, the server would log that and send a refusal.
+- Proved: a reply is at most three times the size of its request, plus 128 bytes.
 
 **Only tested**
 - That abbreviations come before drops, that no change is needless, and that a rewrite is asked for
-  only when nothing fits. These are compared with a model that tries every set of changes.
-- That no syllable ends inside one of Unicode's grapheme clusters, for Devanagari text.
+  only when nothing fits. Whole replies are compared with those of a model that tries every set of
+  changes, and has its own widths.
 - The protocol, on a simulated network, and the largest requests and many clients, on real sockets.
