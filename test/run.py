@@ -68,6 +68,13 @@ def most_marks():
     assert reply["reason"] == "too_long" and reply["protected"] == ["x"], reply
 
 
+def most_runs():
+    word = "x1" * 2000
+    for marks in [["x"] * 2000, ["x1" * 1000] * 4]:
+        reply = ask(f"{word} y", essential=marks, optional=[word], max_bytes=9, max_width=9999)
+        assert reply["reason"] == "too_long" and reply["protected"] == [word], reply
+
+
 def largest_datagram():
     assert ask("आज", 65507, max_bytes=9, max_width=9)["status"] == "refused"
 
@@ -86,7 +93,7 @@ assert broken.returncode == 2 and b"essential[0] is blank" in broken.stderr, bro
 server = subprocess.Popen(command(STYLE), stdout=subprocess.PIPE)
 try:
     assert server.stdout.readline().startswith(b"listening on")
-    for check in [longest_word, longest_syllable, most_marks, largest_datagram, slowest]:
+    for check in [longest_word, longest_syllable, most_marks, most_runs, largest_datagram, slowest]:
         timed(check.__name__, check)
 
     with ThreadPoolExecutor(21) as pool:
