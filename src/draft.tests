@@ -43,6 +43,11 @@ test "an essential word is found where it's joined to a neighbor" {
   expect draft("आज {joined} बंद", optional: [joined], marks: ["आज"]).protected == [joined]
 }
 
+test "an essential word stays when the colon after it is typed as a visarga" {
+  expect draft("अफवा पसरवू नकाः पोलीस आज रस्त्यावर उतरणार", optional: ["नकाः"]).protected == ["नकाः"]
+  expect draft("संभाव्यः शाळा आज बंद", optional: ["संभाव्यः"]).protected == ["संभाव्यः"]
+}
+
 test "an essential phrase is found however its words are joined" {
   mark = each("मोठा भाऊ", "मोठा\u{a0}भाऊ", "मोठा-भाऊ")
   written = each("मोठा भाऊ", "मोठा\u{a0}भाऊ", "तो,मोठा भाऊ,ती")
