@@ -81,6 +81,14 @@ test "punctuation and invisible characters don't hide a negation" {
   expect found_in("पाणी {negation} आज") == negation
 }
 
+test "a listed word is found whatever mark is typed after it" {
+  mark = each(",", ";", ":", "ः", ".", "…", "?", "!", "।", "|", "’", "\"", ")", "-", "–", "—", "/")
+  neighbor = each("", "पोलीस")
+  for word in "{negation_examples} {hedge_examples} {attribution_examples}".words() {
+    expect find(words.parse("{word}{mark}{neighbor} क ख ग घ ङ"))[0]
+  }
+}
+
 test "words that only resemble a negation aren't essential" {
   expect found_in("शिवसेना नाशिक नवीन नदी विनायक विधानसभा मतदान") == ""
 }

@@ -31,6 +31,10 @@ test "a word's runs are its letters or its digits, whatever joins them" {
   expect runs_of("₹५०कोटी{joint}IPL18") == ["५०", "कोटी", "IPL", "18"]
 }
 
+test "a colon and a visarga give the same runs" (before: Text, after: Text) {
+  expect runs_of("{before}कः{after}") == runs_of("{before}क:{after}")
+}
+
 test "a sign or a joiner doesn't end a run, and a word with no letters is one run" {
   expect runs_of("दुःखांच्\u{200d}या") == ["दुःखांच्या"]
   expect runs_of("(😀)") == ["😀"]
