@@ -67,7 +67,9 @@ pub fn bare_spelling(text: Str) -> Text { punctuated(spelling(text)).bare }
 
 type Kind = letter | digit | other
 
+// A visarga looks like a colon, and each is often typed for the other.
 fn kind_of(c: Char) -> Kind {
+  if c == '\u{903}' { return :other }
   if unicode.is_letter(c) or syllables.is_sign(c) { return :letter }
   if unicode.is_digit(c) { :digit } else { :other }
 }

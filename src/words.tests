@@ -36,7 +36,7 @@ test "a colon and a visarga give the same runs" (before: Text, after: Text) {
 }
 
 test "a sign or a joiner doesn't end a run, and a word with no letters is one run" {
-  expect runs_of("दुःखांच्\u{200d}या") == ["दुःखांच्या"]
+  expect runs_of("मुलांच्\u{200d}या") == ["मुलांच्या"]
   expect runs_of("(😀)") == ["😀"]
   expect runs_of("–") == [""]
 }
