@@ -89,6 +89,14 @@ test "a listed word is found whatever mark is typed after it" {
   }
 }
 
+test "a negation or an attribution is found with a particle or an ending on it" {
+  expect found_in("परवानगीशिवायही सभा होणार") == "परवानगीशिवायही"
+  expect found_in("बाहेर पडू नकाच") == "नकाच"
+  expect found_in("परवानगीशिवायचे बांधकाम पाडले") == "परवानगीशिवायचे"
+  expect found_in("पोलिसांच्या माहितीप्रमाणे चोरी झाली") == "पोलिसांच्या माहितीप्रमाणे"
+  expect found_in("राऊतांचाही अजब दावा") == "राऊतांचाही अजब दावा"
+}
+
 test "words that only resemble a negation aren't essential" {
   expect found_in("शिवसेना नाशिक नवीन नदी विनायक विधानसभा मतदान") == ""
 }
