@@ -97,6 +97,37 @@ test "a negation or an attribution is found with a particle or an ending on it" 
   expect found_in("राऊतांचाही अजब दावा") == "राऊतांचाही अजब दावा"
 }
 
+test "a particle on a word doesn't change what's found" {
+  particle = each("च", "ही", "सुद्धा", "देखील")
+  (examples, frame) = each(
+    (negation_examples, "पाणी _ आज"),
+    (hedge_examples, "पाणी _ आज"),
+    (attribution_examples, "पोलीस _ आज"),
+    (owner_examples, "राज्य _ अत्यंत अजब दावा"),
+    (agent_examples, "असा दावा राज्य _ केला"),
+    (circumstance_examples, "पवार _ वक्तव्य"),
+    (modifier_examples, "पवार _ वक्तव्य"),
+  )
+
+  for word in examples.words().filter(word => not word.ends_with("च")) {
+    expect find(words.parse(frame.replace("_", "{word}{particle}")))
+      == find(words.parse(frame.replace("_", word)))
+  }
+}
+
+// The form that each noun takes before an ending.
+const attribution_stems: Str = """
+  दाव्या आरोपा माहिती वृत्ता अहवाला वक्तव्या विधाना प्रतिक्रिये इशाऱ्या अंदाजा संशया टीके खुलाशा
+  स्पष्टीकरणा कबुली आश्वासना घोषणे
+  """
+
+test "an attribution's noun is found before any ending" {
+  ending = each("ने", "त", "वर", "वरून", "नंतर", "मुळे", "प्रमाणे", "चा")
+  for stem in attribution_stems.words() {
+    expect found_in("पोलिसांच्या {stem}{ending} खळबळ") == "पोलिसांच्या {stem}{ending}"
+  }
+}
+
 test "words that only resemble a negation aren't essential" {
   expect found_in("शिवसेना नाशिक नवीन नदी विनायक विधानसभा मतदान") == ""
 }
