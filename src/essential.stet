@@ -7,9 +7,9 @@ import ./words { runs_of }
 // In these lists, * stands for any letters, since Marathi joins endings to its words.
 // U+0947 is the vowel sign of मिळेना.
 const negations: Str = """
-  न ना नच *नाही* नहीं नव्ह* नको* नका नये नयेत नाय
+  न ना *नाही* नहीं नव्ह* नको* नका नये नयेत नाय
   नसत* नसल* नसण* नसे* नसू* नसा* नसो* नसशील
-  *\u{0947}ना *\u{0947}नाच *\u{0947}नात *\u{0947}नास* *\u{0947}नाश* *ईना *ईनाच *ईनात
+  *\u{0947}ना *\u{0947}नात *\u{0947}नास* *\u{0947}नाश* *ईना *ईनात
   विना* बिना* बिगर*
   नकार* नाकार* नामंजूर अमान्य इन्कार* खंडन* फेटाळ*
   """
@@ -18,13 +18,14 @@ const negations: Str = """
 const lookalikes: Str = "सेना शिवसेना वायुसेना नौसेना विनायक*"
 
 // These mean "without", even on such a name.
-const negative_endings: Str = "*विना *विनाच *शिवाय *शिवायच"
+const negative_endings: Str = "*विना *शिवाय*"
 
 // Each of these has a source, as in पोलिसांचा दावा.
 const attributions: Str = """
   म्हणाल* म्हणत* म्हणण* म्हणे म्हटल* सांगितल* सांगत* सांगण* *नुसार मते मत
-  दावा दावे दाव्या* आरोप आरोपा* माहिती वृत्त अहवाल* वक्तव्य* विधान प्रतिक्रिया
-  इशारा अंदाज संशय टीका खुलासा स्पष्टीकरण कबुली ग्वाही आश्वासन घोषणा
+  दावा दावे दाव्या* आरोप आरोपा* माहिती* वृत्त वृत्ता* अहवाल* वक्तव्य* विधान विधाना* विधाने
+  प्रतिक्रिय* इशार* इशाऱ्या* अंदाज* संशय संशया* टीका टीके* खुलास* खुलाश* स्पष्टीकरण* कबुली*
+  ग्वाही* आश्वासन* घोषण*
   """
 
 // These name no source, or are the source.
@@ -43,12 +44,15 @@ const circumstance_endings: Str = """
 // These stand between a source and its attribution, and are never the source. गंभीर isn't here,
 // since it's also a name.
 const modifiers: Str = """
-  मोठा मोठी मोठे मोठं नवा नवी नवे नवं खळबळजनक धक्कादायक जोरदार थेट स्पष्ट स्पष्टच सूचक
+  मोठा मोठी मोठे मोठं नवा नवी नवे नवं खळबळजनक धक्कादायक जोरदार थेट स्पष्ट सूचक
   असा अशी असे असं आज काल पुन्हा काय
   """
 
 // One of these follows a name, and takes its ending, as in पवार यांचा दावा.
 const honorifics: Str = "यां* ह्यां*"
+
+// Any word may end with one of these, which mean "only" or "also", as in नकाच and दावाही.
+const particles: Str = "च ही सुद्धा देखील"
 
 // The most words that are taken for a speaker's name after a closing colon or dash.
 const max_speaker_words = 4
@@ -63,7 +67,12 @@ fn matches(run: Str, pattern: Str) -> Bool {
   }
 }
 
-fn is_listed(run: Str, list: Str) -> Bool { list.words().any(pattern => matches(run, pattern)) }
+fn is_listed(run: Str, list: Str) -> Bool {
+  plain = particles.words().filter_map(particle => run.strip_suffix(particle)).first()
+  list.words().any(pattern => {
+    matches(run, pattern) or (plain is some(word) and matches(word, pattern))
+  })
+}
 
 fn has_listed(runs: [Text], list: Str) -> Bool { runs.any(run => is_listed(run, list)) }
 

@@ -21,6 +21,7 @@ const attribution_examples: Str = """
   म्हणाले म्हणतात म्हणणे म्हणे म्हटले सांगितले सांगतात सांगण्यावरून सर्वेक्षणानुसार मते मत
   दावा दावे दाव्याने आरोप आरोपानंतर माहिती वृत्त अहवाल अहवालात वक्तव्य वक्तव्यावर विधान प्रतिक्रिया
   इशारा अंदाज संशय टीका खुलासा स्पष्टीकरण कबुली ग्वाही आश्वासन घोषणा
+  वृत्तावर विधानावर विधाने इशाऱ्यानंतर संशयावरून टीकेनंतर खुलाशानंतर
   """
 
 const hedge_examples: Str = "कथित कथितरीत्या तथाकथित सूत्र सूत्रांकडून"
