@@ -129,6 +129,13 @@ test "an attribution's noun is found before any ending" {
   }
 }
 
+test "everyday spellings, loanwords and headline words are found" {
+  for word in "नाहिये नाहित नो नॉट".words() { expect found_in("आमदार {word} आज") == word }
+  for word in "म्हंटले गौप्यस्फोट भाकीत प्रतिपादन".words() {
+    expect found_in("सरकार पडणार, राऊतांचे {word}") == "राऊतांचे {word}"
+  }
+}
+
 test "words that only resemble a negation aren't essential" {
   expect found_in("शिवसेना नाशिक नवीन नदी विनायक विधानसभा मतदान") == ""
 }
