@@ -7,7 +7,7 @@ import ./words { runs_of }
 // In these lists, * stands for any letters, since Marathi joins endings to its words.
 // U+0947 is the vowel sign of मिळेना.
 const negations: Str = """
-  न ना *नाही* नहीं नव्ह* नको* नका नये नयेत नाय
+  न ना *नाही* *नाहि* नहीं नव्ह* नको* नका नये नयेत नाय नो नॉट
   नसत* नसल* नसण* नसे* नसू* नसा* नसो* नसशील
   *\u{0947}ना *\u{0947}नात *\u{0947}नास* *\u{0947}नाश* *ईना *ईनात
   विना* बिना* बिगर*
@@ -22,10 +22,10 @@ const negative_endings: Str = "*विना *शिवाय*"
 
 // Each of these has a source, as in पोलिसांचा दावा.
 const attributions: Str = """
-  म्हणाल* म्हणत* म्हणण* म्हणे म्हटल* सांगितल* सांगत* सांगण* *नुसार मते मत
+  म्हणाल* म्हणत* म्हणण* म्हणे म्हटल* म्हंटल* सांगितल* सांगत* सांगण* *नुसार मते मत
   दावा दावे दाव्या* आरोप आरोपा* माहिती* वृत्त वृत्ता* अहवाल* वक्तव्य* विधान विधाना* विधाने
   प्रतिक्रिय* इशार* इशाऱ्या* अंदाज* संशय संशया* टीका टीके* खुलास* खुलाश* स्पष्टीकरण* कबुली*
-  ग्वाही* आश्वासन* घोषण*
+  ग्वाही* आश्वासन* घोषण* गौप्यस्फोट* भाकीत भाकित* प्रतिपादन*
   """
 
 // These name no source, or are the source.

@@ -10,7 +10,7 @@ fn found_in(text: Str) -> Text {
 
 // Real words for every entry of the lists. They're written out, so that a lost entry fails a test.
 const negation_examples: Str = """
-  न ना नच नाही नाहीत नाहीच होणारनाही नहीं नव्हते नव्हे नको नकोच नका नये नयेत नाय
+  न ना नच नाही नाहीत नाहीच होणारनाही नहीं नव्हते नव्हे नको नकोच नका नये नयेत नाय नाहिये नाहित नो नॉट
   नसताना नसल्याने नसणार नसेल नसून नसावा नसो नसोत नसशील
   मिळेना दिसेना मिळेनाच मिळेनात दिसेनासा दिसेनाशी होईना होईनाच होईनात
   विनापरवाना पाण्याविना चर्चेविनाच बिनाशर्त बिगरशेती परवानगीशिवाय चर्चेशिवायच
@@ -22,6 +22,7 @@ const attribution_examples: Str = """
   दावा दावे दाव्याने आरोप आरोपानंतर माहिती वृत्त अहवाल अहवालात वक्तव्य वक्तव्यावर विधान प्रतिक्रिया
   इशारा अंदाज संशय टीका खुलासा स्पष्टीकरण कबुली ग्वाही आश्वासन घोषणा
   वृत्तावर विधानावर विधाने इशाऱ्यानंतर संशयावरून टीकेनंतर खुलाशानंतर
+  म्हंटले गौप्यस्फोट भाकीत भाकिताने प्रतिपादन
   """
 
 const hedge_examples: Str = "कथित कथितरीत्या तथाकथित सूत्र सूत्रांकडून"
