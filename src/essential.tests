@@ -187,6 +187,12 @@ test "a source is found after its attribution" {
   expect found_in("अशी माहिती मुंबई पोलिसांनी दिली") == "माहिती पोलिसांनी"
 }
 
+test "a name is found when a space sets its ending or its comma apart" {
+  expect found_in("उद्या मुसळधार पाऊस; IMD चा इशारा") == "IMD चा इशारा"
+  expect found_in("असा इशारा IMD ने दिला") == "इशारा IMD ने"
+  expect found_in("संजय राऊत , यांचा दावा") == "राऊत यांचा दावा"
+}
+
 test "the search for a source stays in the clause that has one" {
   mark = each(",", ";", ":", "?", "!", "।")
   expect found_in("पावसाचा जोर{mark} विभागाचा इशारा, पालिकेने शाळा सोडल्या") == "विभागाचा इशारा,"
