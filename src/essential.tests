@@ -193,6 +193,23 @@ test "a name is found when a space sets its ending or its comma apart" {
   expect found_in("संजय राऊत , यांचा दावा") == "राऊत यांचा दावा"
 }
 
+// Each way of giving a name one of these endings.
+fn written_with(endings: Str) -> List<Text> {
+  gaps = ["", " ", "’", "’ ", " ’ ", " , ", " \u{200d} ", " यां", " ह्यां", " , यां", " \u{200b} यां"]
+  endings.words().list().flat_map(ending => gaps.map(gap => "IMD{gap}{ending}"))
+}
+
+test "a source's name is kept however its ending is written" {
+  (endings, frame) = each(
+    ("चा ची चे चं च्या ने नी नं कडून", "पाऊस येणार, _ मोठा अजब दावा"),
+    ("ने नी नं कडून", "असा दावा _ केला"),
+  )
+
+  for source in written_with(endings) {
+    expect found_in(frame.replace("_", source)).contains("IMD")
+  }
+}
+
 test "the search for a source stays in the clause that has one" {
   mark = each(",", ";", ":", "?", "!", "।")
   expect found_in("पावसाचा जोर{mark} विभागाचा इशारा, पालिकेने शाळा सोडल्या") == "विभागाचा इशारा,"
