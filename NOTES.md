@@ -46,8 +46,9 @@
 - An abbreviation keeps the punctuation around its full form, but doesn't double a full stop.
 - An abbreviation isn't used on a display that can't show it.
 - Splitting a word that's wider than a line isn't a change, so it's preferred to abbreviating it.
-- An attribution's source is the nearest word before it that isn't a known modifier, such as मोठा.
-  If that's an honorific or a circumstance, such as यांचा or पुण्यात, the word before it counts too.
+- An attribution's source is the nearest word before it that has a letter or a digit, and isn't a
+  known modifier such as मोठा. If that's an honorific, an ending by itself or a circumstance, such as
+  यांचा, चा or पुण्यात, the word before it counts too.
 - The source also takes in each earlier word in the clause that has a source's ending, such as -चा
   or -ने, and each later one that has an agent's, such as -नी. If no earlier one has, the clauses
   before are searched.

@@ -83,8 +83,9 @@ fn is_negation(runs: [Text]) -> Bool {
 
 type Role = owner | agent | circumstance | modifier | unknown
 
-// What a word's form says about whether it names a source.
-data Clue { role: Role, is_honorific: Bool, ends_clause: Bool }
+// What a word's form says about whether it names a source. One that `follows_name` is an honorific,
+// or an ending that's written apart, as in IMD चा इशारा.
+data Clue { role: Role, follows_name: Bool, ends_clause: Bool }
 
 fn role_of(runs: [Text]) -> Role {
   if runs.all(run => is_listed(run, modifiers)) { return :modifier }
@@ -93,12 +94,17 @@ fn role_of(runs: [Text]) -> Role {
   if has_listed(runs, circumstance_endings) { :circumstance } else { :unknown }
 }
 
+fn is_only_ending(run: Str) -> Bool {
+  is_listed(run, "{owner_endings} {agent_endings}".replace("*", ""))
+}
+
 fn clues_in(headline: [Text]) -> List<Clue> {
   headline.map(word => {
     runs = runs_of(word)
     Clue {
-      role: role_of(runs),
-      is_honorific: has_listed(runs, honorifics),
+      role: if words.has_letter_or_digit(word) { role_of(runs) } else { :modifier },
+      follows_name: has_listed(runs, honorifics)
+        or runs.first_items(1).any(run => is_only_ending(run)),
       ends_clause: [",", ";", ":", "?", "!", "।"].any(mark => word.ends_with(mark)),
     }
   })
@@ -115,11 +121,11 @@ spec fn is_marked_source(clues: [Clue], at: Int, attribution: Int) -> Bool {
 }
 
 // The words that a reader needs, to tell who is speaking: one with a source's ending, however many
-// adjectives follow it, the name before its honorific, and a name with only modifiers after it.
+// adjectives follow it, the name that it follows, and a name with only modifiers after it.
 spec fn names_source(clues: [Clue], at: Int, attribution: Int) -> Bool {
   if not (0 <= at < attribution < clues.size) or clues[at].role == :modifier { return false }
   is_marked_source(clues, at, attribution)
-    or (is_marked_source(clues, at + 1, attribution) and clues[at + 1].is_honorific)
+    or (is_marked_source(clues, at + 1, attribution) and clues[at + 1].follows_name)
     or every i in at + 1..attribution { clues[i].role == :modifier }
 }
 
@@ -142,7 +148,7 @@ fn source_before(clues: [Clue], attribution: Size) -> List<Size> {
     invariant not has_seen_ending or any i in at..attribution { clues[i].has_ending() }
     invariant wants_name or any i in at..attribution { clues[i].role != :modifier }
     invariant wants_name
-      or not (is_marked_source(clues, at, attribution) and clues[at].is_honorific)
+      or not (is_marked_source(clues, at, attribution) and clues[at].follows_name)
 
     clue = clues[at]
     if clue.ends_clause and has_seen_ending and not wants_name { break }
@@ -152,7 +158,7 @@ fn source_before(clues: [Clue], attribution: Size) -> List<Size> {
     if has_ending { has_seen_ending = true }
     if has_ending or wants_name {
       source.push(at)
-      wants_name = clue.is_honorific or clue.role == :circumstance
+      wants_name = clue.follows_name or clue.role == :circumstance
     }
   }
 
@@ -163,9 +169,16 @@ fn source_before(clues: [Clue], attribution: Size) -> List<Size> {
 fn source_after(clues: [Clue], attribution: Size) -> List<Size> {
   var source = List<Size>()
   for at in attribution + 1..clues.size {
-    if clues[at - 1].ends_clause { break }
+    if clues[at - 1].ends_clause and not clues[at].follows_name and clues[at].role != :modifier {
+      break
+    }
+
     if clues[at].role == :agent {
-      if clues[at].is_honorific { source.push(at - 1) }
+      if clues[at].follows_name
+          and clues[..at].find_last_where(clue => clue.role != :modifier) is some(name) {
+        source.push(name)
+      }
+
       source.push(at)
     }
   }

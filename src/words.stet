@@ -74,6 +74,10 @@ fn kind_of(c: Char) -> Kind {
   if unicode.is_digit(c) { :digit } else { :other }
 }
 
+pub fn has_letter_or_digit(text: Str) -> Bool {
+  text.char_list().any(c => unicode.is_letter(c) or unicode.is_digit(c))
+}
+
 // Spells a word's runs of letters or of digits, so that punctuation or a no-break space can't hide
 // one, as in नाही,मंत्री. A word with none, such as a dash or an emoji, counts as one run.
 pub fn runs_of(word: Str) -> List<Text> {
