@@ -210,6 +210,17 @@ test "a source's name is kept however its ending is written" {
   }
 }
 
+test "a source is found when it follows its noun, or ends a list" {
+  expect found_in("दावा राऊतांचा, खंडन आज") == "दावा राऊतांचा, खंडन"
+  expect found_in("असा दावा शिंदे, राऊत यांनी केला") == "दावा राऊत यांनी"
+}
+
+test "a name with no ending is found anywhere in its verb's clause" {
+  expect found_in("काय म्हणाले पवार") == "म्हणाले पवार"
+  expect found_in("पवार पुढे म्हणाले, सरकार टिकणार") == "पवार पुढे म्हणाले,"
+  expect found_in("अजित पवार संतापले; म्हणाले, सरकार टिकणार") == "अजित पवार संतापले; म्हणाले,"
+}
+
 test "the search for a source stays in the clause that has one" {
   mark = each(",", ";", ":", "?", "!", "।")
   expect found_in("पावसाचा जोर{mark} विभागाचा इशारा, पालिकेने शाळा सोडल्या") == "विभागाचा इशारा,"
