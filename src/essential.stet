@@ -28,6 +28,9 @@ const attributions: Str = """
   ग्वाही* आश्वासन* घोषण* गौप्यस्फोट* भाकीत भाकित* प्रतिपादन*
   """
 
+// The attributions whose source has no ending, so that any word near one could be the name.
+const saying_verbs: Str = "म्हणाल* म्हणत* म्हणे सांगत*"
+
 // These name no source, or are the source.
 const hedges: Str = "कथित* तथाकथित सूत्र*"
 
@@ -85,7 +88,7 @@ type Role = owner | agent | circumstance | modifier | unknown
 
 // What a word's form says about whether it names a source. One that `follows_name` is an honorific,
 // or an ending that's written apart, as in IMD चा इशारा.
-data Clue { role: Role, follows_name: Bool, ends_clause: Bool }
+data Clue { role: Role, follows_name: Bool, is_saying_verb: Bool, ends_clause: Bool }
 
 fn role_of(runs: [Text]) -> Role {
   if runs.all(run => is_listed(run, modifiers)) { return :modifier }
@@ -105,6 +108,7 @@ fn clues_in(headline: [Text]) -> List<Clue> {
       role: if words.has_letter_or_digit(word) { role_of(runs) } else { :modifier },
       follows_name: has_listed(runs, honorifics)
         or runs.first_items(1).any(run => is_only_ending(run)),
+      is_saying_verb: has_listed(runs, saying_verbs),
       ends_clause: [",", ";", ":", "?", "!", "।"].any(mark => word.ends_with(mark)),
     }
   })
@@ -163,6 +167,19 @@ fn source_before(clues: [Clue], attribution: Size) -> List<Size> {
   }
 
   source
+}
+
+// The other places where a source stands: anywhere in a saying verb's clause, or after any other
+// attribution with a source's ending, even past the commas of a list.
+spec fn may_be_source(clues: [Clue], at: Int, attribution: Int) -> Bool {
+  if not (0 <= at < clues.size and 0 <= attribution < clues.size) { return false }
+  is_in_clause = every i in min(at, attribution)..max(at, attribution) { not clues[i].ends_clause }
+  if clues[attribution].is_saying_verb { return is_in_clause and clues[at].role != :modifier }
+
+  is_nearest = every i in attribution + 1..at { not clues[i].has_ending() }
+  attribution < at
+    and clues[at].has_ending()
+    and (is_in_clause or (is_nearest and not clues[attribution].ends_clause))
 }
 
 // Finds a source that comes later in the clause, as in असा दावा राऊत यांनी केला.
@@ -237,6 +254,12 @@ pub fn find(headline: [Text]) -> List<Bool> {
   claim every at, word in headline {
     if has_listed(runs_of(word), attributions) {
       result[at] and every i in 0..at { result[i] or not names_source(clues_in(headline), i, at) }
+    }
+  }
+
+  claim every at, word in headline {
+    if has_listed(runs_of(word), attributions) {
+      every i in 0..headline.size { result[i] or not may_be_source(clues_in(headline), i, at) }
     }
   }
 
