@@ -50,8 +50,10 @@
   known modifier such as मोठा. If that's an honorific, an ending by itself or a circumstance, such as
   यांचा, चा or पुण्यात, the word before it counts too.
 - The source also takes in each earlier word in the clause that has a source's ending, such as -चा
-  or -ने, and each later one that has an agent's, such as -नी. If no earlier one has, the clauses
-  before are searched.
+  or -ने, and each such later one. If it has none, the clauses on that side are searched.
+- A saying verb's source has no ending, so all of the clause of a verb such as म्हणाले is essential,
+  apart from known modifiers. So is the clause before, if no word before the verb could be a name.
+  A clause ends at की, a danda, or one of `, ; : ? !`.
 - A speaker is up to four words after the last colon or dash, unless fewer words lead up to it. The
   word that carries the mark is essential too.
 - A joiner has no width unless the table lists it. Each width in a table is from 0 to 65,535.

@@ -66,9 +66,9 @@ spaces.
   negations and attributions that the server finds. It looks for the Marathi forms in
   src/essential.stet, such as नाही, मिळेना and दावा, for a speaker after a closing colon or dash,
   and for the last word of an attribution's source. It knows a source by its ending, as in
-  राऊत यांचा मोठा दावा, or by its place, as in पवार म्हणाले. No list is complete, so mark the rest of
-  a name, a source with no ending that stands apart from its verb, or a negative word such as
-  अपात्र, if it's inside an optional phrase.
+  राऊत यांचा मोठा दावा, or by being in its verb's clause, as in काय म्हणाले पवार. No list is complete,
+  so mark the rest of a name, a source with no ending in another clause than its verb, or a negative
+  word such as अपात्र, if it's inside an optional phrase.
 - **Changes.** A phrase is dropped only if abbreviations can't do the job, and only if the phrases
   listed before it can't either. No change is made that isn't needed.
 - **Lines** break at spaces. A word that's wider than a whole line starts a new one, and is split

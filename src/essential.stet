@@ -109,12 +109,12 @@ fn clues_in(headline: [Text]) -> List<Clue> {
       follows_name: has_listed(runs, honorifics)
         or runs.first_items(1).any(run => is_only_ending(run)),
       is_saying_verb: has_listed(runs, saying_verbs),
-      ends_clause: [",", ";", ":", "?", "!", "।"].any(mark => word.ends_with(mark)),
+      ends_clause: word == "की" or [",", ";", ":", "?", "!", "।"].any(mark => word.ends_with(mark)),
     }
   })
 }
 
-spec fn Clue.has_ending(self) -> Bool { @role == :owner or @role == :agent }
+fn Clue.has_ending(self) -> Bool { @role == :owner or @role == :agent }
 
 // Whether a word has a source's ending, and is in the attribution's clause or else is the nearest.
 spec fn is_marked_source(clues: [Clue], at: Int, attribution: Int) -> Bool {
@@ -158,9 +158,8 @@ fn source_before(clues: [Clue], attribution: Size) -> List<Size> {
     if clue.ends_clause and has_seen_ending and not wants_name { break }
     if clue.role == :modifier { continue }
 
-    has_ending = clue.role is :owner | :agent
-    if has_ending { has_seen_ending = true }
-    if has_ending or wants_name {
+    if clue.has_ending() { has_seen_ending = true }
+    if clue.has_ending() or wants_name {
       source.push(at)
       wants_name = clue.follows_name or clue.role == :circumstance
     }
@@ -182,15 +181,26 @@ spec fn may_be_source(clues: [Clue], at: Int, attribution: Int) -> Bool {
     and (is_in_clause or (is_nearest and not clues[attribution].ends_clause))
 }
 
-// Finds a source that comes later in the clause, as in असा दावा राऊत यांनी केला.
+// Finds a source that comes later, as in असा दावा शिंदे, राऊत यांनी केला. As in `source_before`, the
+// search goes past a comma until it has seen a source's ending.
 fn source_after(clues: [Clue], attribution: Size) -> List<Size> {
-  var source = List<Size>()
-  for at in attribution + 1..clues.size {
-    if clues[at - 1].ends_clause and not clues[at].follows_name and clues[at].role != :modifier {
-      break
+  require attribution < clues.size
+  claim if not clues[attribution].is_saying_verb {
+    every at in 0..clues.size {
+      if may_be_source(clues, at, attribution) { result.has(at) }
     }
+  }
 
-    if clues[at].role == :agent {
+  var source = List<Size>()
+  if clues[attribution].ends_clause and clues[..attribution].any(clue => clue.has_ending()) {
+    return source
+  }
+
+  for at in attribution + 1..clues.size {
+    invariant every i in attribution + 1..at { source.has(i) or not clues[i].has_ending() }
+    invariant source.is_empty() or any i in attribution + 1..at { clues[i].has_ending() }
+
+    if clues[at].has_ending() {
       if clues[at].follows_name
           and clues[..at].find_last_where(clue => clue.role != :modifier) is some(name) {
         source.push(name)
@@ -198,6 +208,28 @@ fn source_after(clues: [Clue], attribution: Size) -> List<Size> {
 
       source.push(at)
     }
+
+    if clues[at].ends_clause and not source.is_empty() { break }
+  }
+
+  source
+}
+
+// Nothing tells a bare name from its neighbors, so this takes the verb's whole clause. It reaches
+// back to the last clause that could have a name, as in पवार संतापले; म्हणाले.
+fn source_around(clues: [Clue], verb: Size) -> List<Size> {
+  require verb < clues.size
+  claim if clues[verb].is_saying_verb {
+    every at in 0..clues.size {
+      if may_be_source(clues, at, verb) { result.has(at) }
+    }
+  }
+
+  name = clues[..verb].find_last_where(clue => clue.role == :unknown) else 0
+  var source = List<Size>()
+  for at, clue in clues {
+    between = if at < verb { clues[min(at, name)..name] } else { clues[verb..at] }
+    if clue.role != :modifier and not between.any(each => each.ends_clause) { source.push(at) }
   }
 
   source
@@ -231,7 +263,12 @@ fn attributed(headline: [Text], is_attribution: [Bool]) -> List<Size> {
   var found = List<Size>()
   for at in 0..is_attribution.size {
     if is_attribution[at] {
-      found += source_before(clues, at) + [at] + source_after(clues, at)
+      found += source_before(clues, at) + [at]
+      found += if clues[at].is_saying_verb {
+        source_around(clues, at)
+      } else {
+        source_after(clues, at)
+      }
     }
   }
 
@@ -239,8 +276,10 @@ fn attributed(headline: [Text], is_attribution: [Bool]) -> List<Size> {
 }
 
 spec fn has_source(found: [Size], clues: [Clue], attribution: Int) -> Bool {
-  every at in 0..attribution {
-    if names_source(clues, at, attribution) { found.has(at) }
+  every at in 0..clues.size {
+    if names_source(clues, at, attribution) or may_be_source(clues, at, attribution) {
+      found.has(at)
+    }
   }
 }
 

@@ -25,6 +25,7 @@ const attribution_examples: Str = """
   म्हंटले गौप्यस्फोट भाकीत भाकिताने प्रतिपादन
   """
 
+const saying_verb_examples: Str = "म्हणाले म्हणतात म्हणे सांगतात"
 const hedge_examples: Str = "कथित कथितरीत्या तथाकथित सूत्र सूत्रांकडून"
 const lookalike_examples: Str = "सेना शिवसेना वायुसेना नौसेना विनायक विनायकराव"
 const owner_examples: Str = "सरकारचा सरकारची सरकारचे सरकारचं सरकारच्या"
@@ -47,7 +48,8 @@ test "a negation or a hedge is found in each of its forms" {
 
 test "an attribution is found in each of its forms" {
   for word in attribution_examples.words() {
-    expect found_in("पाऊस पोलीस {word} आज") == "पोलीस {word}"
+    source = if saying_verb_examples.words().has(word) { "पाऊस पोलीस" } else { "पोलीस" }
+    expect found_in("पाऊस पोलीस {word} आज") == "{source} {word}"
   }
 }
 
@@ -65,6 +67,7 @@ test "every entry of a list has an example that no other entry matches" {
     (negations, negation_examples),
     (negative_endings, negation_examples),
     (attributions, attribution_examples),
+    (saying_verbs, saying_verb_examples),
     (hedges, hedge_examples),
     (lookalikes, lookalike_examples),
     (owner_endings, owner_examples),
@@ -163,17 +166,20 @@ test "a source is found past what it speaks of, or where" {
   expect found_in("राऊत यांची नरेंद्र मोदी यांच्यावर टीका") == "राऊत यांची मोदी यांच्यावर टीका"
   expect found_in("राऊतांचा शिंदे, मोदी, शहांवर आरोप") == "राऊतांचा मोदी, शहांवर आरोप"
   for word in circumstance_examples.words() {
-    expect found_in("अजित पवार {word} म्हणाले") == "पवार {word} म्हणाले"
+    expect found_in("अजित पवार {word} म्हणाले") == "अजित पवार {word} म्हणाले"
+    expect found_in("अजित पवार {word} वक्तव्य") == "पवार {word} वक्तव्य"
   }
 }
 
 test "a known modifier isn't taken for the source, but a name that's also an adjective is" {
   for word in modifier_examples.words() {
-    expect found_in("अजित पवार {word} म्हणाले") == "पवार म्हणाले"
+    expect found_in("अजित पवार {word} म्हणाले") == "अजित पवार म्हणाले"
+    expect found_in("अजित पवार {word} वक्तव्य") == "पवार वक्तव्य"
   }
 
-  expect found_in("गौतम गंभीर म्हणाला") == "गंभीर म्हणाला"
-  expect found_in("अजित पवार\u{a0}आज म्हणाले") == "पवार\u{a0}आज म्हणाले"
+  expect found_in("गौतम गंभीर म्हणाला") == "गौतम गंभीर म्हणाला"
+  expect found_in("गौतम गंभीर वक्तव्य") == "गंभीर वक्तव्य"
+  expect found_in("अजित पवार\u{a0}आज वक्तव्य") == "पवार\u{a0}आज वक्तव्य"
 }
 
 test "a source is found by each of its endings" {
@@ -219,6 +225,11 @@ test "a name with no ending is found anywhere in its verb's clause" {
   expect found_in("काय म्हणाले पवार") == "म्हणाले पवार"
   expect found_in("पवार पुढे म्हणाले, सरकार टिकणार") == "पवार पुढे म्हणाले,"
   expect found_in("अजित पवार संतापले; म्हणाले, सरकार टिकणार") == "अजित पवार संतापले; म्हणाले,"
+}
+
+test "what was said isn't taken for its source, if it has a clause of its own" {
+  expect found_in("सरकार टिकणार, पवार म्हणाले") == "पवार म्हणाले"
+  expect found_in("पवार म्हणाले की सरकारचा निर्णय योग्य") == "पवार म्हणाले की"
 }
 
 test "the search for a source stays in the clause that has one" {
