@@ -258,6 +258,14 @@ test "a speaker has at most four words, and no more than lead up to it" {
   expect found_in("क ख: च छ ज") == ""
 }
 
+test "a speaker's name is found after a long title, a short statement or another dash" {
+  expect found_in("राजीनामा देणार: मुख्यमंत्री देवेंद्र फडणवीस") == "फडणवीस"
+  expect found_in("उद्यापासून नुकसान भरपाई मिळणार: केंद्रीय मंत्री शिवराज सिंह चौहान") == "चौहान"
+  expect found_in("पाणी उद्या मिळणार : आयुक्त, पिंपरी–चिंचवड") == ": आयुक्त, पिंपरी–चिंचवड"
+  expect found_in("निर्णय उद्या होणारः पवार") == "होणारः पवार"
+  expect found_in("निर्णय उद्या होणार-अजित पवार") == "पवार"
+}
+
 test "every listed word is in the spelling that words are compared in" {
   list = each(negations, negative_endings, lookalikes, attributions, hedges)
   expect words.spelling(list) == list
