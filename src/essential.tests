@@ -266,6 +266,14 @@ test "a speaker's name is found after a long title, a short statement or another
   expect found_in("निर्णय उद्या होणार-अजित पवार") == "पवार"
 }
 
+test "a closing speaker's name is kept, whatever the lengths and the mark" {
+  mark = each(":", "ः", ":-", "-", "--", "\u{2010}", "\u{2011}", "‒", "–", "—", "―")
+  joint = each(mark, " {mark} ", "{mark} ", " {mark}").replace(" ः", "ः")
+  said = "निर्णय ".repeat(each(0, 1, 5))
+  titled = "मंत्री ".repeat(each(0..7))
+  expect found_in("{said}होणार{joint}{titled}पवार").ends_with("पवार")
+}
+
 test "every listed word is in the spelling that words are compared in" {
   list = each(negations, negative_endings, lookalikes, attributions, hedges)
   expect words.spelling(list) == list
