@@ -54,7 +54,8 @@
 - A saying verb's source has no ending, so all of the clause of a verb such as म्हणाले is essential,
   apart from known modifiers. So is the clause before, if no word before the verb could be a name.
   A clause ends at की, a danda, or one of `, ; : ? !`.
-- A speaker is up to four words after the last colon or dash, unless fewer words lead up to it. The
-  word that carries the mark is essential too.
+- A speaker is up to four words after a colon, a dash or a word's final visarga, unless fewer words
+  lead up to it. The word that carries the mark is essential too. In any other headline with a colon,
+  a dash, a hyphen or a visarga, the last word is essential, in case it's a speaker's name.
 - A joiner has no width unless the table lists it. Each width in a table is from 0 to 65,535.
 - A datagram gets no reply if it doesn't begin with `{`, or if it's one of this server's replies.

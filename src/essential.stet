@@ -2,6 +2,7 @@
 //
 // It errs toward finding too many. A word that's kept needlessly costs at most a rewrite, but a
 // lost "not" reverses the news.
+import unicode
 import ./words { runs_of }
 
 // In these lists, * stands for any letters, since Marathi joins endings to its words.
@@ -235,19 +236,28 @@ fn source_around(clues: [Clue], verb: Size) -> List<Size> {
   source
 }
 
-fn introduces_speaker(word: Str) -> Bool {
-  word == "-"
-    or [":", "–", "—"].any(mark => word.contains(mark))
-    or word.starts_with("-")
-    or word.ends_with("-")
+fn is_colon_or_dash(c: Char) -> Bool {
+  c is ':' | '\u{903}' or unicode.category(c) == :dash_punctuation
 }
 
-// Finds the mark in a headline such as निर्णय उद्या होणार : मुख्यमंत्री. If more words follow the mark
-// than lead up to it, what comes first is a place or a topic.
+// Inside a word, a hyphen or a visarga is more likely to be part of it, as in मुंबई-पुणे or दुःख.
+fn introduces_speaker(word: Str) -> Bool {
+  word.trim_chars("-") != word
+    or word.ends_with("\u{903}")
+    or word.char_list().any(c => is_colon_or_dash(c) and c is not '-' | '\u{903}')
+}
+
+// Finds the mark in a headline such as निर्णय उद्या होणार : मुख्यमंत्री. If many words follow the mark,
+// or more than lead up to it, what comes first may be a place or a topic. Then only the last word
+// is taken, since that's where a speaker's name would end.
 fn start_of_speaker(headline: [Text]) -> Size? {
-  mark = try headline.find_last_where(word => introduces_speaker(word))
-  following = headline.size - mark - 1
-  if following <= max_speaker_words and following <= mark + 1 { mark } else { none }
+  for mark, word in headline {
+    following = headline.size - mark - 1
+    if introduces_speaker(word) and following <= min(max_speaker_words, mark + 1) { return mark }
+  }
+
+  if not headline.any(word => word.char_list().any(is_colon_or_dash)) { return none }
+  headline.find_last_where(word => words.has_letter_or_digit(word))
 }
 
 // Returns the position of each attribution, and of the words that name its source.

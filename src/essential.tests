@@ -234,28 +234,30 @@ test "what was said isn't taken for its source, if it has a clause of its own" {
 
 test "the search for a source stays in the clause that has one" {
   mark = each(",", ";", ":", "?", "!", "।")
-  expect found_in("पावसाचा जोर{mark} विभागाचा इशारा, पालिकेने शाळा सोडल्या") == "विभागाचा इशारा,"
+  speaker = if mark == ":" { " सोडल्या" } else { "" }
+  expect found_in("पावसाचा जोर{mark} विभागाचा इशारा, पालिकेने शाळा सोडल्या")
+    == "विभागाचा इशारा,{speaker}"
 }
 
-test "a speaker after a closing colon or dash is found, and a dateline isn't taken for one" {
+test "a speaker after a closing colon or dash is found, and a dateline can still be dropped" {
   expect found_in("निर्णय उद्या होणार : मुख्यमंत्री फडणवीस") == ": मुख्यमंत्री फडणवीस"
   expect found_in("निर्णय उद्या होणार: पवार") == "होणार: पवार"
   expect found_in("निर्णय उद्या होणार – पवार") == "– पवार"
   expect found_in("निर्णय उद्या होणार -पवार") == "-पवार"
-  expect found_in("पुणे: शाळा आज बंद") == ""
-  expect found_in("आज रात्री मुंबई-पुणे मार्ग बंद") == ""
+  expect found_in("पुणे: शाळा आज बंद") == "बंद"
+  expect found_in("आज रात्री मुंबई-पुणे मार्ग बंद") == "बंद"
 }
 
-test "a speaker follows the last mark, of any kind" {
+test "a speaker follows a mark of any kind, even after a dateline" {
   mark = each(":", "–", "—", "-")
   expect found_in("पुणे: निर्णय उद्या होणार{mark} पवार") == "होणार{mark} पवार"
 }
 
-test "a speaker has at most four words, and no more than lead up to it" {
+test "all of a speaker is kept if it has at most four words, and no more than lead up to it" {
   expect found_in("क ख ग घ ङ: च छ ज झ") == "ङ: च छ ज झ"
-  expect found_in("क ख ग घ ङ: च छ ज झ ञ") == ""
+  expect found_in("क ख ग घ ङ: च छ ज झ ञ") == "ञ"
   expect found_in("क ख: च छ") == "ख: च छ"
-  expect found_in("क ख: च छ ज") == ""
+  expect found_in("क ख: च छ ज") == "ज"
 }
 
 test "a speaker's name is found after a long title, a short statement or another dash" {
