@@ -55,6 +55,11 @@ test "an essential phrase is found however its words are joined" {
   expect marked.map(word => word.text).join(" ") == written
 }
 
+test "an invisible word doesn't hide an essential phrase" {
+  marked = draft("मोठा भाऊ आणि मोठा \u{200b} भाऊ", optional: ["मोठा"], marks: ["मोठा भाऊ"])
+  expect marked.allowed.is_empty()
+}
+
 test "a mark can have a word with no letters" {
   marked = draft("आज / उद्या 😀 बंद 🙂", marks: ["/ उद्या", "😀"]).words
   expect marked.map(word => word.is_essential) == [false, true, true, true, false, false]

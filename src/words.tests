@@ -12,6 +12,11 @@ test "a text that can't be shown safely is refused" {
   expect parse("आज ".repeat(101)) fails :too_many_words
 }
 
+test "an invisible character doesn't hide a blank text or a stray sign" {
+  expect parse(each("\u{200b}", "\u{200d} \u{a0}")) fails :blank
+  expect parse("श \u{200b}ाळा") fails :stray_sign
+}
+
 test "the ways of typing a word have one spelling" {
   expect spelling("सुर्\u{200d}या") == spelling("सुऱ्या")
   expect spelling("सुर\u{93c}\u{94d}या") == spelling("सुऱ्या")
