@@ -17,6 +17,18 @@ test "an invisible character doesn't hide a blank text or a stray sign" {
   expect parse("श \u{200b}ाळा") fails :stray_sign
 }
 
+fn reading_of(text: Str) -> Text {
+  parse_runs(text).join("·") catch fault { "{fault}" }
+}
+
+test "an invisible character changes neither a text's runs nor its fault" {
+  chars = each("", " ", "\u{a0}", "ाळा", "श ाळा", "मोठा  भाऊ", "‘आज’, ५० ?").char_list()
+  invisible = each('\u{200b}', '\u{200c}', '\u{200d}', '\u{200e}', '\u{2060}', '\u{ad}', '\u{feff}')
+  var typed = copy chars
+  typed.insert(each(0..=chars.size), invisible)
+  expect reading_of(typed.map(c => "{c}").join("")) == reading_of(chars.map(c => "{c}").join(""))
+}
+
 test "the ways of typing a word have one spelling" {
   expect spelling("सुर्\u{200d}या") == spelling("सुऱ्या")
   expect spelling("सुर\u{93c}\u{94d}या") == spelling("सुऱ्या")
