@@ -27,8 +27,8 @@
 ## Other rules
 - Runs of ASCII whitespace in a headline become one space. A no-break space joins its neighbors into
   one word.
-- A headline is refused if it's blank, has a control character, or has a word that begins with a
-  vowel sign or another mark.
+- A headline is refused if it has nothing visible, has a control character, or has a word that
+  begins with a vowel sign or another mark. So is a phrase.
 - A request is refused if it has an unknown field, a limit below 1, or an essential or optional
   phrase that isn't in the headline.
 - Phrases match however the eyelash र, ॲ or a nukta was typed, and invisible characters are ignored.

@@ -23,10 +23,15 @@ fn is_control(c: Char) -> Bool {
   unicode.category(c) is :control | :line_separator | :paragraph_separator
 }
 
+fn is_blank(text: Str) -> Bool {
+  text.char_list().all(c => c.is_space() or unicode.is_default_ignorable(c))
+}
+
 // Such a sign is already cut off from its syllable, and a line could begin with it. A stray joiner
-// is common in pasted text, and doesn't show.
+// or other invisible character is common in pasted text.
 fn has_stray_sign(word: Str) -> Bool {
-  word.char_list().first_where(c => not syllables.is_joiner(c)) is some(c) and syllables.is_sign(c)
+  word.char_list().first_where(c => not unicode.is_default_ignorable(c)) is some(c)
+    and syllables.is_sign(c)
 }
 
 // Splits at ASCII whitespace, so a no-break space holds its neighbors together.
@@ -34,7 +39,7 @@ pub fn parse(text: Str) -> List<Text> fails Fault {
   claim if succeeds { result == text.word_list() }
 
   words = text.words().map(word => copy word)
-  if words.is_empty() { fail :blank }
+  if words.all(word => is_blank(word)) { fail :blank }
   if words.size > max_words { fail :too_many_words }
   if words.any(word => word.char_list().any(is_control)) { fail :control_character }
   if words.any(word => has_stray_sign(word)) { fail :stray_sign }
@@ -79,8 +84,10 @@ pub fn has_letter_or_digit(text: Str) -> Bool {
 }
 
 // Spells a word's runs of letters or of digits, so that punctuation or a no-break space can't hide
-// one, as in नाही,मंत्री. A word with none, such as a dash or an emoji, counts as one run.
+// one, as in नाही,मंत्री. A word with none, such as a dash or an emoji, counts as one run,
+// unless it's invisible.
 pub fn runs_of(word: Str) -> List<Text> {
+  if is_blank(word) { return [] }
   var runs = List<Text>(), previous = Kind.other
   for c in spelling(word).chars {
     kind = kind_of(c)
