@@ -91,6 +91,12 @@ test "a mark that isn't in the headline is refused" {
   expect draft("शाळा बंद", optional: [""]) fails Mistake { message: "optional[0] is blank" }
 }
 
+test "an essential question mark isn't taken to be some other mark" {
+  expect draft("आज सरकार पडणार? पहा / वाचा", optional: ["पडणार?"], marks: ["?"]) fails Mistake {
+    message: "essential[0] isn't in the headline as whole words",
+  }
+}
+
 test "optional phrases may be in a hundred places" {
   expect draft("आज ".repeat(100), optional: ["आज"]).allowed.size == 100
   expect draft("आज ".repeat(100), optional: ["आज", "आज आज"]) fails Mistake {
