@@ -97,6 +97,19 @@ test "an essential question mark isn't taken to be some other mark" {
   }
 }
 
+test "a mark with no letters is refused, or else a word that has it is kept" {
+  signs = ["?", "!", "/", "…", "’", "%", "₹", "😀"]
+  mark = signs[each(0..signs.size)]
+  other = signs[each(0..signs.size)]
+  headline = each("आज{mark} {other} बंद", "आज {other} बंद", "आज {mark} {other} बंद")
+  marked = draft(headline, marks: [mark]) catch _ {
+    expect not headline.words().has(mark)
+    return
+  }
+
+  expect marked.words.any(word => word.is_essential and word.text.contains(mark))
+}
+
 test "optional phrases may be in a hundred places" {
   expect draft("आज ".repeat(100), optional: ["आज"]).allowed.size == 100
   expect draft("आज ".repeat(100), optional: ["आज", "आज आज"]) fails Mistake {
