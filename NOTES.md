@@ -36,6 +36,8 @@
 - An essential phrase is matched by its runs of letters or of digits, whatever punctuation, symbol
   or no-break space is on them or joins them. All of a word that has one of those runs is essential,
   as शक्यता,शाळा is for शक्यता. An inflected form, such as शक्यतेने, doesn't match.
+- An essential phrase that's only punctuation has to stand alone in the headline. To keep a question
+  mark that's on a word, mark the word.
 - A visarga ends a run as a colon does, since each is often typed for the other.
 - A phrase that occurs more than once is marked in each place. To protect one place of an optional
   phrase, mark it essential together with a neighboring word.

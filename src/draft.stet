@@ -30,7 +30,7 @@ fn require_found(places: [Size], name: Str) fails Mistake {
   }
 }
 
-fn parse_marks(marks: [Text], runs: Runs) -> List<List<Text>> fails Mistake {
+fn parse_marks(marks: [Text], texts: [Text], runs: Runs) -> List<List<Text>> fails Mistake {
   claim if succeeds {
     every mark in marks { words.parse_runs(mark) returns phrase and result.has(phrase) }
   }
@@ -40,6 +40,12 @@ fn parse_marks(marks: [Text], runs: Runs) -> List<List<Text>> fails Mistake {
     name = "essential[{index}]"
     phrase = words.parse_runs(mark) catch fault { fail Mistake { message: "{name} {fault}" } }
     require_found(words.places_of(phrase, runs.texts), name)
+
+    // All punctuation has the same empty run, so that alone doesn't show that this mark is there.
+    if phrase.all(run => run.is_empty()) {
+      require_found(words.places_of(spellings(parse(mark, name)), spellings(texts)), name)
+    }
+
     phrases.push(phrase)
   }
 
@@ -65,7 +71,7 @@ fn mark_essentials(texts: [Text], marks: [Text], house: Style) -> List<Word> fai
   }
 
   runs = Runs(runs_by_word(texts))
-  phrases = house.essential + parse_marks(marks, runs)
+  phrases = house.essential + parse_marks(marks, texts, runs)
   var is_essential = essential.find(texts)
   spec found = is_essential
   for index, phrase in phrases {
