@@ -45,6 +45,11 @@ test "a headline is never dropped whole" {
   expect fitted("z", ["z"], 9) fails :blocked("z", :no_width)
 }
 
+test "punctuation or an invisible character isn't left as the whole headline" {
+  rest = each("?", "\u{200d}")
+  expect fitted("शाळा बंद {rest}", ["शाळा बंद"], 99, bytes: 9) fails :too_long(_, 1)
+}
+
 test "a word that can't be shown is dropped if it may be, and otherwise named" {
   expect fitted("z बंद", ["z"], 9) == "बंद"
   expect fitted("z १२३४ बंद zz", ["z", "zz"], 3, lines: 9) fails :blocked("१२३४", :too_wide)
