@@ -30,6 +30,7 @@ table Term       | dotted: Str      | widths: Str {
   knives         | "सु·ऱ्या"          | "12"
   joiner_knives  | "सु·र्\u{200d}या"  | "12"
   joiner_today   | "\u{200d}आ·ज"    | "11"
+  question       | "?"              | "1"
   short_state    | "म·हा"           | "11"
   short_quoted   | "‘म·हा’?"        | "23"
   short_district | "जि."            | "2"
@@ -42,7 +43,10 @@ table Term       | dotted: Str      | widths: Str {
 fn Term.text(self) -> Text { @dotted.replace("·", "") }
 fn Term.spelled(self) -> Text { @text().replace("र्\u{200d}", "ऱ्").replace("\u{200d}", "") }
 
+fn Term.is_readable(self) -> Bool { self is not :emoji | :question }
+
 fn Term.runs(self) -> List<Text> {
+  if self == :question { return ["?"] }
   var text = @spelled()
   for mark in ["‘", "’", "?", ",", ".", "\u{a0}"] { text = text.replace(mark, " ") }
   text.words().map(run => copy run)
@@ -114,7 +118,7 @@ fn bytes_in(lines: [Text], is_utf16: Bool) -> Int {
   if is_utf16 { 2 * (text.char_count() + text.count("😀")) } else { text.size }
 }
 
-// Returns none if the edits overlap or leave nothing.
+// Returns none if the edits overlap, or leave nothing to read.
 fn edited(terms: [Term], edits: [Edit]) -> List<Term>? {
   var kept = List<Term>()
   for at, term in terms {
@@ -125,7 +129,8 @@ fn edited(terms: [Term], edits: [Edit]) -> List<Term>? {
     }
   }
 
-  if kept.is_empty() { none } else { kept }
+  is_unreadable = terms.any(term => term.is_readable()) and not kept.any(term => term.is_readable())
+  if kept.is_empty() or is_unreadable { none } else { kept }
 }
 
 fn Case.is_essential(self, at: Int) -> Bool {
