@@ -43,7 +43,7 @@
   phrase, mark it essential together with a neighboring word.
 - Optional phrases may be in at most 100 places in all.
 - A phrase is dropped whole or not at all, and two changes that overlap are never both made.
-- A headline is never dropped whole.
+- A headline is never dropped whole. If it has a word with a letter or a digit, it keeps one.
 - Among abbreviations, those that save the most bytes are preferred, and then the earlier ones.
 - An abbreviation keeps the punctuation around its full form, but doesn't double a full stop.
 - An abbreviation isn't used on a display that can't show it.

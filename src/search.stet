@@ -7,6 +7,7 @@ import ./changes { Change }
 import ./draft { Draft }
 import ./layout { Obstacle, Piece, Position, Space }
 import ./widths { Table }
+import ./words
 
 // Why no version of a headline fits.
 pub type Shortfall =
@@ -14,15 +15,16 @@ pub type Shortfall =
   | blocked(word: Text, obstacle: Obstacle)
 
 // One way to show the words up to `end`: a word as it's written, or else a change.
-data Step { end: Size, pieces: List<Piece>, bytes: Int, change: Size? }
+data Step { end: Size, pieces: List<Piece>, bytes: Int, is_readable: Bool, change: Size? }
 
-// The room that one version of the words so far takes.
-data Extent { position: Position, bytes: Int }
+// The room that one version of the words so far takes, and whether it has a word to read yet.
+data Extent { position: Position, bytes: Int, is_readable: Bool }
 
 // The versions of a headline. Each is a path of steps from its first word to its end.
 type Versions {
   steps: List<List<Step>>,     // by the word that they start at
   obstacles: List<Obstacle?>,  // for each word that can't be shown as it's written
+  needs_readable: Bool,        // unless the headline was sent with no word to read
   widths: read Table,
   space: Space,
 }
@@ -33,6 +35,7 @@ fn step_over(texts: [Text], end: Size, widths: Table, space: Space) -> Step fail
     end,
     pieces,
     bytes: pieces.sum(piece => space.encoding.size_of(piece.text())),
+    is_readable: texts.any(text => words.has_letter_or_digit(text)),
     change: none,
   }
 }
@@ -53,7 +56,8 @@ fn Versions.new(headline: Draft, widths: Table, space: Space) -> Versions {
     steps[change.start].push(Step { ..step, change: index })
   }
 
-  Versions { steps, obstacles, widths, space }
+  needs_readable = headline.words.any(word => words.has_letter_or_digit(word.text))
+  Versions { steps, obstacles, needs_readable, widths, space }
 }
 
 fn Versions.after(self, extent: Extent, step: Step) -> Extent {
@@ -64,16 +68,19 @@ fn Versions.after(self, extent: Extent, step: Step) -> Extent {
     position = position.after(piece, @widths, @space.max_width)
   }
 
-  Extent { position, bytes }
+  Extent { position, bytes, is_readable: extent.is_readable or step.is_readable }
 }
 
-// Leaves out each extent that another beats. One with no words beats nothing, since it may never
-// become a headline.
+// Leaves out each extent that another beats. One that isn't a headline yet only beats others like
+// it, since it may never become one.
 fn unbeaten(extents: [Extent]) -> List<Extent> {
   var kept = List<Extent>()
-  for extent in extents.sorted_by(e => (e.position.lines, e.position.width, e.bytes)) {
+  for extent in extents.sorted_by(
+    e => (e.is_readable, e.position.lines, e.position.width, e.bytes)
+  ) {
     is_beaten = kept.last() is some(last)
       and last.bytes <= extent.bytes
+      and last.is_readable == extent.is_readable
       and last.position.is_empty() == extent.position.is_empty()
     if not is_beaten { kept.push(extent) }
   }
@@ -84,7 +91,7 @@ fn unbeaten(extents: [Extent]) -> List<Extent> {
 // Returns the extents that reach each word, and then the end, using only the permitted changes.
 fn Versions.explore(self, is_permitted: [Bool]) -> List<List<Extent>> {
   var reached = List.filled(@steps.size + 1, List<Extent>())
-  reached[0].push(Extent { position: Position {}, bytes: 0 })
+  reached[0].push(Extent { position: Position {}, bytes: 0, is_readable: false })
   for start, steps in @steps {
     extents = unbeaten(reached[start])
     for step in steps {
@@ -93,7 +100,10 @@ fn Versions.explore(self, is_permitted: [Bool]) -> List<List<Extent>> {
     }
   }
 
-  reached[@steps.size].retain(extent => not extent.position.is_empty())
+  reached[@steps.size].retain(extent => {
+    not extent.position.is_empty() and (extent.is_readable or not @needs_readable)
+  })
+
   reached
 }
 
