@@ -43,6 +43,12 @@ test "a headline fits in exactly its bytes and its width, and in no less" {
   })
 }
 
+test "the eyelash र takes its room on a ticker when it's typed with a joiner" {
+  with_server(() => {
+    expect ask(request(each("सुऱ्या", "सुर्\u{200d}या"), 99)).contains(`"widths":[29]`)
+  })
+}
+
 test "a text message is counted in UTF-16, with the line feed between its lines" {
   with_server(() => {
     expect ask(
