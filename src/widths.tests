@@ -1,3 +1,5 @@
+import ./words
+
 fn table_of(glyphs: [(Text, Width)], other: Width? = none) -> Table {
   Table(Listing { space: 3, hyphen: 2, glyphs: Map.of_pairs(glyphs), other })
 }
@@ -16,6 +18,20 @@ test "both spellings of a letter with a nukta have the same width" {
   widths = table_of([(each("\u{931}", "\u{930}\u{93c}"), 7)])
   expect widths.measure_text("\u{931}") == 7
   expect widths.measure_text("\u{930}\u{93c}") == 7
+}
+
+test "a letter has its listed width, however the table and the headline spell it" {
+  spellings: List<Text> = each(
+    ["ऱ्", "र\u{93c}\u{94d}", "र\u{94d}\u{93c}", "र्\u{200d}"],
+    ["ॲ", "अ\u{945}", "अ\u{200d}\u{945}"],
+  )
+
+  listed = spellings[each(0..spellings.size)]
+  widths = table_of([(listed, 7), ("र्", 0)], other: 100)
+  for typed in spellings {
+    expect words.spelling(typed) == words.spelling(listed)
+    expect widths.measure_text(typed) == 7
+  }
 }
 
 test "a character that isn't listed has no width, unless the table gives one for all others" {
