@@ -80,7 +80,8 @@ style.json is a sample. Its widths are made up, so replace them with those of yo
 - `displays` has a width table for each name. `space` and `hyphen` are those characters' widths. Each
   key of `glyphs` lists characters, half forms, conjuncts or whole syllables that have the same
   width, with spaces between them. A syllable is measured from its start, taking the longest listed
-  glyph each time. `other`, if it's given, is the width of any character that isn't listed.
+  glyph each time. `other`, if it's given, is the width of any character that isn't listed. List
+  just one spelling of the eyelash र, of ॲ or of a letter with a nukta, since it stands for them all.
 - `abbreviations` maps each full form to its short form. They match whole words, so list each
   inflected form.
 - `essential` lists words and phrases that are essential in every headline.

@@ -17,7 +17,7 @@ pub data Listing is Json {
 pub type Table {
   pub readonly space: Width,
   pub readonly hyphen: Width,
-  glyphs: Map<List<Char>, Width>,  // in NFD, so that both spellings of ऱ are found
+  glyphs: Map<List<Char>, Width>,  // as `decomposed` spells them
   longest_glyph: Size,
   other: Width?,
 }
@@ -34,13 +34,23 @@ ListingError is Shown {
   }
 }
 
+// Spells a glyph in one way, however it was typed. NFD does that for a nukta, but not for the
+// eyelash र or ॲ.
+fn decomposed(glyph: Str) -> List<Char> {
+  unicode.nfd(glyph)
+    .replace("र\u{94d}\u{200d}", "र\u{93c}\u{94d}")
+    .replace("अ\u{200d}\u{945}", "अ\u{945}")
+    .replace("ॲ", "अ\u{945}")
+    .char_list()
+}
+
 pub fn Table.new(listing: Listing) -> Table fails ListingError {
   var glyphs = Map<List<Char>, Width>(), longest_glyph = 1
   glyphs[[' ']] = listing.space
   glyphs[['-']] = listing.hyphen
   for row, width in listing.glyphs {
     for glyph in row.words() {
-      chars = unicode.nfd(glyph).char_list()
+      chars = decomposed(glyph)
       if syllables.split(glyph).size > 1 { fail :several_syllables(glyph) }
       if glyphs.has(chars) { fail :listed_twice(glyph) }
       longest_glyph = max(longest_glyph, chars.size)
@@ -101,13 +111,11 @@ proof fn longer_is_not_listed(widths: Table, chars: [Char], size: Int) {
     == widths.width_by_rule(chars, min(size, widths.longest_glyph))
 }
 
-fn decomposed(syllable: Syllable) -> List<Char> { unicode.nfd(syllable.text()).char_list() }
-
 // Returns none if the table has no width for some part of the syllable.
 pub fn Table.measure(self, syllable: Syllable) -> Int? {
-  claim result == @width_of(decomposed(syllable))
+  claim result == @width_of(decomposed(syllable.text()))
 
-  chars = decomposed(syllable)
+  chars = decomposed(syllable.text())
   var at = 0, total = 0
   while at < chars.size {
     invariant 0 <= at <= chars.size and @width_of(chars) == plus(total, @width_of(chars[at..]))
