@@ -120,6 +120,14 @@ spec fn Fitted.reports(self, fit: Fit, headline: Draft) -> Bool {
     and every at, change in fit.changes { @changes[at].describes(change, headline) }
 }
 
+// Whether the reply's numbers are those of its lines, since a client may lay them out by these.
+spec fn Fitted.has_true_sizes(self, widths: Table, encoding: Encoding) -> Bool {
+  sent = @lines.join("\n")
+  @bytes == (if encoding == :utf16 { 2 * utf16_of_utf8(sent).size } else { sent.size })
+    and @widths.size == @lines.size
+    and every at, line in @lines { widths.measure_text(line) == @widths[at] }
+}
+
 fn reply_to(house: Style, datagram: [u8]) -> Reply {
   // This carries the claims of `Draft.new` and `fit` from the request's own fields to the reply.
   claim if result is :fitted(reply) {
@@ -138,7 +146,9 @@ fn reply_to(house: Style, datagram: [u8]) -> Reply {
     }
 
     house.displays.get(asked.display) is some(its_widths)
+      and reply.id == asked.id
       and limits.is_met_by(reply.lines, its_widths)
+      and reply.has_true_sizes(its_widths, asked.encoding)
       and reply.reports(fitting.fit(Draft(sent, house), its_widths, limits), Draft(sent, house))
   }
 
@@ -160,7 +170,9 @@ fn reply_to(house: Style, datagram: [u8]) -> Reply {
 
 fn fit_or_rewrite(id: Id, headline: Draft, widths: Table, space: Space) -> Reply {
   claim if result is :fitted(reply) {
-    space.is_met_by(reply.lines, widths)
+    reply.id == id
+      and space.is_met_by(reply.lines, widths)
+      and reply.has_true_sizes(widths, space.encoding)
       and reply.reports(fitting.fit(headline, widths, space), headline)
   }
 
