@@ -88,7 +88,8 @@ fn is_negation(runs: [Text]) -> Bool {
 type Role = owner | agent | circumstance | modifier | unknown
 
 // What a word's form says about whether it names a source. One that `follows_name` is an honorific,
-// or an ending that's written apart, as in IMD चा इशारा.
+// or an ending that's written apart, as in IMD चा इशारा. A word with no letter or digit can't be a
+// name, so it counts as a modifier.
 data Clue { role: Role, follows_name: Bool, is_saying_verb: Bool, ends_clause: Bool }
 
 fn role_of(runs: [Text]) -> Role {
@@ -192,11 +193,12 @@ fn source_after(clues: [Clue], attribution: Size) -> List<Size> {
     }
   }
 
-  var source = List<Size>()
+  // In पोलिसांचा दावा; वाहनांची तपासणी, the source came first, and the next clause is other news.
   if clues[attribution].ends_clause and clues[..attribution].any(clue => clue.has_ending()) {
-    return source
+    return []
   }
 
+  var source = List<Size>()
   for at in attribution + 1..clues.size {
     invariant every i in attribution + 1..at { source.has(i) or not clues[i].has_ending() }
     invariant source.is_empty() or any i in attribution + 1..at { clues[i].has_ending() }
