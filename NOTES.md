@@ -9,8 +9,22 @@
   the spec doesn't list them among what a request carries.
 - **Are the lists of negations, attributions and sources' endings right?** They're in
   src/essential.stet, and no Marathi editor has reviewed them.
-- **How much of a source is essential?** Here it's the last word of the name, with its honorific. So
-  संजय may be dropped from संजय राऊत यांचा दावा, if the editor made that word optional by itself.
+- **How much of a source is essential?** For a noun such as दावा, it's the last word of the name,
+  with its honorific. So if the editor made that word optional by itself, संजय may be dropped from
+  संजय राऊत यांचा दावा, and माजी from माजी मुख्यमंत्र्यांचा दावा. For a verb such as म्हणाले, it's the
+  whole clause. Doing that for nouns too would keep every name whole, and ask for more rewrites.
+- **Is what comes before a colon a speaker?** Here it's taken for a place or a topic, as in
+  पुणे: पाणी बंद राहणार, so an editor may also make it optional in फडणवीस: निर्णय उद्या होणार. Keeping
+  it would keep every dateline too.
+- **Is the last word worth keeping after any colon or dash?** Here it's kept in case it's a speaker,
+  even after the hyphen of मुंबई-पुणे. That costs some rewrites.
+- **Is a word with a negative prefix a negation?** Here अपात्र isn't, unless it's marked or the style
+  file lists it, since अ- also begins many other words.
+- **Does an essential word cover its other forms?** Here a marked or listed शक्यता covers neither
+  शक्यतेने nor शक्यताही, so the style file has to list each form.
+- **How wide is a consonant with a virama at the end of a word?** Here it's measured as the half
+  form, if the table lists one, so अर्थात् is narrower than अर्थात. A font that draws the whole letter
+  there needs the table to tell the two apart, which it can't yet.
 - **Which bytes count?** Those of the lines with one line feed between each two, in the encoding
   that the request names.
 
@@ -31,11 +45,13 @@
   begins with a vowel sign or another mark. So is a phrase.
 - A request is refused if it has an unknown field, a limit below 1, or an essential or optional
   phrase that isn't in the headline.
+- A request is refused if its reply would be too large even for the largest request, which takes
+  thousands of lines.
 - Phrases match however the eyelash र, ॲ or a nukta was typed, and invisible characters are ignored.
   The words that stay keep the editor's own bytes.
 - An essential phrase is matched by its runs of letters or of digits, whatever punctuation, symbol
   or no-break space is on them or joins them. All of a word that has one of those runs is essential,
-  as शक्यता,शाळा is for शक्यता. An inflected form, such as शक्यतेने, doesn't match.
+  as शक्यता,शाळा is for शक्यता.
 - An essential phrase that's only punctuation has to stand alone in the headline. To keep a question
   mark that's on a word, mark the word.
 - A visarga ends a run as a colon does, since each is often typed for the other.
@@ -48,11 +64,13 @@
 - An abbreviation keeps the punctuation around its full form, but doesn't double a full stop.
 - An abbreviation isn't used on a display that can't show it.
 - Splitting a word that's wider than a line isn't a change, so it's preferred to abbreviating it.
+- A listed negation, attribution or ending still counts with च, ही, सुद्धा or देखील joined to it.
 - An attribution's source is the nearest word before it that has a letter or a digit, and isn't a
   known modifier such as मोठा. If that's an honorific, an ending by itself or a circumstance, such as
   यांचा, चा or पुण्यात, the word before it counts too.
 - The source also takes in each earlier word in the clause that has a source's ending, such as -चा
-  or -ने, and each such later one. If it has none, the clauses on that side are searched.
+  or -ने, and each such later one. If a side has none, the clauses on that side are searched. Later
+  ones aren't, if the attribution ends its clause and such a word came before it.
 - A saying verb's source has no ending, so all of the clause of a verb such as म्हणाले is essential,
   apart from known modifiers. So is the clause before, if no word before the verb could be a name.
   A clause ends at की, a danda, or one of `, ; : ? !`.

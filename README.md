@@ -67,8 +67,9 @@ spaces.
   src/essential.stet, such as नाही, मिळेना and दावा, for a speaker after a closing colon or dash,
   and for the last word of an attribution's source. It knows a source by its ending, as in
   राऊत यांचा मोठा दावा, or by being in its verb's clause, as in काय म्हणाले पवार. No list is complete,
-  so mark the rest of a name, a source with no ending in another clause than its verb, or a negative
-  word such as अपात्र, if it's inside an optional phrase.
+  so mark these if they're inside an optional phrase: the rest of a name, a speaker who comes before
+  the colon, a source with no ending in another clause than its verb, and a negative word such as
+  अपात्र.
 - **Changes.** A phrase is dropped only if abbreviations can't do the job, and only if the phrases
   listed before it can't either. No change is made that isn't needed.
 - **Lines** break at spaces. A word that's wider than a whole line starts a new one, and is split
@@ -103,12 +104,17 @@ say that any headline gets fitted, which is only tested.
 **Essential words**
 - Proved: once a word is known to be essential, no change removes, alters or reorders it.
 - Proved: a phrase that the request or the style file names is essential wherever its runs of letters
-  or digits stand together in the headline. Spelling a word and cutting it into runs is only tested.
+  or digits stand together in the headline. A dash or a symbol that stands alone between two of them
+  parts them. Spelling a word and cutting it into runs is only tested.
 - Proved: a word that's recognized as a negation or an attribution is essential. So is the nearest
   word before an attribution that has a source's ending, however many words come between, and the
-  name before it if it's an honorific. Recognizing those words and endings is only tested, with an
-  example for each listed negation, attribution and ending.
-- Only tested: finding a speaker, or a source that follows its attribution.
+  name just before it if it's an honorific or an ending by itself.
+- Proved: in the clause of a saying verb, such as म्हणाले, every word but a known modifier is
+  essential. In the clause of any other attribution, every word with a source's ending is.
+- Only tested: recognizing those words, their endings and particles, and where a clause ends, with
+  an example for each listed negation, attribution and ending.
+- Only tested: finding a speaker, the name before an honorific that follows its attribution, and a
+  saying verb's source in an earlier clause.
 
 **Changes**
 - Proved: each change drops a phrase that the editor marked optional, or replaces a full form from
@@ -116,6 +122,7 @@ say that any headline gets fitted, which is only tested.
   with its punctuation, are only tested.
 - Proved: the reply lists every change and no others, no two overlap, and the other words keep their
   characters and their order. The spaces between them are only tested.
+- Only tested: that the changes leave a word to read.
 
 **Limits**
 - Proved: a syllable is measured by the longest listed glyph each time, and the layout never makes a
@@ -125,6 +132,7 @@ say that any headline gets fitted, which is only tested.
   limits. It's proved that no `fitted` reply skips that check, that the limits are the request's own,
   and that the bytes are those of UTF-8 or UTF-16. That the search always passes the check is only
   tested. If a bug made it fail, the server would log that and send a refusal.
+- Proved: a `fitted` reply has its request's `id`, and the `widths` and `bytes` of its own lines.
 - Proved: a reply is at most three times the size of its request, plus 128 bytes.
 
 **Only tested**
