@@ -73,9 +73,7 @@ fn mark_essentials(texts: [Text], marks: [Text], house: Style) -> List<Word> fai
   runs = Runs(runs_by_word(texts))
   phrases = house.essential + parse_marks(marks, texts, runs)
   var is_essential = essential.find(texts)
-  spec found = is_essential
   for index, phrase in phrases {
-    invariant named.keeps_marks(found, is_essential)
     invariant every done in phrases[..index] { runs.has_marked(is_essential, done) }
 
     runs.mark(phrase, edit is_essential)

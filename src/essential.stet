@@ -200,6 +200,7 @@ fn source_after(clues: [Clue], attribution: Size) -> List<Size> {
 
   var source = List<Size>()
   for at in attribution + 1..clues.size {
+    // Nothing has been missed so far, and the search stops early only once it has seen an ending.
     invariant every i in attribution + 1..at { source.has(i) or not clues[i].has_ending() }
     invariant source.is_empty() or any i in attribution + 1..at { clues[i].has_ending() }
 
