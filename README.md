@@ -66,10 +66,17 @@ spaces.
   negations and attributions that the server finds. It looks for the Marathi forms in
   src/essential.stet, such as नाही, मिळेना and दावा, for a speaker after a closing colon or dash,
   and for the last word of an attribution's source. It knows a source by its ending, as in
-  राऊत यांचा मोठा दावा, or by being in its verb's clause, as in काय म्हणाले पवार. No list is complete,
-  so mark these if they're inside an optional phrase: the rest of a name, a speaker who comes before
-  the colon, a source with no ending in another clause than its verb, and a negative word such as
-  अपात्र.
+  राऊत यांचा मोठा दावा, or by being in its verb's clause, as in काय म्हणाले पवार.
+- **No essential word is dropped.** One that's marked or in the style file isn't abbreviated either,
+  and nor is a negation, an attribution or a hedge, such as नाही, दावा or कथित. A word that's only
+  essential as a source or a speaker may take its approved abbreviation.
+- **The word lists are a safety net,** and an editor's own marks are the guarantee. No Marathi editor
+  has reviewed the lists. If they're inside an optional phrase, these are only safe when marked:
+  - a leading speaker, as in फडणवीस: निर्णय उद्या होणार
+  - the first words of a name, such as संजय in संजय राऊत यांचा दावा
+  - a word with a negative prefix, such as अपात्र
+  - another form of a marked word, such as शक्यताही for शक्यता
+  - a source with no ending, in another clause than its verb
 - **Changes.** A phrase is dropped only if abbreviations can't do the job, and only if the phrases
   listed before it can't either. No change is made that isn't needed.
 - **Lines** break at spaces. A word that's wider than a whole line starts a new one, and is split
@@ -102,19 +109,22 @@ say that any headline gets fitted, which is only tested.
   and which words get split.
 
 **Essential words**
-- Proved: once a word is known to be essential, no change removes, alters or reorders it.
-- Proved: a phrase that the request or the style file names is essential wherever its runs of letters
-  or digits stand together in the headline. A dash or a symbol that stands alone between two of them
-  parts them. Spelling a word and cutting it into runs is only tested.
-- Proved: a word that's recognized as a negation or an attribution is essential. So is the nearest
-  word before an attribution that has a source's ending, however many words come between, and the
-  name just before it if it's an honorific or an ending by itself.
+- Proved: once a word is known to be essential, no change drops it. The only change that can cover
+  it is an approved abbreviation.
+- Proved: a phrase that the request or the style file names is never changed or reordered, wherever
+  its runs of letters or digits stand together in the headline. A dash or a symbol that stands alone
+  between two of them parts them. Spelling a word and cutting it into runs is only tested.
+- Proved: nor is a word that's recognized as a negation, an attribution or a hedge.
+- Proved: the nearest word before an attribution that has a source's ending is essential, however
+  many words come between. So is the name just before it, if it's an honorific or an ending by
+  itself.
 - Proved: in the clause of a saying verb, such as म्हणाले, every word but a known modifier is
   essential. In the clause of any other attribution, every word with a source's ending is.
 - Only tested: recognizing those words, their endings and particles, and where a clause ends, with
   an example for each listed negation, attribution and ending.
 - Only tested: finding a speaker, the name before an honorific that follows its attribution, and a
   saying verb's source in an earlier clause.
+- Only tested: that a source or a speaker does get its abbreviation.
 
 **Changes**
 - Proved: each change drops a phrase that the editor marked optional, or replaces a full form from

@@ -1,9 +1,18 @@
-// The changes that may be made to a headline, none of which touches an essential word.
+// The changes that may be made to a headline, none of which drops an essential word.
 import ./words
 
-pub data Word { text: Text, is_essential: Bool }
+pub type Protection =
+  | ordinary
+  | kept      // never dropped, though it may be abbreviated
+  | verbatim  // never changed at all
 
-pub spec fn essentials_in(headline: [Word]) -> [Word] { headline.filter(word => word.is_essential) }
+pub data Word { text: Text, protection: Protection }
+
+pub fn Word.is_essential(self) -> Bool { @protection != :ordinary }
+
+pub spec fn verbatim_in(headline: [Word]) -> [Word] {
+  headline.filter(word => word.protection == :verbatim)
+}
 
 // Replaces the words from `start` up to `end`.
 pub data Change { start: Size, end: Size, replacement: List<Text> } where start < end
@@ -12,8 +21,16 @@ pub fn Change.original(self, headline: [Word]) -> Text {
   headline[@start..@end].map(word => word.text).join(" ")
 }
 
+fn Change.may_cover(self, word: Word) -> Bool {
+  match word.protection {
+    :ordinary => true
+    :kept => not @replacement.is_empty()
+    :verbatim => false
+  }
+}
+
 pub fn Change.spares_essentials(self, headline: [Word]) -> Bool {
-  @end <= headline.size and headline[@start..@end].all(word => not word.is_essential)
+  @end <= headline.size and headline[@start..@end].all(word => @may_cover(word))
 }
 
 // What a reader gets in place of one word: the word itself, unless a change covers it.
@@ -65,18 +82,18 @@ pub fn apply(headline: [Word], changes: [Change]) -> List<Word> {
     every i in 0..j { changes[i].end <= changes[j].start }
   }
 
-  claim essentials_in(result) == essentials_in(headline)
+  claim verbatim_in(result) == verbatim_in(headline)
   claim result.map(word => word.text) == shown(headline, changes, headline.size)
 
   var changed = List<Word>(), at = 0
   for index, change in changes {
-    invariant 0 <= at <= headline.size and essentials_in(changed) == essentials_in(headline[..at])
+    invariant 0 <= at <= headline.size and verbatim_in(changed) == verbatim_in(headline[..at])
     invariant changed.map(word => word.text) == shown(headline, changes, at)
 
     proof untouched_words_stay(headline, changes, at, change.start)
     proof a_change_shows_once(headline, changes, index, change.end)
     changed.extend(headline[at..change.start])
-    changed.append(change.replacement.map(text => Word { text, is_essential: false }))
+    changed.append(change.replacement.map(text => Word { text, protection: :ordinary }))
     at = change.end
   }
 

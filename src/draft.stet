@@ -66,20 +66,23 @@ fn mark_essentials(texts: [Text], marks: [Text], house: Style) -> List<Word> fai
 
   claim if succeeds {
     every at, word in result {
-      if essential.find(texts)[at] { word.is_essential }
+      word.protection == :verbatim or word.protection == essential.find(texts)[at]
     }
   }
 
   runs = Runs(runs_by_word(texts))
   phrases = house.essential + parse_marks(marks, texts, runs)
-  var is_essential = essential.find(texts)
+  var is_marked = List.filled(texts.size, false)
   for index, phrase in phrases {
-    invariant every done in phrases[..index] { runs.has_marked(is_essential, done) }
+    invariant every done in phrases[..index] { runs.has_marked(is_marked, done) }
 
-    runs.mark(phrase, edit is_essential)
+    runs.mark(phrase, edit is_marked)
   }
 
-  List.filled_by(texts.size, at => Word { text: texts[at], is_essential: is_essential[at] })
+  found = essential.find(texts)
+  List.filled_by(texts.size, at => {
+    Word { text: texts[at], protection: if is_marked[at] { :verbatim } else { found[at] } }
+  })
 }
 
 fn spellings(texts: [Text]) -> List<Text> { texts.map(text => words.spelling(text)) }

@@ -51,7 +51,7 @@ test "an essential word stays when the colon after it is typed as a visarga" {
 test "an essential phrase is found however its words are joined" {
   mark = each("मोठा भाऊ", "मोठा\u{a0}भाऊ", "मोठा-भाऊ")
   written = each("मोठा भाऊ", "मोठा\u{a0}भाऊ", "तो,मोठा भाऊ,ती")
-  marked = draft("मोठा {written} भाऊ", marks: [mark]).words.filter(word => word.is_essential)
+  marked = draft("मोठा {written} भाऊ", marks: [mark]).words.filter(word => word.is_essential())
   expect marked.map(word => word.text).join(" ") == written
 }
 
@@ -62,15 +62,40 @@ test "an invisible word doesn't hide an essential phrase" {
 
 test "a mark can have a word with no letters" {
   marked = draft("आज / उद्या 😀 बंद 🙂", marks: ["/ उद्या", "😀"]).words
-  expect marked.map(word => word.is_essential) == [false, true, true, true, false, false]
+  expect marked.map(word => word.is_essential()) == [false, true, true, true, false, false]
 }
 
 test "a protected phrase is listed once" {
   expect draft("नको नको", optional: ["नको"]).protected == ["नको"]
 }
 
-test "an essential word can't be abbreviated" {
+test "a word that's marked essential can't be abbreviated" {
   expect draft("जिल्हा परिषद बंद", marks: ["परिषद"]).listed().is_empty()
+}
+
+test "a source or a speaker may be abbreviated unless it's marked, and is never dropped" {
+  headline = each(
+    "महानगरपालिका यांचा दावा",
+    "असा दावा महानगरपालिका यांनी केला",
+    "पवार म्हणाले महानगरपालिका जिंकणार",
+    "पाणी मिळणार: महानगरपालिका",
+    "पुणे: पाणी उद्या देणार महानगरपालिका",
+  )
+
+  full: List<Text> = ["महानगरपालिका"]
+  found = draft(headline, optional: full)
+  expect found.allowed.map(change => change.replacement.join(" ")) == ["मनपा"]
+  expect found.protected == full
+  expect draft(headline, optional: full, marks: full).allowed.is_empty()
+}
+
+test "a speaker's full form stays whole if it has a negation, an attribution or a marked word" {
+  word = each("नाही", "दावा", "म्हणाले", "कथित", "संभाव्य", "पुणे")
+  full = each(word, "{word} परिषद", "परिषद {word}")
+  abbreviations = Map<Text, Text>.of_pairs([(full, "प.")])
+  house = Style(style.File { displays: Map(), abbreviations, essential: ["संभाव्य"] })
+  found = Draft(Submission { headline: "पाणी उद्या मिळणार: {full}" }, house)
+  expect found.allowed.size == if word == "पुणे" { 1 } else { 0 }
 }
 
 test "a repeated phrase is optional in each place, unless that place is marked essential" {
@@ -107,7 +132,7 @@ test "a mark with no letters is refused, or else a word that has it is kept" {
     return
   }
 
-  expect marked.words.any(word => word.is_essential and word.text.contains(mark))
+  expect marked.words.any(word => word.is_essential() and word.text.contains(mark))
 }
 
 test "optional phrases may be in a hundred places" {

@@ -3,6 +3,7 @@
 // It errs toward finding too many. A word that's kept needlessly costs at most a rewrite, but a
 // lost "not" reverses the news.
 import unicode
+import ./changes { Protection }
 import ./words { runs_of }
 
 // In these lists, * stands for any letters, since Marathi joins endings to its words.
@@ -296,29 +297,43 @@ spec fn has_source(found: [Size], clues: [Clue], attribution: Int) -> Bool {
   }
 }
 
-// Returns whether each word is a negation or part of an attribution.
-pub fn find(headline: [Text]) -> List<Bool> {
+// A negation, a hedge or an attribution has to stay as it is. A source or a speaker only has to
+// stay, since its approved abbreviation names it just as well.
+pub fn find(headline: [Text]) -> List<Protection> {
   claim result.size == headline.size
   claim every at, word in headline {
-    if is_negation(runs_of(word)) or has_listed(runs_of(word), hedges) { result[at] }
+    runs = runs_of(word)
+    (result[at] == :verbatim)
+      == (is_negation(runs) or has_listed(runs, hedges) or has_listed(runs, attributions))
   }
 
   claim every at, word in headline {
     if has_listed(runs_of(word), attributions) {
-      result[at] and every i in 0..at { result[i] or not names_source(clues_in(headline), i, at) }
+      every i in 0..at {
+        result[i] != :ordinary or not names_source(clues_in(headline), i, at)
+      }
     }
   }
 
   claim every at, word in headline {
     if has_listed(runs_of(word), attributions) {
-      every i in 0..headline.size { result[i] or not may_be_source(clues_in(headline), i, at) }
+      every i in 0..headline.size {
+        result[i] != :ordinary or not may_be_source(clues_in(headline), i, at)
+      }
     }
   }
 
   runs = headline.map(word => runs_of(word))
-  sourced = attributed(headline, runs.map(word => has_listed(word, attributions)))
+  is_attribution = runs.map(word => has_listed(word, attributions))
+  sourced = attributed(headline, is_attribution)
   speaker = start_of_speaker(headline) else headline.size
   List.filled_by(headline.size, at => {
-    is_negation(runs[at]) or has_listed(runs[at], hedges) or sourced.has(at) or at >= speaker
+    if is_attribution[at] or is_negation(runs[at]) or has_listed(runs[at], hedges) {
+      Protection.verbatim
+    } else if sourced.has(at) or at >= speaker {
+      Protection.kept
+    } else {
+      Protection.ordinary
+    }
   })
 }

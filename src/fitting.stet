@@ -1,5 +1,5 @@
 // Fits a headline into a space.
-import ./changes { Change, essentials_in }
+import ./changes { Change, verbatim_in }
 import ./draft { Draft }
 import ./layout { Piece, Space, syllables_in }
 import ./search { Shortfall }
@@ -31,9 +31,18 @@ pub fn fit(headline: Draft, widths: Table, space: Space) -> Fit fails Shortfall 
     every change in result.changes { headline.allowed.has(change) }
   }
 
-  // The changes leave every essential word as it was, and in its order.
+  // No essential word is dropped: a change that covers one puts a short form in its place.
   claim if succeeds {
-    essentials_in(changes.apply(headline.words, result.changes)) == essentials_in(headline.words)
+    every change in result.changes {
+      every at in change.start..change.end {
+        if headline.words[at].is_essential() { change.replacement.size > 0 }
+      }
+    }
+  }
+
+  // The changes leave every verbatim word as it was, and in its order.
+  claim if succeeds {
+    verbatim_in(changes.apply(headline.words, result.changes)) == verbatim_in(headline.words)
   }
 
   // The lines have every syllable that the changes leave, each whole and in its order.

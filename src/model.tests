@@ -17,6 +17,7 @@ table Term       | dotted: Str      | widths: Str {
   council        | "प·रि·ष·द"       | "1111"
   woman          | "स्त्री"           | "3"
   negation       | "ना·ही"          | "11"
+  colon          | ":"              | "1"
   number         | "१२३"            | "3"
   five           | "५"              | "1"
   emoji          | "😀"             | "1"
@@ -43,10 +44,10 @@ table Term       | dotted: Str      | widths: Str {
 fn Term.text(self) -> Text { @dotted.replace("·", "") }
 fn Term.spelled(self) -> Text { @text().replace("र्\u{200d}", "ऱ्").replace("\u{200d}", "") }
 
-fn Term.is_readable(self) -> Bool { self is not :emoji | :question }
+fn Term.is_readable(self) -> Bool { self is not :emoji | :question | :colon }
 
 fn Term.runs(self) -> List<Text> {
-  if self == :question { return ["?"] }
+  if self is :question | :colon { return [""] }  // Any punctuation matches any other.
   var text = @spelled()
   for mark in ["‘", "’", "?", ",", ".", "\u{a0}"] { text = text.replace(mark, " ") }
   text.words().map(run => copy run)
@@ -133,7 +134,7 @@ fn edited(terms: [Term], edits: [Edit]) -> List<Term>? {
   if kept.is_empty() or is_unreadable { none } else { kept }
 }
 
-fn Case.is_essential(self, at: Int) -> Bool {
+fn Case.is_verbatim(self, at: Int) -> Bool {
   runs = @terms.flat_map(term => term.runs())
   first = @terms[..at].sum(term => term.runs().size)
   for phrase in house_essentials + @essential {
@@ -144,6 +145,18 @@ fn Case.is_essential(self, at: Int) -> Bool {
   }
 
   @terms[at] == :negation
+}
+
+// Whether this is a closing speaker or its colon, or else the last word to read after any colon.
+fn Case.is_speaker(self, at: Int) -> Bool {
+  for mark, term in @terms {
+    following = @terms.size - 1 - mark
+    if term == :colon and following <= 4 and following <= mark + 1 { return at >= mark }
+  }
+
+  @terms.has(:colon)
+    and @terms.any(term => term.is_readable())
+    and not @terms[at + 1..].any(term => term.is_readable())
 }
 
 fn Case.abbreviations(self) -> List<Edit> {
@@ -229,7 +242,8 @@ data Reply is Json {
 
 // There's one, unless several words can't be shown, and then a rewrite may name any of them.
 fn Case.right_replies(self) -> List<Reply> {
-  is_essential = List.filled_by(@terms.size, at => @is_essential(at))
+  is_verbatim = List.filled_by(@terms.size, at => @is_verbatim(at))
+  is_essential = List.filled_by(@terms.size, at => is_verbatim[at] or @is_speaker(at))
   var protected = List<Text>()
   for e in @drops() {
     if is_essential[e.start..e.end].has(true) {
@@ -237,7 +251,8 @@ fn Case.right_replies(self) -> List<Reply> {
     }
   }
 
-  allowed = (@abbreviations() + @drops()).filter(e => not is_essential[e.start..e.end].has(true))
+  allowed = @abbreviations().filter(e => not is_verbatim[e.start..e.end].has(true))
+    + @drops().filter(e => not is_essential[e.start..e.end].has(true))
   versions = @versions(allowed)
   if versions.first_where(v => v.lines.size <= @room.lines and v.bytes <= @room.bytes)
       is some(best) {

@@ -35,14 +35,14 @@ pub fn Runs.new(by_word: [List<Text>]) -> Runs {
   Runs { texts, positions }
 }
 
-// Whether, wherever the phrase stands, each word that has one of its runs is essential.
+// Whether, wherever the phrase stands, each word that has one of its runs has to stay as it is.
 pub spec fn protects(headline: [Word], by_word: [List<Text>], phrase: [Text]) -> Bool {
   all_runs = by_word.flat_map(runs => runs)
   every start in 0..all_runs.size {
     if words.stands_at(phrase, all_runs, start) {
       every position, word in headline {
         every at in first_run(by_word, position)..first_run(by_word, position + 1) {
-          if start <= at < start + phrase.size { word.is_essential }
+          if start <= at < start + phrase.size { word.protection == :verbatim }
         }
       }
     }
@@ -50,17 +50,15 @@ pub spec fn protects(headline: [Word], by_word: [List<Text>], phrase: [Text]) ->
 }
 
 // Whether the words that have the runs from `start` up to `end` are all marked.
-spec fn Runs.are_marked(self, is_essential: [Bool], start: Int, end: Int) -> Bool {
+spec fn Runs.are_marked(self, is_marked: [Bool], start: Int, end: Int) -> Bool {
   every at in start..end {
-    @positions.get(at) is some(position) and is_essential.get(position) == true
+    @positions.get(at) is some(position) and is_marked.get(position) == true
   }
 }
 
-pub spec fn Runs.has_marked(self, is_essential: [Bool], phrase: [Text]) -> Bool {
+pub spec fn Runs.has_marked(self, is_marked: [Bool], phrase: [Text]) -> Bool {
   every start in 0..@texts.size {
-    if words.stands_at(phrase, @texts, start) {
-      @are_marked(is_essential, start, start + phrase.size)
-    }
+    if words.stands_at(phrase, @texts, start) { @are_marked(is_marked, start, start + phrase.size) }
   }
 }
 
@@ -68,13 +66,13 @@ pub spec fn keeps_marks(before: [Bool], after: [Bool]) -> Bool {
   before.size == after.size and every at in 0..before.size { after[at] or not before[at] }
 }
 
-pub fn Runs.mark(self, phrase: [Text], edit is_essential: [Bool]) {
-  claim keeps_marks(old is_essential, is_essential) and @has_marked(is_essential, phrase)
+pub fn Runs.mark(self, phrase: [Text], edit is_marked: [Bool]) {
+  claim keeps_marks(old is_marked, is_marked) and @has_marked(is_marked, phrase)
 
   places = words.places_of(phrase, @texts)
   for index, start in places {
-    invariant every done in places[..index] { @are_marked(is_essential, done, done + phrase.size) }
+    invariant every done in places[..index] { @are_marked(is_marked, done, done + phrase.size) }
 
-    for at in start..start + phrase.size { is_essential[@positions[at]] = true }
+    for at in start..start + phrase.size { is_marked[@positions[at]] = true }
   }
 }

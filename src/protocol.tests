@@ -95,3 +95,42 @@ fn clusters_in(text: Str) -> List<Str> {
     cluster.char_list().any(c => c is not ' ' | '\n' | '-' | '\u{200c}' | '\u{200d}')
   })
 }
+
+fn on_phone(headline: Str, max_bytes: Limit = 999, optional: [Text] = []) -> Request {
+  Request { id: "a", headline, optional, display: "phone", max_bytes, max_width: 999 }
+}
+
+fn Request.reply(self) -> Reply { reply_to(house(), json.encode(self)) }
+
+fn Request.fitted(self) -> Fitted {
+  :fitted(fitted) = @reply() else panic("it wasn't fitted")
+  fitted
+}
+
+fn too_long(least_bytes: Int, least_lines: Int = 1, protected: [Text] = []) -> Reply {
+  :rewrite(Rewrite { id: "a", reason: :too_long, least_bytes, least_lines, protected })
+}
+
+test "a speaker takes its abbreviation unless it's marked essential, and is still protected" {
+  headline = "पाणीकपात होणार नाही: महानगरपालिका"
+  speaker: List<Text> = ["महानगरपालिका"]
+  fitted = on_phone(headline, 80).fitted()
+  expect fitted.lines == ["पाणीकपात होणार नाही: मनपा"] and fitted.bytes == 67
+  expect fitted.changes
+    == [Edit { kind: :abbreviated, word: 3, original: "महानगरपालिका", replacement: "मनपा" }]
+  expect Request { ..on_phone(headline, 80), essential: speaker }.reply() == too_long(91)
+  expect on_phone(headline, 60, speaker).reply() == too_long(67, protected: speaker)
+}
+
+test "a source is abbreviated before an optional phrase is dropped" {
+  fitted = on_phone("पुणे महानगरपालिकेची मोठी घोषणा", 75, ["मोठी"]).fitted()
+  expect fitted.lines == ["पुणे मनपाची मोठी घोषणा"] and fitted.bytes == 60
+  expect fitted.changes.map(change => change.kind) == [EditKind.abbreviated]
+}
+
+test "a saying verb's clause and the last word after a colon take their abbreviations" {
+  said = on_phone("पवार म्हणाले महाविकास आघाडी एकत्र लढणार", 90).fitted()
+  expect said.lines == ["पवार म्हणाले मविआ एकत्र लढणार"] and said.bytes == 79
+  dated = on_phone("नाशिक: कांद्याला दोन हजार रुपये", 80).fitted()
+  expect dated.lines == ["नाशिक: कांद्याला दोन हजार रु."] and dated.bytes == 75
+}
