@@ -134,3 +134,16 @@ test "a saying verb's clause and the last word after a colon take their abbrevia
   dated = on_phone("नाशिक: कांद्याला दोन हजार रुपये", 80).fitted()
   expect dated.lines == ["नाशिक: कांद्याला दोन हजार रु."] and dated.bytes == 75
 }
+
+fn on_ticker(headline: Str, max_width: Limit = 999) -> Request {
+  Request { id: "a", headline, display: "ticker", max_bytes: 999, max_width }
+}
+
+test "a consonant with a visible virama takes its whole width on a ticker" {
+  expect on_ticker("अर्थात्").fitted().widths == [35]
+  expect on_ticker("पुनर्").fitted().widths == [25]
+  expect on_ticker("सत्कार").fitted().widths == [38]
+  expect on_ticker("सत्\u{200d}कार").fitted().widths == [38]
+  expect on_ticker("सत्\u{200c}कार").fitted().widths == [42]
+  expect on_ticker("अर्थात्", max_width: 34).reply() == too_long(23, least_lines: 2)
+}
