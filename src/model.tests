@@ -31,6 +31,8 @@ table Term       | dotted: Str      | widths: Str {
   knives         | "सु·ऱ्या"          | "12"
   joiner_knives  | "सु·र्\u{200d}या"  | "12"
   joiner_today   | "\u{200d}आ·ज"    | "11"
+  speech         | "वा·क्"           | "11"
+  sentence       | "वा·क्य"          | "11"
   question       | "?"              | "1"
   short_state    | "म·हा"           | "11"
   short_quoted   | "‘म·हा’?"        | "23"
@@ -75,8 +77,10 @@ const implied: List<(List<Term>, List<Term>)> = [
 const house_essentials: List<List<Term>> = [[:likely], [:today, :state]]
 
 fn house_with(space: Int, hyphen: Int) -> Style {
+  var listing = Listing { ..narrow_listing(), space, hyphen }
+  listing.glyphs["क्"] = 0
   Style(style.File {
-    displays: Map<Text, Listing>.of_pairs([("led", Listing { ..narrow_listing(), space, hyphen })]),
+    displays: Map<Text, Listing>.of_pairs([("led", listing)]),
     abbreviations: Map.of(approved, ((full, short)) => (written(full), written(short))),
     essential: house_essentials.map(phrase => written(phrase)),
   })

@@ -34,6 +34,29 @@ test "a letter has its listed width, however the table and the headline spell it
   }
 }
 
+// Each half form is 5 wide, a virama by itself is 1, and any other character is 100.
+fn with_half_forms() -> Table {
+  table_of([("त् र् ऱ् ज\u{93c}\u{94d} क्ष् स्त्र्", 5), ("क्ष", 70), ("\u{94d}", 1)], other: 100)
+}
+
+fn Table.of_text(self, text: Str) -> Int { @measure_text(text) else panic("all have a width") }
+
+test "a half form counts before a consonant or a joiner, and elsewhere its letter is whole" {
+  widths = with_half_forms()
+  letter = each("त", "र", "ऱ", "ज\u{93c}", "क्ष", "स्त्र")
+  devanagari = List.filled_by(128, i => "{Char.of(0x900 + u32(i)) else panic("it's a character")}")
+  others: List<Text> = ["", " क", ",", "-", "a", "\u{200b}क", "\u{200c}", "\u{200c}क", "\u{200d}"]
+  joined: List<Text> = ["\u{200d}क", "\u{200d}ा", "\u{200d}\u{200c}", "\u{200c}\u{200d}"]
+
+  // A nukta belongs before the virama, wherever it was typed.
+  for next in devanagari.filter(sign => sign != "\u{93c}") + others + joined {
+    is_half = next.char_list().first()
+      is some('क'..='ह' | '\u{958}'..='\u{95f}' | '\u{978}'..='\u{97f}' | '\u{200d}')
+    expect widths.of_text("{letter}\u{94d}{next}")
+      == (if is_half { 5 } else { widths.of_text(letter) + 1 }) + widths.of_text(next)
+  }
+}
+
 test "a character that isn't listed has no width, unless the table gives one for all others" {
   expect table_of([("क", 10)]).measure_text("का") is none
   expect table_of([("क", 10)], other: 9).measure_text("का") == 19
