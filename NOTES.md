@@ -1,9 +1,7 @@
 # Notes
 
 ## Open questions about the spec
-- **How wide is a consonant with a virama at the end of a word?** Here it's measured as the half
-  form, if the table lists one, so अर्थात् is narrower than अर्थात. A font that draws the whole letter
-  there needs the table to tell the two apart, which it can't yet.
+None.
 
 ## Rules that must always hold
 1. A vowel sign or a joined consonant is never separated from its syllable.
@@ -71,5 +69,6 @@
   includes the hyphen of मुंबई-पुणे.
 - What comes before a colon is taken for a place or a topic, and not for a speaker. So the first word
   may be dropped from पुणे: पाणी बंद राहणार, and also from फडणवीस: निर्णय उद्या होणार.
+- A glyph that's listed with U+200C after its virama doesn't end with that virama, so it still counts.
 - A joiner has no width unless the table lists it. Each width in a table is from 0 to 65,535.
 - A datagram gets no reply if it doesn't begin with `{`, or if it's one of this server's replies.

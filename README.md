@@ -90,6 +90,9 @@ style.json is a sample. Its widths are made up, so replace them with those of yo
   width, with spaces between them. A syllable is measured from its start, taking the longest listed
   glyph each time. `other`, if it's given, is the width of any character that isn't listed. List
   just one spelling of the eyelash र, of ॲ or of a letter with a nukta, since it stands for them all.
+- A half form, or any glyph that ends with a letter's virama, only counts before a consonant or a
+  zero-width joiner (U+200D). Elsewhere, as in अर्थात् or before U+200C, the letter is measured whole
+  and the virama by itself. So list the virama too, or give `other`.
 - `abbreviations` maps each full form to its short form. They match whole words, so list each
   inflected form.
 - `essential` lists words and phrases that are essential in every headline.
@@ -135,9 +138,10 @@ say that any headline gets fitted, which is only tested.
 - Only tested: that the changes leave a word to read.
 
 **Limits**
-- Proved: a syllable is measured by the longest listed glyph each time, and the layout never makes a
-  line whose syllables, spaces and hyphens are over the width limit. Reading the widths from the
-  style file is only tested.
+- Proved: a syllable is measured by the longest listed glyph each time, leaving out any that ends
+  with a letter's virama unless a consonant or U+200D follows. Reading the widths from the style
+  file, and treating a letter's spellings alike, are only tested.
+- Proved: the layout never makes a line whose syllables, spaces and hyphens are over the width limit.
 - Checked on every call: the finished text is measured afresh against the byte, width and line
   limits. It's proved that no `fitted` reply skips that check, that the limits are the request's own,
   and that the bytes are those of UTF-8 or UTF-16. That the search always passes the check is only

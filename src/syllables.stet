@@ -1,7 +1,7 @@
 // Groups letters and signs into written syllables (aksharas), such as म, हा, रा and ष्ट्र.
 import unicode
 
-const virama: Char = '\u{94d}'
+pub const virama: Char = '\u{94d}'
 
 // One written syllable. Any other character, such as a digit or a comma, stands alone with the
 // marks that are on it.
@@ -29,7 +29,7 @@ pub fn is_sign(c: Char) -> Bool {
     or unicode.category(c) is :nonspacing_mark | :spacing_mark | :enclosing_mark
 }
 
-fn is_consonant(c: Char) -> Bool {
+pub fn is_consonant(c: Char) -> Bool {
   c is '\u{915}'..='\u{939}' | '\u{958}'..='\u{95f}' | '\u{978}'..='\u{97f}'
 }
 

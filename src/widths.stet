@@ -17,7 +17,7 @@ pub data Listing is Json {
 pub type Table {
   pub readonly space: Width,
   pub readonly hyphen: Width,
-  glyphs: Map<List<Char>, Width>,  // as `decomposed` spells them
+  glyphs: Map<List<Char>, Width>,  // by the `chars` of their Spelling
   longest_glyph: Size,
   other: Width?,
 }
@@ -34,14 +34,24 @@ ListingError is Shown {
   }
 }
 
-// Spells a glyph in one way, however it was typed. NFD does that for a nukta, but not for the
-// eyelash र or ॲ.
-fn decomposed(glyph: Str) -> List<Char> {
-  unicode.nfd(glyph)
-    .replace("र\u{94d}\u{200d}", "र\u{93c}\u{94d}")
-    .replace("अ\u{200d}\u{945}", "अ\u{945}")
-    .replace("ॲ", "अ\u{945}")
-    .char_list()
+// A glyph or a syllable, where `chars` is the same however it was typed. NFD does that for a nukta,
+// but not for the eyelash र or ॲ. `typed` lines up with `chars`, and still has the eyelash र's
+// joiner, which shows that it's a half form.
+type Spelling { chars: List<Char>, typed: List<Char> } where chars.size == typed.size
+
+fn Spelling.new(text: Str) -> Spelling {
+  typed = unicode.nfd(text).replace("अ\u{200d}\u{945}", "अ\u{945}").replace("ॲ", "अ\u{945}")
+  Spelling {
+    chars: typed.replace("र\u{94d}\u{200d}", "र\u{93c}\u{94d}").char_list(),
+    typed: typed.char_list(),
+  }
+}
+
+// A display draws such a virama under a whole letter, and not as a half form.
+fn Spelling.has_visible_virama(self, at: Size) -> Bool {
+  @typed[at] == syllables.virama
+    and not (@typed.get(at + 1) is some(next)
+      and (syllables.is_consonant(next) or next == '\u{200d}'))
 }
 
 pub fn Table.new(listing: Listing) -> Table fails ListingError {
@@ -50,7 +60,7 @@ pub fn Table.new(listing: Listing) -> Table fails ListingError {
   glyphs[['-']] = listing.hyphen
   for row, width in listing.glyphs {
     for glyph in row.words() {
-      chars = decomposed(glyph)
+      chars = Spelling(glyph).chars
       if syllables.split(glyph).size > 1 { fail :several_syllables(glyph) }
       if glyphs.has(chars) { fail :listed_twice(glyph) }
       longest_glyph = max(longest_glyph, chars.size)
@@ -67,60 +77,78 @@ pub fn Table.new(listing: Listing) -> Table fails ListingError {
   }
 }
 
-// README.md's rule for measuring, which takes the longest listed glyph each time. `size` is the
-// longest that's still to be tried. Keep it apart from the code, so that one slip can't change
-// both.
-spec fn Table.width_by_rule(self, chars: [Char], size: Int) -> Int? {
-  decreases (chars.size, size)
-
-  if chars.size == 0 { return 0 }
-  if not 1 <= size <= chars.size {
-    unlisted = if chars[0] is '\u{200c}' | '\u{200d}' { 0 } else { try @other }
-    return unlisted + try @width_by_rule(chars[1..], chars.size - 1)
-  }
-
-  width = @glyphs.get(chars[..size]) else return @width_by_rule(chars, size - 1)
-  width + try @width_by_rule(chars[size..], chars.size - size)
+// Whether a listed glyph may stand for the characters from `start` up to `end`. One that ends with
+// a letter's virama only may before a consonant or a zero-width joiner.
+spec fn Spelling.allows_glyph(self, start: Int, end: Int) -> Bool {
+  end - start == 1
+    or @typed.get(end - 1) != '\u{94d}'
+    or @typed.get(end)
+      is some('क'..='ह' | '\u{958}'..='\u{95f}' | '\u{978}'..='\u{97f}' | '\u{200d}')
 }
 
-spec fn Table.width_of(self, chars: [Char]) -> Int? { @width_by_rule(chars, chars.size) }
+// README.md's rule for measuring, from `at` on, which takes the longest listed glyph that's allowed
+// each time. `size` is the longest that's still to be tried. Keep it apart from the code, so that
+// one slip can't change both.
+spec fn Table.width_by_rule(self, text: Spelling, at: Int, size: Int) -> Int? {
+  decreases (text.chars.size - at, size)
+
+  left = text.chars.size - at
+  if at < 0 or left <= 0 { return 0 }
+  if not 1 <= size <= left {
+    unlisted = if text.chars[at] is '\u{200c}' | '\u{200d}' { 0 } else { try @other }
+    return unlisted + try @width_by_rule(text, at + 1, left - 1)
+  }
+
+  if text.allows_glyph(at, at + size) and @glyphs.get(text.chars[at..at + size]) is some(width) {
+    return width + try @width_by_rule(text, at + size, left - size)
+  }
+
+  @width_by_rule(text, at, size - 1)
+}
+
+spec fn Table.width_from(self, text: Spelling, at: Int) -> Int? {
+  @width_by_rule(text, at, text.chars.size - at)
+}
 
 spec fn plus(width: Int, rest: Int?) -> Int? { width + try rest }
 
-// Finds the longest glyph that these characters begin with, and returns its size and its width.
-fn Table.first_glyph(self, chars: [Char]) -> (Int, Width)? {
+// Finds the longest glyph that counts at this place, and returns its size and its width.
+fn Table.glyph_at(self, text: Spelling, at: Size) -> (Int, Width)? {
+  require at < text.chars.size
   claim match result {
-    some((size, width)) =>
-      1 <= size <= chars.size and @width_of(chars) == plus(width, @width_of(chars[size..]))
-    none => @width_of(chars) is none
+    some((size, width)) => 1 <= size <= text.chars.size - at
+      and @width_from(text, at) == plus(width, @width_from(text, at + size))
+    none => @width_from(text, at) is none
   }
 
-  proof longer_is_not_listed(self, chars, chars.size)
-  for size in reverse 1..min(chars.size, @longest_glyph) + 1 {
-    invariant @width_of(chars) == @width_by_rule(chars, size - 1)
+  proof longer_is_not_listed(self, text, at, text.chars.size - at)
+  for size in reverse 1..min(text.chars.size - at, @longest_glyph) + 1 {
+    invariant @width_from(text, at) == @width_by_rule(text, at, size - 1)
 
-    if @glyphs.get(chars[..size]) is some(width) { return (size, width) }
+    if size > 1 and text.has_visible_virama(at + size - 1) { continue }
+    if @glyphs.get(text.chars[at..at + size]) is some(width) { return (size, width) }
   }
 
-  (1, if syllables.is_joiner(chars[0]) { 0 } else { try @other })
+  (1, if syllables.is_joiner(text.chars[at]) { 0 } else { try @other })
 }
 
-proof fn longer_is_not_listed(widths: Table, chars: [Char], size: Int) {
-  require 0 <= size <= chars.size
-  claim widths.width_by_rule(chars, size)
-    == widths.width_by_rule(chars, min(size, widths.longest_glyph))
+proof fn longer_is_not_listed(widths: Table, text: Spelling, at: Int, size: Int) {
+  require 0 <= at, 0 <= size <= text.chars.size - at
+  claim widths.width_by_rule(text, at, size)
+    == widths.width_by_rule(text, at, min(size, widths.longest_glyph))
 }
 
 // Returns none if the table has no width for some part of the syllable.
 pub fn Table.measure(self, syllable: Syllable) -> Int? {
-  claim result == @width_of(decomposed(syllable.text()))
+  claim result == @width_from(Spelling(syllable.text()), 0)
 
-  chars = decomposed(syllable.text())
+  text = Spelling(syllable.text())
   var at = 0, total = 0
-  while at < chars.size {
-    invariant 0 <= at <= chars.size and @width_of(chars) == plus(total, @width_of(chars[at..]))
+  while at < text.chars.size {
+    invariant 0 <= at <= text.chars.size
+    invariant @width_from(text, 0) == plus(total, @width_from(text, at))
 
-    (size, width) = try @first_glyph(chars[at..])
+    (size, width) = try @glyph_at(text, at)
     at += size
     total += width
   }

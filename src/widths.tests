@@ -30,20 +30,20 @@ test "a letter has its listed width, however the table and the headline spell it
   widths = table_of([(listed, 7), ("र्", 0)], other: 100)
   for typed in spellings {
     expect words.spelling(typed) == words.spelling(listed)
-    expect widths.measure_text(typed) == 7
+    expect widths.measure_text("{typed}य") == 107
   }
 }
 
 // Each half form is 5 wide, a virama by itself is 1, and any other character is 100.
 fn with_half_forms() -> Table {
-  table_of([("त् र् ऱ् ज\u{93c}\u{94d} क्ष् स्त्र्", 5), ("क्ष", 70), ("\u{94d}", 1)], other: 100)
+  table_of([("त् र् ऱ् ज\u{93c}\u{94d} क्ष् स्त्य्", 5), ("क्ष", 70), ("\u{94d}", 1)], other: 100)
 }
 
 fn Table.of_text(self, text: Str) -> Int { @measure_text(text) else panic("all have a width") }
 
 test "a half form counts before a consonant or a joiner, and elsewhere its letter is whole" {
   widths = with_half_forms()
-  letter = each("त", "र", "ऱ", "ज\u{93c}", "क्ष", "स्त्र")
+  letter = each("त", "र", "ऱ", "ज\u{93c}", "क्ष", "स्त्य")
   devanagari = List.filled_by(128, i => "{Char.of(0x900 + u32(i)) else panic("it's a character")}")
   others: List<Text> = ["", " क", ",", "-", "a", "\u{200b}क", "\u{200c}", "\u{200c}क", "\u{200d}"]
   joined: List<Text> = ["\u{200d}क", "\u{200d}ा", "\u{200d}\u{200c}", "\u{200c}\u{200d}"]
@@ -55,6 +55,24 @@ test "a half form counts before a consonant or a joiner, and elsewhere its lette
     expect widths.of_text("{letter}\u{94d}{next}")
       == (if is_half { 5 } else { widths.of_text(letter) + 1 }) + widths.of_text(next)
   }
+}
+
+test "at a word's end, the eyelash र is a half form only if it's typed with a joiner" {
+  widths = table_of([(each("ऱ्", "र्\u{200d}"), 5), ("ऱ", 7), ("\u{94d}", 1), ("\u{200d}", 20)])
+  expect widths.measure_text("र्\u{200d}") == 5
+  expect widths.measure_text(each("ऱ्", "र\u{93c}\u{94d}", "र\u{94d}\u{93c}")) == 8
+}
+
+test "only a conjunct's last virama is visible" {
+  expect with_half_forms().measure_text("त्त्") == 106
+}
+
+test "a glyph that's listed with its non-joiner still counts" {
+  expect table_of([("त्", 5), ("त्\u{200c}", 11)]).measure_text("त्\u{200c}") == 11
+}
+
+test "a visible virama needs a width of its own" {
+  expect table_of([("त्", 5), ("त", 9)]).measure_text("त्") is none
 }
 
 test "a character that isn't listed has no width, unless the table gives one for all others" {
