@@ -147,3 +147,18 @@ test "a consonant with a visible virama takes its whole width on a ticker" {
   expect on_ticker("सत्\u{200c}कार").fitted().widths == [42]
   expect on_ticker("अर्थात्", max_width: 34).reply() == too_long(23, least_lines: 2)
 }
+
+test "a time or a span of years doesn't protect the words after it" {
+  timed = on_phone("पुण्यात उद्या सकाळी १०:३० पासून पाणी पूर्ण बंद", 110, ["पूर्ण"]).fitted()
+  expect timed.lines == ["पुण्यात उद्या सकाळी १०:३० पासून पाणी बंद"]
+  expect timed.bytes == 106 and timed.protected.is_empty()
+
+  spanned = on_phone("अर्थसंकल्प २०२७-२८ सादर होणार आज", 80, ["आज"]).fitted()
+  expect spanned.lines == ["अर्थसंकल्प २०२७-२८ सादर होणार"]
+  expect spanned.bytes == 79 and spanned.protected.is_empty()
+}
+
+test "a speaker is still protected after a time" {
+  expect on_phone("सभा १०:३० वाजता होणार: पवार", 60, ["पवार"]).reply()
+    == too_long(69, protected: ["पवार"])
+}
