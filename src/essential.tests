@@ -280,6 +280,37 @@ test "a closing speaker's name is kept, whatever the lengths and the mark" {
   expect found_in("{said}होणार{joint}{titled}पवार").ends_with("पवार")
 }
 
+const colons_and_dashes: List<Text> = [":", "-", "\u{2010}", "\u{2011}", "‒", "–", "—", "―"]
+
+test "a mark between digits protects no more than a decimal point does, wherever it stands" {
+  mark = colons_and_dashes[each(0..colons_and_dashes.size)]
+  numbers = ["१०_३०", "10_30", "१_2", "१_२_३", "(९_५)", "१०_३०ला", "१०_३०:", "-१_२", "१_२-पवार"]
+  headlines = ["क ख ग घ ङ च छ", "क: ख ग घ ङ च छ", "क ख ग घ – ङ च", "क ख-ग घ ङ"]
+  for headline in headlines.map(text => words.parse(text)) {
+    for at in 0..=headline.size {
+      for number in numbers {
+        var marked = copy headline, pointed = copy headline
+        marked.insert(at, number.replace("_", mark))
+        pointed.insert(at, number.replace("_", "."))
+        expect find(marked) == find(pointed)
+      }
+    }
+  }
+}
+
+test "a mark that lacks a digit directly on either side counts as it does between letters" {
+  mark = colons_and_dashes[each(0..colons_and_dashes.size)]
+  for number in ["१_", "_१", "१_क", "क_१", "१ _ १", "१_ १", "१ _१", "१__१", "१%_१", "१.१_"] {
+    headline = "क ख ग घ {number.replace("_", mark)} ङ च"
+    expect found_in(headline).ends_with("च")
+    expect find(words.parse(headline)) == find(words.parse(headline.replace("१", "क")))
+  }
+}
+
+test "a visarga between digits still keeps the last word" {
+  expect found_in("सभा उद्या १०ः३० वाजता होणार") == "होणार"
+}
+
 test "every listed word is in the spelling that words are compared in" {
   list = each(negations, negative_endings, lookalikes, attributions, hedges)
   expect words.spelling(list) == list

@@ -31,6 +31,8 @@ table Term       | dotted: Str      | widths: Str {
   knives         | "सु·ऱ्या"          | "12"
   joiner_knives  | "सु·र्\u{200d}या"  | "12"
   joiner_today   | "\u{200d}आ·ज"    | "11"
+  time           | "१:३०"           | "4"
+  span           | "२-३"            | "3"
   speech         | "वा·क्"           | "11"
   sentence       | "वा·क्य"          | "11"
   question       | "?"              | "1"
@@ -51,7 +53,7 @@ fn Term.is_readable(self) -> Bool { self is not :emoji | :question | :colon }
 fn Term.runs(self) -> List<Text> {
   if self is :question | :colon { return [""] }  // Any punctuation matches any other.
   var text = @spelled()
-  for mark in ["‘", "’", "?", ",", ".", "\u{a0}"] { text = text.replace(mark, " ") }
+  for mark in ["‘", "’", "?", ",", ".", ":", "-", "\u{a0}"] { text = text.replace(mark, " ") }
   text.words().map(run => copy run)
 }
 
