@@ -1,7 +1,8 @@
 # Notes
 
 ## Open questions about the spec
-None.
+- **Is a visarga between digits part of a time, as in १०ः३०?** Only a colon, a dash and a hyphen are
+  exempt there, so it still makes the last word essential. That can cost a rewrite, but never a word.
 
 ## Rules that must always hold
 1. A vowel sign or a joined consonant is never separated from its syllable.
@@ -67,6 +68,8 @@ None.
   lead up to it. The word that carries the mark is essential too. In any other headline with a colon,
   a dash, a hyphen or a visarga, the last word is essential, in case it's a speaker's name. That
   includes the hyphen of मुंबई-पुणे.
+- A colon, a dash or a hyphen with a digit of any script directly on each side, as in १०:३० or
+  २०२७-२८, neither introduces a speaker nor makes the last word essential.
 - What comes before a colon is taken for a place or a topic, and not for a speaker. So the first word
   may be dropped from पुणे: पाणी बंद राहणार, and also from फडणवीस: निर्णय उद्या होणार.
 - A glyph that's listed with U+200C after its virama doesn't end with that virama, so it still counts.

@@ -64,8 +64,8 @@ spaces.
 ## How a headline is fitted
 - **Essential words** are those that the request marks, those that the style file lists, and the
   negations and attributions that the server finds. It looks for the Marathi forms in
-  src/essential.stet, such as नाही, मिळेना and दावा, for a speaker after a closing colon or dash,
-  and for the last word of an attribution's source. It knows a source by its ending, as in
+  src/essential.stet, such as नाही, मिळेना and दावा, for a speaker after a closing colon or dash
+  (but not one between digits, as in १०:३०), and for the last word of an attribution's source. It knows a source by its ending, as in
   राऊत यांचा मोठा दावा, or by being in its verb's clause, as in काय म्हणाले पवार.
 - **No essential word is dropped.** One that's marked or in the style file isn't abbreviated either,
   and nor is a negation, an attribution or a hedge, such as नाही, दावा or कथित. A word that's only

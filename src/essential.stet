@@ -244,11 +244,30 @@ fn is_colon_or_dash(c: Char) -> Bool {
   c is ':' | '\u{903}' or unicode.category(c) == :dash_punctuation
 }
 
+// The colon of १०:३० or the hyphen of २०२७-२८ is part of a number.
+fn is_inside_number(chars: [Char], at: Size) -> Bool {
+  chars[at] != '\u{903}'
+    and 0 < at < chars.size - 1
+    and unicode.is_digit(chars[at - 1])
+    and unicode.is_digit(chars[at + 1])
+}
+
+// Returns the marks in a word that a speaker could follow.
+fn speaker_marks(word: Str) -> List<Char> {
+  chars = word.char_list()
+  var marks = List<Char>()
+  for at, c in chars {
+    if is_colon_or_dash(c) and not is_inside_number(chars, at) { marks.push(c) }
+  }
+
+  marks
+}
+
 // Inside a word, a hyphen or a visarga is more likely to be part of it, as in मुंबई-पुणे or दुःख.
 fn introduces_speaker(word: Str) -> Bool {
   word.trim_chars("-") != word
     or word.ends_with("\u{903}")
-    or word.char_list().any(c => is_colon_or_dash(c) and c is not '-' | '\u{903}')
+    or speaker_marks(word).any(c => c is not '-' | '\u{903}')
 }
 
 // Finds the mark in a headline such as निर्णय उद्या होणार : मुख्यमंत्री. If many words follow the mark,
@@ -260,7 +279,7 @@ fn start_of_speaker(headline: [Text]) -> Size? {
     if introduces_speaker(word) and following <= min(max_speaker_words, mark + 1) { return mark }
   }
 
-  if not headline.any(word => word.char_list().any(is_colon_or_dash)) { return none }
+  if headline.all(word => speaker_marks(word).is_empty()) { return none }
   headline.find_last_where(word => words.has_letter_or_digit(word))
 }
 

@@ -32,7 +32,7 @@ table Term       | dotted: Str      | widths: Str {
   joiner_knives  | "सु·र्\u{200d}या"  | "12"
   joiner_today   | "\u{200d}आ·ज"    | "11"
   time           | "१:३०"           | "4"
-  span           | "२-३"            | "3"
+  span           | "२-३"            | "2"
   speech         | "वा·क्"           | "11"
   sentence       | "वा·क्य"          | "11"
   question       | "?"              | "1"
@@ -100,6 +100,7 @@ fn set_in_lines(terms: [Term], room: Room) -> List<(Text, Int)>? {
     if term == :unknown { return none }
     var parts = term.dotted.split_text("·").map(part => copy part)
     var sizes = term.widths.bytes.map(digit => Int(digit - '0'))
+    if term == :span { sizes[0] += room.hyphen }
     if lines.last() is some((text, used)) and used + room.space + sizes.sum() <= room.width {
       lines[lines.size - 1] = ("{text} {term.text()}", used + room.space + sizes.sum())
       continue
