@@ -162,3 +162,11 @@ test "a speaker is still protected after a time" {
   expect on_phone("सभा १०:३० वाजता होणार: पवार", 60, ["पवार"]).reply()
     == too_long(69, protected: ["पवार"])
 }
+
+test "a visarga may stand alone for a colon, but may not begin a word" {
+  headline = "कर्जमाफी होणार ः पवार"
+  fitted = on_phone(headline).fitted()
+  expect fitted.lines == [headline] and fitted.bytes == 57 and fitted.widths == [31]
+  expect on_phone(headline, 50, ["पवार"]).reply() == too_long(57, protected: ["पवार"])
+  expect on_phone("कर्जमाफी होणार ःपवार").reply() is :refused(_)
+}
