@@ -48,6 +48,42 @@ test "an essential word stays when the colon after it is typed as a visarga" {
   expect draft("संभाव्यः शाळा आज बंद", optional: ["संभाव्यः"]).protected == ["संभाव्यः"]
 }
 
+// What's decided about a headline, without its text.
+fn Draft.outline(self) -> (List<changes.Protection>, List<Change>) {
+  (@words.map(word => word.protection), @allowed)
+}
+
+test "a visarga that stands alone does just what a colon does, wherever it stands" {
+  texts = words.parse(
+    each(
+      "पाणी उद्या मिळणार जिल्हा परिषद आयुक्त पुणे शहर विभाग",
+      "सरकार टिकणार पवार म्हणाले उद्या निर्णय जाहीर होणार रुपये",
+      "पावसाचा जोर विभागाचा मोठा इशारा पालिकेने शाळा सोडल्या",
+      "संजय राऊत यांचा दावा",
+    )
+  )
+
+  at = each(0..=texts.size)
+  with_gap = (texts[..at] + ["_"] + texts[at..]).join(" ")
+  phrase = (texts[..at].last_items(1) + ["_"]).join(" ")
+  (optional, marks): (List<Text>, List<Text>) =
+    each((texts, []), (["_", phrase], []), (texts, ["_"]), (texts, [phrase]))
+  outlines = [":", "ः"].map(colon => {
+    draft(
+      with_gap.replace("_", colon),
+      optional.map(text => text.replace("_", colon)),
+      marks.map(text => text.replace("_", colon)),
+    ).outline()
+  })
+
+  expect outlines[0] == outlines[1]
+}
+
+test "an essential phrase is found whether its colon or the headline's is typed as a visarga" {
+  marked = draft("पुणे {each(":", "ः")} शाळा आज बंद", marks: ["पुणे {each(":", "ः")} शाळा"]).words
+  expect marked[..3].all(word => word.protection == :verbatim)
+}
+
 test "an essential phrase is found however its words are joined" {
   mark = each("मोठा भाऊ", "मोठा\u{a0}भाऊ", "मोठा-भाऊ")
   written = each("मोठा भाऊ", "मोठा\u{a0}भाऊ", "तो,मोठा भाऊ,ती")

@@ -274,7 +274,7 @@ test "a speaker's name is found after a long title, a short statement or another
 
 test "a closing speaker's name is kept, whatever the lengths and the mark" {
   mark = each(":", "ः", ":-", "-", "--", "\u{2010}", "\u{2011}", "‒", "–", "—", "―")
-  joint = each(mark, " {mark} ", "{mark} ", " {mark}").replace(" ः", "ः")
+  joint = each(mark, " {mark} ", "{mark} ", " {mark}".replace(" ः", "ः"))
   said = "निर्णय ".repeat(each(0, 1, 5))
   titled = "मंत्री ".repeat(each(0..7))
   expect found_in("{said}होणार{joint}{titled}पवार").ends_with("पवार")

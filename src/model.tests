@@ -33,6 +33,7 @@ table Term       | dotted: Str      | widths: Str {
   joiner_today   | "\u{200d}आ·ज"    | "11"
   time           | "१:३०"           | "4"
   span           | "२-३"            | "2"
+  visarga        | "ः"              | "2"
   speech         | "वा·क्"           | "11"
   sentence       | "वा·क्य"          | "11"
   question       | "?"              | "1"
@@ -48,10 +49,11 @@ table Term       | dotted: Str      | widths: Str {
 fn Term.text(self) -> Text { @dotted.replace("·", "") }
 fn Term.spelled(self) -> Text { @text().replace("र्\u{200d}", "ऱ्").replace("\u{200d}", "") }
 
-fn Term.is_readable(self) -> Bool { self is not :emoji | :question | :colon }
+fn Term.is_colon(self) -> Bool { self is :colon | :visarga }
+fn Term.is_readable(self) -> Bool { self is not :emoji | :question and not @is_colon() }
 
 fn Term.runs(self) -> List<Text> {
-  if self is :question | :colon { return [""] }  // Any punctuation matches any other.
+  if self == :question or @is_colon() { return [""] }  // Any punctuation matches any other.
   var text = @spelled()
   for mark in ["‘", "’", "?", ",", ".", ":", "-", "\u{a0}"] { text = text.replace(mark, " ") }
   text.words().map(run => copy run)
@@ -81,6 +83,7 @@ const house_essentials: List<List<Term>> = [[:likely], [:today, :state]]
 fn house_with(space: Int, hyphen: Int) -> Style {
   var listing = Listing { ..narrow_listing(), space, hyphen }
   listing.glyphs["क्"] = 0
+  listing.glyphs["ः"] = 2
   Style(style.File {
     displays: Map<Text, Listing>.of_pairs([("led", listing)]),
     abbreviations: Map.of(approved, ((full, short)) => (written(full), written(short))),
@@ -158,10 +161,10 @@ fn Case.is_verbatim(self, at: Int) -> Bool {
 fn Case.is_speaker(self, at: Int) -> Bool {
   for mark, term in @terms {
     following = @terms.size - 1 - mark
-    if term == :colon and following <= 4 and following <= mark + 1 { return at >= mark }
+    if term.is_colon() and following <= 4 and following <= mark + 1 { return at >= mark }
   }
 
-  @terms.has(:colon)
+  @terms.any(term => term.is_colon())
     and @terms.any(term => term.is_readable())
     and not @terms[at + 1..].any(term => term.is_readable())
 }

@@ -28,3 +28,15 @@ test "an abbreviation can't be blank, punctuated or ambiguous" {
     message: "the abbreviation of  आज is listed twice",
   }
 }
+
+test "a visarga can't stand alone in the style file" {
+  stray = "has a word that begins with a vowel sign or another mark"
+  expect read(`{"displays":{},"essential":["आज ः"]}`) fails Mistake {
+    message: "essential[0] {stray}",
+  }
+
+  expect with_abbreviations(`"आज":"ः"`) fails Mistake { message: "the abbreviation of आज {stray}" }
+  expect with_abbreviations(`"क ः ख":"क"`) fails Mistake {
+    message: "the abbreviation of क ः ख {stray}",
+  }
+}

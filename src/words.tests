@@ -12,6 +12,21 @@ test "a text that can't be shown safely is refused" {
   expect parse("आज ".repeat(101)) fails :too_many_words
 }
 
+test "of the words that begin with a sign, only a visarga by itself is accepted" {
+  signs = List
+    .filled_by(128, i => Char.of(0x900 + u32(i)) else panic("it's a character"))
+    .filter(c => syllables.is_sign(c))
+  for sign in signs {
+    for word in ["{sign}", "{sign}क", "{sign}ः", "ः{sign}", "{sign},", "\u{200d}{sign}"] {
+      if word == "ः" {
+        expect parse("क {word} ख") == ["क", "ः", "ख"]
+      } else {
+        expect parse("क {word} ख") fails :stray_sign
+      }
+    }
+  }
+}
+
 test "an invisible character doesn't hide a blank text or a stray sign" {
   expect parse(each("\u{200b}", "\u{200d} \u{a0}")) fails :blank
   expect parse("श \u{200b}ाळा") fails :stray_sign
