@@ -22,6 +22,9 @@
   one word.
 - A headline is refused if it has nothing visible, has a control character, or has a word that
   begins with a vowel sign or another mark. So is a phrase.
+- A word that's just one visarga is accepted in a headline or a request's phrase, but not in the
+  style file, nor with an invisible character on it. It protects a speaker and ends a clause as a
+  colon standing alone does, and keeps its own bytes and width.
 - A request is refused if it has an unknown field, a limit below 1, or an essential or optional
   phrase that isn't in the headline.
 - A request is refused if its reply would be too large even for the largest request, which takes
@@ -63,7 +66,7 @@
   be dropped from संजय राऊत यांचा दावा, if the editor made that word optional by itself.
 - A saying verb's source has no ending, so all of the clause of a verb such as म्हणाले is essential,
   apart from known modifiers. So is the clause before, if no word before the verb could be a name.
-  A clause ends at की, a danda, or one of `, ; : ? !`.
+  A clause ends at की, a danda, a lone visarga, or one of `, ; : ? !`.
 - A speaker is up to four words after a colon, a dash or a word's final visarga, unless fewer words
   lead up to it. The word that carries the mark is essential too. In any other headline with a colon,
   a dash, a hyphen or a visarga, the last word is essential, in case it's a speaker's name. That

@@ -67,6 +67,8 @@ spaces.
   src/essential.stet, such as नाही, मिळेना and दावा, for a speaker after a closing colon or dash
   (but not one between digits, as in १०:३०), and for the last word of an attribution's source. It knows a source by its ending, as in
   राऊत यांचा मोठा दावा, or by being in its verb's clause, as in काय म्हणाले पवार.
+- **A visarga that stands alone** counts as a colon, as in कर्जमाफी होणार ः पवार. Any other word that
+  begins with a sign is refused.
 - **No essential word is dropped.** One that's marked or in the style file isn't abbreviated either,
   and nor is a negation, an attribution or a hedge, such as नाही, दावा or कथित. A word that's only
   essential as a source or a speaker may take its approved abbreviation.

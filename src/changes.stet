@@ -122,8 +122,8 @@ pub AbbreviationError is Shown {
 }
 
 pub fn Abbreviations.approve(edit self, full: Str, short: Str) fails AbbreviationError {
-  full_words = words.parse(full) catch fault { fail :unreadable(fault) }
-  short_words = words.parse(short) catch fault { fail :unreadable(fault) }
+  full_words = words.parse(full, :style_file) catch fault { fail :unreadable(fault) }
+  short_words = words.parse(short, :style_file) catch fault { fail :unreadable(fault) }
   key = words.spelling(full_words.join(" "))
   if words.bare_spelling(key) != key { fail :punctuated }
   if @short_forms.has(key) { fail :listed_twice }

@@ -20,7 +20,7 @@ pub data Mistake { message: Text }
 
 pub fn Style.new(file: File) -> Style fails Mistake {
   claim if succeeds {
-    every phrase in file.essential { result.essential.has(words.parse_runs(phrase)) }
+    every phrase in file.essential { result.essential.has(words.parse_runs(phrase, :style_file)) }
   }
 
   var displays = Map<Text, widths.Table>()
@@ -39,7 +39,10 @@ pub fn Style.new(file: File) -> Style fails Mistake {
 
   var essential = List<List<Text>>()
   for index, phrase in file.essential {
-    runs = words.parse_runs(phrase) catch e { fail Mistake { message: "essential[{index}] {e}" } }
+    runs = words.parse_runs(phrase, :style_file) catch e {
+      fail Mistake { message: "essential[{index}] {e}" }
+    }
+
     essential.push(runs)
   }
 

@@ -27,22 +27,28 @@ fn is_blank(text: Str) -> Bool {
   text.char_list().all(c => c.is_space() or unicode.is_default_ignorable(c))
 }
 
+// Desks type a visarga by itself for a colon.
+pub fn is_lone_visarga(word: Str) -> Bool { word == "\u{903}" }
+
+pub type Origin = request | style_file
+
 // Such a sign is already cut off from its syllable, and a line could begin with it. A stray joiner
 // or other invisible character is common in pasted text.
-fn has_stray_sign(word: Str) -> Bool {
+fn has_stray_sign(word: Str, origin: Origin) -> Bool {
+  if origin == :request and is_lone_visarga(word) { return false }
   word.char_list().first_where(c => not unicode.is_default_ignorable(c)) is some(c)
     and syllables.is_sign(c)
 }
 
 // Splits at ASCII whitespace, so a no-break space holds its neighbors together.
-pub fn parse(text: Str) -> List<Text> fails Fault {
+pub fn parse(text: Str, origin: Origin = :request) -> List<Text> fails Fault {
   claim if succeeds { result == text.word_list() }
 
   words = text.words().map(word => copy word)
   if words.all(word => is_blank(word)) { fail :blank }
   if words.size > max_words { fail :too_many_words }
   if words.any(word => word.char_list().any(is_control)) { fail :control_character }
-  if words.any(word => has_stray_sign(word)) { fail :stray_sign }
+  if words.any(word => has_stray_sign(word, origin)) { fail :stray_sign }
   words
 }
 
@@ -88,6 +94,7 @@ pub fn has_letter_or_digit(text: Str) -> Bool {
 // unless it's invisible.
 pub fn runs_of(word: Str) -> List<Text> {
   if is_blank(word) { return [] }
+  if is_lone_visarga(word) { return [""] }  // as for a colon, or any other punctuation
   var runs = List<Text>(), previous = Kind.other
   for c in spelling(word).chars {
     kind = kind_of(c)
@@ -103,8 +110,8 @@ pub fn runs_of(word: Str) -> List<Text> {
 }
 
 // Reads an essential phrase as the runs of all its words.
-pub fn parse_runs(text: Str) -> List<Text> fails Fault {
-  parse(text).flat_map(word => runs_of(word))
+pub fn parse_runs(text: Str, origin: Origin = :request) -> List<Text> fails Fault {
+  parse(text, origin).flat_map(word => runs_of(word))
 }
 
 pub spec fn stands_at(phrase: [Text], headline: [Text], start: Int) -> Bool {

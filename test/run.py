@@ -51,6 +51,18 @@ def slowest():
     assert reply["status"] == "fitted" and reply["bytes"] <= size // 2, reply
 
 
+def longest_clause():
+    clause = WIDE[:99]
+    reply = ask(" ".join(clause + ["म्हणाले"]), 16384, optional=clause, max_bytes=9999, max_width=9000)
+    assert reply["status"] == "fitted" and reply["protected"] == clause, reply
+    assert {change["kind"] for change in reply["changes"]} == {"abbreviated"}, reply
+
+
+def longest_number():
+    reply = ask("1:" * 8000 + "1 y", optional=["y"], max_bytes=16001, max_width=16001)
+    assert reply["status"] == "fitted" and reply["protected"] == [], reply
+
+
 def longest_word():
     word = "क्षी" * 1350
     reply = ask(word, 16384, max_bytes=99999, max_width=5, max_lines=9999)
@@ -93,7 +105,8 @@ assert broken.returncode == 2 and b"essential[0] is blank" in broken.stderr, bro
 server = subprocess.Popen(command(STYLE), stdout=subprocess.PIPE)
 try:
     assert server.stdout.readline().startswith(b"listening on")
-    for check in [longest_word, longest_syllable, most_marks, most_runs, largest_datagram, slowest]:
+    for check in [longest_clause, longest_number, longest_word, longest_syllable, most_marks,
+                  most_runs, largest_datagram, slowest]:
         timed(check.__name__, check)
 
     with ThreadPoolExecutor(21) as pool:
