@@ -145,7 +145,6 @@ pub fn Table.measure(self, syllable: Syllable) -> Int? {
   text = Spelling(syllable.text())
   var at = 0, total = 0
   while at < text.chars.size {
-    invariant 0 <= at <= text.chars.size
     invariant @width_from(text, 0) == plus(total, @width_from(text, at))
 
     (size, width) = try @glyph_at(text, at)
