@@ -65,8 +65,9 @@ spaces.
 - **Essential words** are those that the request marks, those that the style file lists, and the
   negations and attributions that the server finds. It looks for the Marathi forms in
   src/essential.stet, such as नाही, मिळेना and दावा, for a speaker after a closing colon or dash
-  (but not one between digits, as in १०:३०), and for the last word of an attribution's source. It knows a source by its ending, as in
-  राऊत यांचा मोठा दावा, or by being in its verb's clause, as in काय म्हणाले पवार.
+  (but not one between digits, as in १०:३०), and for the last word of an attribution's source. It knows
+  a source by its ending, as in राऊत यांचा मोठा दावा, or by being in its verb's clause, as in
+  काय म्हणाले पवार.
 - **A visarga that stands alone** counts as a colon, as in कर्जमाफी होणार ः पवार. Any other word that
   begins with a sign is refused.
 - **No essential word is dropped.** One that's marked or in the style file isn't abbreviated either,
@@ -119,7 +120,7 @@ say that any headline gets fitted, which is only tested.
 - Proved: a phrase that the request or the style file names is never changed or reordered, wherever
   its runs of letters or digits stand together in the headline. A dash or a symbol that stands alone
   between two of them parts them. Spelling a word and cutting it into runs is only tested.
-- Proved: nor is a word that's recognized as a negation, an attribution or a hedge.
+- Proved: a word that's recognized as a negation, an attribution or a hedge is never changed either.
 - Proved: the nearest word before an attribution that has a source's ending is essential, however
   many words come between. So is the name just before it, if it's an honorific or an ending by
   itself.
@@ -129,7 +130,8 @@ say that any headline gets fitted, which is only tested.
   an example for each listed negation, attribution and ending.
 - Only tested: finding a speaker, the name before an honorific that follows its attribution, and a
   saying verb's source in an earlier clause.
-- Only tested: that a source or a speaker does get its abbreviation.
+- Only tested: that a source or a speaker does get its abbreviation, that a mark between digits
+  protects nothing, and that a lone visarga does what a colon does.
 
 **Changes**
 - Proved: each change drops a phrase that the editor marked optional, or replaces a full form from
