@@ -1,8 +1,12 @@
 # Notes
 
 ## Open questions about the spec
-- **Is a visarga between digits part of a time, as in १०ः३०?** Only a colon, a dash and a hyphen are
-  exempt there, so it still makes the last word essential. That can cost a rewrite, but never a word.
+- **Should an ending that ends with a virama be a mistake?** It's accepted, but a particle after it
+  joins its last syllable. So words with a particle get no short form if a `swap` would take such an
+  ending away or put one in. That can cost a rewrite, but never a syllable.
+- **Does a phrase's `never`, or its entry in `abbreviations`, also bar a stem that's only its last
+  words?** It doesn't now, since those aren't the same words. If जिल्हा परिषदे never takes त, and
+  परिषदे is a stem too, the second word of जिल्हा परिषदेत may still be shortened.
 
 ## Rules that must always hold
 1. A vowel sign or a joined consonant is never separated from its syllable.
@@ -13,6 +17,10 @@
    marked optional, and the reply lists every change.
 5. No phrase is dropped if abbreviations would do, and no change is made that isn't needed.
 6. An editor is asked for a rewrite only if no allowed changes make the headline fit.
+7. A short form made from a stem never loses or alters its ending or its particle, except by that
+   stem's own `swap`.
+8. No listed form of an essential stem is ever dropped or changed.
+9. Joining an ending never splits a syllable, or merges two.
 
 ## Other rules
 - The operator supplies the width tables and the abbreviations, in the style file.
@@ -44,6 +52,14 @@
 - A headline is never dropped whole. If it has a word with a letter or a digit, it keeps one.
 - Among abbreviations, those that save the most bytes are preferred, and then the earlier ones.
 - An abbreviation keeps the punctuation around its full form, but doesn't double a full stop.
+- Whole words that are a stem, at most one closing quote, one listed ending and at most one particle
+  have an approved abbreviation: the short stem, that quote, the ending or its swap as the file
+  writes it, and that particle.
+- A full form in `abbreviations` outranks a stem for the same words. Otherwise the longest stem wins,
+  and then the longest ending. If that reading gives no short form, no other is tried.
+- The endings in `never` and the keys of `swap` match `endings` in any spelling, and neither may have
+  one twice. An ending can't begin with an invisible letter.
+- A stem of any kind counts as ending with a virama if only signs or invisible characters follow it.
 - An abbreviation isn't used on a display that can't show it.
 - Splitting a word that's wider than a line isn't a change, so it's preferred to abbreviating it.
 - The server looks for negations and attributions itself, by the lists in src/essential.stet. If an
@@ -55,6 +71,8 @@
 - Which words are essential is decided from the headline as it was sent.
 - A word with a negative prefix, such as अपात्र, isn't a negation, since अ- begins many other words.
 - A marked word doesn't cover its other forms, so शक्यता covers neither शक्यतेने nor शक्यताही.
+- An essential stem counts as if `essential` listed it bare, with each ending, and with each ending
+  and particle. A particle alone isn't an ending, so संशयिता doesn't cover संशयिताही.
 - A listed negation, attribution or ending still counts with च, ही, सुद्धा or देखील joined to it.
 - An attribution's source is the nearest word before it that has a letter or a digit, and isn't a
   known modifier such as मोठा. If that's an honorific, an ending by itself or a circumstance, such as
@@ -71,8 +89,8 @@
   lead up to it. The word that carries the mark is essential too. In any other headline with a colon,
   a dash, a hyphen or a visarga, the last word is essential, in case it's a speaker's name. That
   includes the hyphen of मुंबई-पुणे.
-- A colon, a dash or a hyphen with a digit of any script directly on each side, as in १०:३० or
-  २०२७-२८, neither introduces a speaker nor makes the last word essential.
+- A colon, a visarga, a dash or a hyphen with a digit of any script directly on each side, as in
+  १०:३०, १०ः३० or २०२७-२८, neither introduces a speaker nor makes the last word essential.
 - What comes before a colon is taken for a place or a topic, and not for a speaker. So the first word
   may be dropped from पुणे: पाणी बंद राहणार, and also from फडणवीस: निर्णय उद्या होणार.
 - A glyph that's listed with U+200C after its virama doesn't end with that virama, so it still counts.
