@@ -248,10 +248,7 @@ fn is_colon_or_dash(c: Char) -> Bool {
 
 // The colon of १०:३० or the hyphen of २०२७-२८ is part of a number.
 fn is_inside_number(chars: [Char], at: Size) -> Bool {
-  chars[at] != '\u{903}'
-    and 0 < at < chars.size - 1
-    and unicode.is_digit(chars[at - 1])
-    and unicode.is_digit(chars[at + 1])
+  0 < at < chars.size - 1 and unicode.is_digit(chars[at - 1]) and unicode.is_digit(chars[at + 1])
 }
 
 // Returns the marks in a word that a speaker could follow.

@@ -283,7 +283,8 @@ test "a closing speaker's name is kept, whatever the lengths and the mark" {
 const colons_and_dashes: List<Text> = [":", "-", "\u{2010}", "\u{2011}", "‒", "–", "—", "―"]
 
 test "a mark between digits protects no more than a decimal point does, wherever it stands" {
-  mark = colons_and_dashes[each(0..colons_and_dashes.size)]
+  marks = colons_and_dashes + ["ः"]
+  mark = marks[each(0..marks.size)]
   numbers = ["१०_३०", "10_30", "१_2", "१_२_३", "(९_५)", "१०_३०ला", "१०_३०:", "-१_२", "१_२-पवार"]
   headlines = ["क ख ग घ ङ च छ", "क: ख ग घ ङ च छ", "क ख ग घ – ङ च", "क ख-ग घ ङ"]
   for headline in headlines.map(text => words.parse(text)) {
@@ -307,8 +308,10 @@ test "a mark that lacks a digit directly on either side counts as it does betwee
   }
 }
 
-test "a visarga between digits still keeps the last word" {
-  expect found_in("सभा उद्या १०ः३० वाजता होणार") == "होणार"
+test "a visarga keeps the last word, unless it's directly between digits" {
+  expect found_in("सभा उद्या १०ः३० वाजता होणार") == ""
+  expect found_in("सभा उद्या {each("१०ःक", "कः३०", "१०ःः३०")} वाजता होणार") == "होणार"
+  expect found_in("सभा उद्या १०ः ३० वाजता होणार") == "१०ः ३० वाजता होणार"
 }
 
 test "every listed word is in the spelling that words are compared in" {

@@ -170,3 +170,9 @@ test "a visarga may stand alone for a colon, but may not begin a word" {
   expect on_phone(headline, 50, ["पवार"]).reply() == too_long(57, protected: ["पवार"])
   expect on_phone("कर्जमाफी होणार ःपवार").reply() is :refused(_)
 }
+
+test "a time that's typed with a visarga protects nothing" {
+  fitted = on_phone("सभा १०ः३० वाजता होणार आज", 60, ["आज"]).fitted()
+  expect fitted.lines == ["सभा १०ः३० वाजता होणार"]
+  expect fitted.bytes == 57 and fitted.protected.is_empty()
+}
