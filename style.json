@@ -44,5 +44,7 @@
     "रुपये": "रु.",
     "डॉक्टर": "डॉ."
   },
-  "essential": ["संभाव्य", "संशयित", "शक्यता"]
+  "essential": ["संभाव्य", "संशयित", "शक्यता"],
+  "endings": ["चा", "ची", "चे", "च्या", "ला", "ना", "ने", "नी", "त", "तील", "वर",
+              "कडे", "कडून", "मध्ये", "साठी", "पर्यंत"]
 }

@@ -1,6 +1,7 @@
 // The newsroom's house style, which the operator supplies in a JSON file.
 import json { Json }
 import ./changes { Abbreviations }
+import ./endings { Endings }
 import ./widths
 import ./words
 
@@ -8,6 +9,7 @@ pub data File is Json {
   displays: Map<Text, widths.Listing>,
   abbreviations: Map<Text, Text> = Map(),  // from each full form to its short form
   essential: List<Text> = [],              // words and phrases that are essential in any headline
+  endings: List<Text> = [],                // those that any stem may take
 }
 
 pub type Style {
@@ -17,6 +19,15 @@ pub type Style {
 }
 
 pub data Mistake { message: Text }
+
+fn read_endings(texts: [Text]) -> Endings fails Mistake {
+  var listed = Endings.empty()
+  for index, text in texts {
+    listed.add(text) catch e { fail Mistake { message: "endings[{index}], {text}, {e}" } }
+  }
+
+  listed
+}
 
 pub fn Style.new(file: File) -> Style fails Mistake {
   claim if succeeds {
@@ -30,6 +41,7 @@ pub fn Style.new(file: File) -> Style fails Mistake {
     }
   }
 
+  _ = read_endings(file.endings)
   var abbreviations = Abbreviations.empty()
   for full, short in file.abbreviations {
     abbreviations.approve(full, short) catch e {

@@ -40,3 +40,32 @@ test "a visarga can't stand alone in the style file" {
     message: "the abbreviation of क ः ख {stray}",
   }
 }
+
+fn mistake_in(file: File) -> Text? {
+  _ = Style(file) catch mistake { return mistake.message }
+  none
+}
+
+fn mistake_in_endings(texts: [Text]) -> Text? {
+  mistake_in(File { displays: Map(), endings: texts })
+}
+
+test "an ending may have letters, their signs and joiners" {
+  expect mistake_in_endings(["च्या", "ऐवजी", "र्\u{200d}या", "वत्\u{200c}", "s"]) is none
+}
+
+test "an ending has to begin with a letter" {
+  ending = each("", "ात", "\u{0902}", "\u{094d}या", "\u{200d}त", "\u{3164}", "\u{3164}ात")
+  expect mistake_in_endings(["ला", ending]) == "endings[1], {ending}, doesn't begin with a letter"
+}
+
+test "an ending has no space, punctuation, digit or visarga" {
+  ending = each("च्या वर", "वर ", " वर", "व\u{a0}र", "व\u{200b}र", "वर.", "’ला", "ला२", "तः")
+  expect mistake_in_endings([ending])
+    == "endings[0], {ending}, may only have letters, their signs and joiners, and no visarga"
+}
+
+test "an ending can't be listed twice, in any spelling" {
+  ending = each("ऱ्या", "र्\u{200d}या", "र\u{93c}\u{094d}या", "ऱ्\u{200c}या")
+  expect mistake_in_endings(["ऱ्या", "ला", ending]) == "endings[2], {ending}, is listed twice"
+}

@@ -55,6 +55,8 @@ fn Syllable.continues_with(self, next: Char) -> Bool {
   is_sign(next) or (is_consonant(next) and @awaits_consonant())
 }
 
+pub fn begins_syllable(text: Str) -> Bool { text.char_list().first() is some(c) and not is_sign(c) }
+
 // The claims' own list, from Unicode's chart for Devanagari. Keep it apart from `is_sign`, so that
 // one slip can't change both.
 spec fn cannot_stand_alone(c: Char) -> Bool {

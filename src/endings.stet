@@ -1,0 +1,43 @@
+// The endings that Marathi joins to a stem, such as ने in महानगरपालिकेने.
+import unicode
+import ./syllables
+import ./words
+
+pub type Fault = no_first_letter | stray_character | listed_twice
+
+pub Fault is Shown {
+  fn text(self) -> Text {
+    match self {
+      :no_first_letter => "doesn't begin with a letter"
+      :stray_character => "may only have letters, their signs and joiners, and no visarga"
+      :listed_twice => "is listed twice"
+    }
+  }
+}
+
+// An ending as the style file writes it.
+pub type Ending = Text where syllables.begins_syllable(it)
+
+fn may_be_in_ending(c: Char) -> Bool {
+  c != '\u{903}' and (unicode.is_letter(c) or syllables.is_sign(c))
+}
+
+pub fn parse(text: Str) -> Ending fails Fault {
+  if not text.char_list().all(may_be_in_ending) { fail :stray_character }
+
+  // A few letters are invisible, and so aren't in the spelling.
+  if not syllables.begins_syllable(words.spelling(text)) { fail :no_first_letter }
+  Ending.of(text) else fail :no_first_letter
+}
+
+// The listed endings, by their spelling.
+pub type Endings { pub readonly written: Map<Text, Ending> }
+
+pub fn Endings.empty() -> Endings { Endings { written: Map() } }
+
+pub fn Endings.add(edit self, text: Str) fails Fault {
+  ending = parse(text)
+  key = words.spelling(ending)
+  if @written.has(key) { fail :listed_twice }
+  @written[key] = ending
+}
