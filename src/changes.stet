@@ -1,4 +1,5 @@
 // The changes that may be made to a headline, none of which drops an essential word.
+import ./forms
 import ./words
 
 pub type Protection =
@@ -109,26 +110,13 @@ pub fn Abbreviations.empty() -> Abbreviations {
   Abbreviations { short_forms: Map(), most_words: 0 }
 }
 
-pub type AbbreviationError = unreadable(words.Fault) | punctuated | listed_twice
-
-pub AbbreviationError is Shown {
-  fn text(self) -> Text {
-    match self {
-      :unreadable(fault) => "{fault}"
-      :punctuated => "has punctuation around its full form"
-      :listed_twice => "is listed twice"
-    }
-  }
-}
-
-pub fn Abbreviations.approve(edit self, full: Str, short: Str) fails AbbreviationError {
-  full_words = words.parse(full, :style_file) catch fault { fail :unreadable(fault) }
-  short_words = words.parse(short, :style_file) catch fault { fail :unreadable(fault) }
-  key = words.spelling(full_words.join(" "))
-  if words.bare_spelling(key) != key { fail :punctuated }
+pub fn Abbreviations.approve(edit self, full: Str, short: Str) fails forms.Fault {
+  full_form = forms.parse(full)
+  short_form = forms.parse(short)
+  key = forms.key_of(full_form)
   if @short_forms.has(key) { fail :listed_twice }
-  @short_forms[key] = short_words.join(" ")
-  @most_words = max(@most_words, full_words.size)
+  @short_forms[key] = short_form
+  @most_words = max(@most_words, full_form.words().count())
 }
 
 // The punctuation around the full form stays, so that no question mark or quote is lost.
