@@ -46,5 +46,12 @@
   },
   "essential": ["संभाव्य", "संशयित", "शक्यता"],
   "endings": ["चा", "ची", "चे", "च्या", "ला", "ना", "ने", "नी", "त", "तील", "वर",
-              "कडे", "कडून", "मध्ये", "साठी", "पर्यंत"]
+              "कडे", "कडून", "मध्ये", "साठी", "पर्यंत"],
+  "stems": {
+    "महानगरपालिके": {"short": "मनपा"},
+    "जिल्हा परिषदे": {"short": "जि.प."},
+    "महाराष्ट्र नवनिर्माण सेने": {"short": "मनसे"},
+    "महाविकास आघाडी": {"short": "मविआ"},
+    "किलोमीटर": {"short": "किमी"}
+  }
 }

@@ -1,5 +1,6 @@
 // The changes that may be made to a headline, none of which drops an essential word.
 import ./forms
+import ./stems { Stems }
 import ./words
 
 pub type Protection =
@@ -103,11 +104,11 @@ pub fn apply(headline: [Word], changes: [Change]) -> List<Word> {
   changed
 }
 
-// The approved abbreviations, by the spelling of their full forms.
-pub type Abbreviations { short_forms: Map<Text, Text>, most_words: Int }
+// The approved abbreviations, by the spelling of their full forms or their stems.
+pub type Abbreviations { short_forms: Map<Text, Text>, stems: Stems, most_words: Int }
 
-pub fn Abbreviations.empty() -> Abbreviations {
-  Abbreviations { short_forms: Map(), most_words: 0 }
+pub fn Abbreviations.new(approved: Stems) -> Abbreviations {
+  Abbreviations { short_forms: Map(), stems: approved, most_words: approved.most_words }
 }
 
 pub fn Abbreviations.approve(edit self, full: Str, short: Str) fails forms.Fault {
@@ -119,13 +120,19 @@ pub fn Abbreviations.approve(edit self, full: Str, short: Str) fails forms.Fault
   @most_words = max(@most_words, full_form.words().count())
 }
 
+fn Abbreviations.short_form_of(self, spelled: Str) -> Text? {
+  if @short_forms.get(spelled) is some(short) { short } else { @stems.shorten(spelled) }
+}
+
 // The punctuation around the full form stays, so that no question mark or quote is lost.
 fn Abbreviations.shorten(self, phrase: Str) -> List<Text>? {
-  claim (result is not none) == @short_forms.has(words.bare_spelling(phrase))
+  claim (result is not none)
+    == (@short_forms.has(words.bare_spelling(phrase))
+      or @stems.shorten(words.bare_spelling(phrase)) is not none)
 
   spelled = words.spelling(phrase)
   parts = words.punctuated(spelled)
-  short = try @short_forms.get(parts.bare)
+  short = try @short_form_of(parts.bare)
   has_full_stop = parts.closing.starts_with(".") and not parts.closing.starts_with("..")
   closing = if short.ends_with(".") and has_full_stop { parts.closing[1..] } else { parts.closing }
   "{parts.opening}{short}{closing}".words().map(word => copy word)

@@ -3,6 +3,13 @@ import unicode
 import ./syllables
 import ./words
 
+// Any word may end with one of these, which mean "only" or "also", as in नकाच and दावाही.
+pub const particles: List<Text> = ["च", "ही", "सुद्धा", "देखील"]
+const particles_or_none: List<Text> = particles + [""]
+
+// What may stand between a stem and its ending, as in ‘महाविकास आघाडी’ला.
+const quotes_or_none: List<Text> = ["’", "”", "'", "\"", ""]
+
 pub type Fault = no_first_letter | stray_character | listed_twice
 
 pub Fault is Shown {
@@ -40,4 +47,24 @@ pub fn Endings.add(edit self, text: Str) fails Fault {
   key = words.spelling(ending)
   if @written.has(key) { fail :listed_twice }
   @written[key] = ending
+}
+
+// One way to take a spelling apart. The quote and the particle may be empty.
+pub data Reading { stem: Text, quote: Text, ending: Text, particle: Text }
+
+// Returns every way to read this as something with a listed ending.
+pub fn Endings.readings_of(self, spelled: Str) -> List<Reading> {
+  var readings = List<Reading>()
+  for particle in particles_or_none {
+    inflected = spelled.strip_suffix(particle) else continue
+    for ending, _ in @written {
+      quoted = inflected.strip_suffix(ending) else continue
+      for quote in quotes_or_none {
+        stem = quoted.strip_suffix(quote) else continue
+        readings.push(Reading { stem, quote, ending, particle })
+      }
+    }
+  }
+
+  readings
 }

@@ -4,6 +4,7 @@
 // lost "not" reverses the news.
 import unicode
 import ./changes { Protection }
+import ./endings { particles }
 import ./words { runs_of }
 
 // In these lists, * stands for any letters, since Marathi joins endings to its words.
@@ -56,9 +57,6 @@ const modifiers: Str = """
 // One of these follows a name, and takes its ending, as in पवार यांचा दावा.
 const honorifics: Str = "यां* ह्यां*"
 
-// Any word may end with one of these, which mean "only" or "also", as in नकाच and दावाही.
-const particles: Str = "च ही सुद्धा देखील"
-
 // The most words that are taken for a speaker's name after a closing colon or dash.
 const max_speaker_words = 4
 
@@ -73,7 +71,7 @@ fn matches(run: Str, pattern: Str) -> Bool {
 }
 
 fn is_listed(run: Str, list: Str) -> Bool {
-  plain = particles.words().filter_map(particle => run.strip_suffix(particle)).first()
+  plain = particles.filter_map(particle => run.strip_suffix(particle)).first()
   list.words().any(pattern => {
     matches(run, pattern) or (plain is some(word) and matches(word, pattern))
   })

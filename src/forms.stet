@@ -1,7 +1,8 @@
-// Reads the full and short forms that the style file lists.
+// Reads the full and short forms that the style file lists, and their stems.
+import ./syllables
 import ./words
 
-pub type Fault = unreadable(words.Fault) | punctuated | listed_twice
+pub type Fault = unreadable(words.Fault) | punctuated | listed_twice | final_virama
 
 pub Fault is Shown {
   fn text(self) -> Text {
@@ -9,6 +10,7 @@ pub Fault is Shown {
       :unreadable(fault) => "{fault}"
       :punctuated => "has punctuation around its full form"
       :listed_twice => "is listed twice"
+      :final_virama => "ends with a virama"
     }
   }
 }
@@ -24,4 +26,13 @@ pub fn key_of(full: Str) -> Text fails Fault {
   key = words.spelling(full)
   if words.bare_spelling(key) != key { fail :punctuated }
   key
+}
+
+// A form that an ending can follow without joining its last syllable.
+pub type Stem = Text where not syllables.ends_with_virama(it)
+
+pub fn parse_stem(text: Str) -> Stem fails Fault {
+  form = parse(text)
+  if syllables.ends_with_virama(words.spelling(form)) { fail :final_virama }
+  Stem.of(form) else fail :final_virama
 }

@@ -3,7 +3,8 @@ import unicode
 
 const sample_style: Str = embed "../style.json"
 
-fn house() -> Style { Style(json.decode_strict<style.File>(sample_style)) }
+fn sample_file() -> style.File { json.decode_strict<style.File>(sample_style) }
+fn house() -> Style { Style(sample_file()) }
 
 const sample_request: Str = """
   \{"id":"a","headline":"महानगरपालिका आज पाणी देणार नाही","essential":["पाणी"],"optional":["आज"],
@@ -175,4 +176,48 @@ test "a time that's typed with a visarga protects nothing" {
   fitted = on_phone("सभा १०ः३० वाजता होणार आज", 60, ["आज"]).fitted()
   expect fitted.lines == ["सभा १०ः३० वाजता होणार"]
   expect fitted.bytes == 57 and fitted.protected.is_empty()
+}
+
+fn Request.reply_with(self, file: style.File) -> Reply { reply_to(Style(file), json.encode(self)) }
+
+test "a stem is abbreviated before a phrase is dropped, and only if that's needed" {
+  headline = "पुणे महानगरपालिकेत मोठी भरती"
+  fitted = on_phone(headline, 70, ["मोठी"]).fitted()
+  expect fitted.lines == ["पुणे मनपात मोठी भरती"] and fitted.bytes == 54 and fitted.widths == [29]
+  expect fitted.changes
+    == [Edit { kind: :abbreviated, word: 1, original: "महानगरपालिकेत", replacement: "मनपात" }]
+  expect on_phone(headline, 78, ["मोठी"]).fitted().changes.is_empty()
+}
+
+test "a full form outranks a stem, even where only the stem's short form would fit" {
+  var file = sample_file()
+  file.abbreviations["महानगरपालिकेत"] = "पालिकेत"
+  headline = "पुणे महानगरपालिकेत मोठी भरती"
+  :fitted(fitted) = on_phone(headline, 70, ["मोठी"]).reply_with(file) else panic("it wasn't fitted")
+  expect fitted.lines == ["पुणे पालिकेत मोठी भरती"] and fitted.bytes == 60
+  expect on_phone(headline, 59).reply_with(file) == too_long(60)
+}
+
+test "a stem's short form keeps its quotes, its particle and its full stop" {
+  quoted = on_phone("‘महाविकास आघाडी’लाही धक्का", 60).fitted()
+  expect quoted.lines == ["‘मविआ’लाही धक्का"] and quoted.bytes == 46
+  stopped = on_phone("शाळा आता जिल्हा परिषदेकडे.", 60).fitted()
+  expect stopped.lines == ["शाळा आता जि.प.कडे."] and stopped.bytes == 44
+}
+
+test "a stem isn't abbreviated in a marked word, or before an unlisted ending" {
+  request = on_phone("महानगरपालिकेने कर वाढवला", 60)
+  expect request.fitted().lines == ["मनपाने कर वाढवला"] and request.fitted().bytes == 44
+  expect Request { ..request, essential: ["महानगरपालिकेने"] }.reply() == too_long(68)
+  expect on_phone("महानगरपालिकेसमोर आंदोलन", 60).reply() == too_long(67)
+}
+
+test "a source's stem is abbreviated, but a negation's isn't" {
+  source: List<Text> = ["महाविकास आघाडीचा"]
+  fitted = on_phone("महाविकास आघाडीचा दावा", 40, source).fitted()
+  expect fitted.lines == ["मविआचा दावा"] and fitted.bytes == 31 and fitted.protected == source
+
+  var file = sample_file()
+  file.endings.push("शिवाय")
+  expect on_phone("महाविकास आघाडीशिवाय लढणार", 60).reply_with(file) == too_long(71)
 }

@@ -2,6 +2,7 @@
 import json { Json }
 import ./changes { Abbreviations }
 import ./endings { Endings }
+import ./stems { Stems }
 import ./widths
 import ./words
 
@@ -10,6 +11,7 @@ pub data File is Json {
   abbreviations: Map<Text, Text> = Map(),  // from each full form to its short form
   essential: List<Text> = [],              // words and phrases that are essential in any headline
   endings: List<Text> = [],                // those that any stem may take
+  stems: Map<Text, stems.Listing> = Map(),
 }
 
 pub type Style {
@@ -29,6 +31,15 @@ fn read_endings(texts: [Text]) -> Endings fails Mistake {
   listed
 }
 
+fn read_stems(listings: Map<Text, stems.Listing>, listed: Endings) -> Stems fails Mistake {
+  var approved = Stems(listed)
+  for stem, listing in listings {
+    approved.approve(stem, listing) catch e { fail Mistake { message: "the stem {stem} {e}" } }
+  }
+
+  approved
+}
+
 pub fn Style.new(file: File) -> Style fails Mistake {
   claim if succeeds {
     every phrase in file.essential { result.essential.has(words.parse_runs(phrase, :style_file)) }
@@ -41,8 +52,8 @@ pub fn Style.new(file: File) -> Style fails Mistake {
     }
   }
 
-  _ = read_endings(file.endings)
-  var abbreviations = Abbreviations.empty()
+  listed = read_endings(file.endings)
+  var abbreviations = Abbreviations(read_stems(file.stems, listed))
   for full, short in file.abbreviations {
     abbreviations.approve(full, short) catch e {
       fail Mistake { message: "the abbreviation of {full} {e}" }

@@ -69,3 +69,40 @@ test "an ending can't be listed twice, in any spelling" {
   ending = each("ऱ्या", "र्\u{200d}या", "र\u{93c}\u{094d}या", "ऱ्\u{200c}या")
   expect mistake_in_endings(["ऱ्या", "ला", ending]) == "endings[2], {ending}, is listed twice"
 }
+
+fn mistake_in_stems(entries: Str) -> Text? {
+  mistake_in(
+    json.decode_strict<File>(`{"displays":{},"endings":["त","ऱ्या"],"stems":{` + entries + `}}`)
+  )
+}
+
+fn mistake_in_stem(stem: Str, short: Str) -> Text? {
+  mistake_in_stems(json.quote(stem) + `:{"short":` + json.quote(short) + `}`)
+}
+
+// What no stem of any kind may be, and why.
+const bad_stems: List<(Text, Text)> = [
+  (" ", "is blank"),
+  ("क ".repeat(101), "has more than 100 words"),
+  ("क\0", "has a control character"),
+  ("क ः ख", "has a word that begins with a vowel sign or another mark"),
+  ("परिषद्", "ends with a virama"),
+  ("मन् ", "ends with a virama"),
+  ("मन्\u{200c}", "ends with a virama"),
+  ("पुनर्\u{200d}", "ends with a virama"),
+  ("मन्\u{200b}", "ends with a virama"),
+  ("मन्\u{93c}", "ends with a virama"),
+]
+
+test "a stem or a short stem has to be readable, and can't end with a virama" {
+  (text, reason) = bad_stems[each(0..bad_stems.size)]
+  expect mistake_in_stem(text, "क") == "the stem {text} {reason}"
+  expect mistake_in_stem("क", text) == "the stem क has a short stem that {reason}"
+}
+
+test "a stem can't be punctuated or listed twice, but a short stem can" {
+  expect mistake_in_stem("आघाडी’", "आ") == "the stem आघाडी’ has punctuation around its full form"
+  expect mistake_in_stems(`"सुऱ्या":{"short":"सु"},"सुर्\u200dया":{"short":"या"}`)
+    == "the stem सुर्\u{200d}या is listed twice"
+  expect mistake_in_stems(`"रुपया":{"short":"रु."},"रुपयां":{"short":"रु."}`) is none
+}

@@ -57,6 +57,11 @@ fn Syllable.continues_with(self, next: Char) -> Bool {
 
 pub fn begins_syllable(text: Str) -> Bool { text.char_list().first() is some(c) and not is_sign(c) }
 
+// Whether a consonant that's added to the text would join its last syllable.
+pub fn ends_with_virama(text: Str) -> Bool {
+  Syllable { chars: text.char_list() }.awaits_consonant()
+}
+
 // The claims' own list, from Unicode's chart for Devanagari. Keep it apart from `is_sign`, so that
 // one slip can't change both.
 spec fn cannot_stand_alone(c: Char) -> Bool {

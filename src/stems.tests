@@ -1,0 +1,43 @@
+import json
+import ./draft { Draft, Submission }
+import ./style { Style }
+
+// The short forms that a headline is allowed, in a style with these endings and stems.
+fn short_forms(headline: Str, listed: Str, entries: Str) -> List<Text> {
+  var file = json.decode_strict<style.File>(`{"displays":{},"stems":{` + entries + `}}`)
+  file.endings = listed.words().map(ending => copy ending)
+  Draft(Submission { headline }, Style(file)).allowed.map(change => change.replacement.join(" "))
+}
+
+const council: Str = `"जिल्हा परिषदे":{"short":"जि. प."}`
+
+test "a short stem takes the same quote, ending and particle, inside the same punctuation" {
+  tail =
+    "{each("", "’", "”", "'", "\"")}{each("त", "तील", "चा")}{each("", "च", "ही", "सुद्धा", "देखील")}"
+  (opening, closing) = each(("", ""), ("", "."), ("(‘", "’)?"))
+  expect short_forms("पुणे {opening}जिल्हा परिषदे{tail}{closing} आज", "त तील चा", council)
+    == ["{opening}जि. प.{tail}{closing}"]
+}
+
+test "a stem needs exactly one listed ending, and at most one quote and one particle, all joined" {
+  tail =
+    each("", "च", "’", "समोर", "तचा", "तचही", "चत", " त", "’ त", "’’त", "‘त", "-त", "त’ही", "तर")
+  expect short_forms("जिल्हा परिषदे{tail}", "त चा", council).is_empty()
+}
+
+test "a stem is whole words" {
+  expect short_forms(each("उपजिल्हा परिषदेत", "जिल्हा, परिषदेत", "परिषदेत"), "त", council).is_empty()
+}
+
+test "the longest stem wins, in whatever order they're listed" {
+  (shorter, longer) = (`"नगर":{"short":"अ"}`, `"नगरक":{"short":"ब"}`)
+  entries = each("{shorter},{longer}", "{longer},{shorter}")
+  expect short_forms("नगरकडे", each("कडे डे", "डे कडे"), entries) == ["बडे"]
+}
+
+test "any spelling matches, and the ending is written as the file lists it" {
+  eyelashes = ["ऱ्", "र्\u{200d}", "र\u{93c}\u{94d}"]
+  (typed, filed) = (eyelashes[each(0..3)], eyelashes[each(0..3)])
+  entry = `"सु` + filed + `या":{"short":"सु."}`
+  expect short_forms("सु{typed}या\u{200b}णा{typed}याही", "णा{filed}या", entry) == ["सु.णा{filed}याही"]
+}
