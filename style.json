@@ -50,8 +50,10 @@
   "stems": {
     "महानगरपालिके": {"short": "मनपा"},
     "जिल्हा परिषदे": {"short": "जि.प."},
+    "भारतीय जनता पक्षा": {"short": "भाजप", "swap": {"त": "मध्ये", "तील": "मधील"}},
     "महाराष्ट्र नवनिर्माण सेने": {"short": "मनसे"},
     "महाविकास आघाडी": {"short": "मविआ"},
-    "किलोमीटर": {"short": "किमी"}
+    "किलोमीटर": {"short": "किमी"},
+    "रुपयां": {"short": "रु.", "never": ["त", "तील"]}
   }
 }

@@ -221,3 +221,11 @@ test "a source's stem is abbreviated, but a negation's isn't" {
   file.endings.push("शिवाय")
   expect on_phone("महाविकास आघाडीशिवाय लढणार", 60).reply_with(file) == too_long(71)
 }
+
+test "a short stem swaps some endings, and never takes others" {
+  swapped = on_phone("माजी आमदार भारतीय जनता पक्षातच", 70).fitted()
+  expect swapped.lines == ["माजी आमदार भाजपमध्येच"] and swapped.bytes == 59
+  taken = on_phone("कांदा ५० रुपयांवर", 40).fitted()
+  expect taken.lines == ["कांदा ५० रु.वर"] and taken.bytes == 36
+  expect on_phone("कांदा ५० रुपयांत", 40).reply() == too_long(44)
+}

@@ -1,11 +1,23 @@
 // Abbreviates a name whatever ending it has, as in मनपाने for महानगरपालिकेने.
-import ./endings { Endings, Reading }
+import json { Json }
+import ./endings { Ending, Endings, Reading }
 import ./forms { Stem }
+import ./syllables
+import ./words
 
 // What the operator writes for a stem.
-pub data Listing { short: Text }
+pub data Listing {
+  short: Text,
+  swap: Map<Text, Text> = Map(),  // from an ending to the one that the short stem takes instead
+  barred: List<Text> = [],        // the endings that it can't take
+}
 
-data Entry { short: Stem }
+pub Listing is Json { barred as "never" }
+
+// What a short stem does with an ending that it doesn't take as it is.
+type Exception = swapped(Ending) | barred
+
+data Entry { short: Stem, exceptions: Map<Text, Exception> }  // by the ending's spelling
 
 // The stems that may be shortened, by their spelling.
 pub type Stems { endings: Endings, entries: Map<Text, Entry>, pub readonly most_words: Int }
@@ -14,22 +26,48 @@ pub fn Stems.new(listed: Endings) -> Stems {
   Stems { endings: listed, entries: Map(), most_words: 0 }
 }
 
-pub type Fault = in_stem(forms.Fault) | in_short(forms.Fault)
+pub type Fault =
+  | in_stem(forms.Fault)
+  | in_short(forms.Fault)
+  | in_swap(new_ending: Text, endings.Fault)
+  | unlisted(ending: Text)
+  | excepted_twice(ending: Text)
 
 pub Fault is Shown {
   fn text(self) -> Text {
     match self {
       :in_stem(fault) => "{fault}"
       :in_short(fault) => "has a short stem that {fault}"
+      :in_swap(new_ending, fault) => "swaps an ending for {new_ending}, which {fault}"
+      :unlisted(ending) => "has {ending} in swap or never, but it isn't in endings"
+      :excepted_twice(ending) => "has {ending} more than once in swap and never"
     }
   }
+}
+
+fn Entry.except(edit self, ending: Str, take exception: Exception, listed: Endings) fails Fault {
+  key = words.spelling(ending)
+  if not listed.written.has(key) { fail :unlisted(ending) }
+  if @exceptions.has(key) { fail :excepted_twice(ending) }
+  @exceptions[key] = exception
+}
+
+fn Entry.new(listing: Listing, listed: Endings) -> Entry fails Fault {
+  short = forms.parse_stem(listing.short) catch fault { fail :in_short(fault) }
+  var entry = Entry { short, exceptions: Map() }
+  for ending, text in listing.swap {
+    new_ending = endings.parse(text) catch fault { fail :in_swap(text, fault) }
+    entry.except(ending, :swapped(new_ending), listed)
+  }
+
+  for ending in listing.barred { entry.except(ending, :barred, listed) }
+  entry
 }
 
 pub fn Stems.approve(edit self, text: Str, listing: Listing) fails Fault {
   key = forms.key_of(forms.parse_stem(text)) catch fault { fail :in_stem(fault) }
   if @entries.has(key) { fail :in_stem(:listed_twice) }
-  short = forms.parse_stem(listing.short) catch fault { fail :in_short(fault) }
-  @entries[key] = Entry { short }
+  @entries[key] = Entry(listing, @endings)
   @most_words = max(@most_words, text.words().count())
 }
 
@@ -40,8 +78,23 @@ fn Stems.best_reading(self, spelled: Str) -> Reading? {
     .max_by(reading => (reading.stem.size, reading.ending.size))
 }
 
+// Returns the ending that the short stem takes, if it takes any.
+fn Stems.short_ending(self, reading: Reading) -> Ending? {
+  match @entries[reading.stem].exceptions.get(reading.ending) {
+    none => @endings.written[reading.ending]
+    some(:barred) => none
+    some(:swapped(new_ending)) => {
+      // A particle joins the syllable of a final virama, so this swap would split one or merge two.
+      has_virama =
+        syllables.ends_with_virama(reading.ending) or syllables.ends_with_virama(new_ending)
+      if has_virama and not reading.particle.is_empty() { none } else { new_ending }
+    }
+  }
+}
+
 // Takes the spelling of whole words, without the punctuation around them.
 pub fn Stems.shorten(self, spelled: Str) -> Text? {
-  Reading { stem, quote, ending, particle } = try @best_reading(spelled)
-  "{@entries[stem].short}{quote}{@endings.written[ending]}{particle}"
+  reading = try @best_reading(spelled)
+  ending = try @short_ending(reading)
+  "{@entries[reading.stem].short}{reading.quote}{ending}{reading.particle}"
 }

@@ -41,3 +41,39 @@ test "any spelling matches, and the ending is written as the file lists it" {
   entry = `"सु` + filed + `या":{"short":"सु."}`
   expect short_forms("सु{typed}या\u{200b}णा{typed}याही", "णा{filed}या", entry) == ["सु.णा{filed}याही"]
 }
+
+test "a swap changes only its own ending, on its own stem" {
+  entries = `"पक्षा":{"short":"प.","swap":{"त":"मध्ये","मध्ये":"वर"}},` + council
+  expect short_forms("‘पक्षा’तही", "त तील मध्ये", entries) == ["‘प.’मध्येही"]
+  expect short_forms("पक्षातील", "त तील मध्ये", entries) == ["प.तील"]
+  expect short_forms("जिल्हा परिषदेत", "त तील मध्ये", entries) == ["जि. प.त"]
+}
+
+test "after the longest stem, the longest ending wins" {
+  listed = each("त तच", "तच त")
+  expect short_forms("पक्षातच", listed, `"पक्षा":{"short":"प.","swap":{"त":"वर"}}`) == ["प.तच"]
+  expect short_forms("पक्षातच", listed, `"पक्षा":{"short":"प.","swap":{"तच":"वर"}}`) == ["प.वर"]
+}
+
+test "no other reading is tried if the best one's ending is in never" {
+  entries = each(
+    `"नगर":{"short":"अ","never":["कडेच"]}`,
+    `"नगर":{"short":"अ"},"नगरक":{"short":"ब","never":["डे"]}`,
+  )
+
+  expect short_forms("नगरकडेच", "कडे कडेच डे", entries).is_empty()
+}
+
+test "swap and never match any spelling, and a new ending is written as the swap has it" {
+  swapped = `"पक्षा":{"short":"प.","swap":{"र्\u200dया":"र्\u200dहा"}}`
+  expect short_forms("पक्षाऱ्या", "ऱ्या ऱ्हा", swapped) == ["प.र्\u{200d}हा"]
+  expect short_forms("पक्षाऱ्या", "ऱ्या", `"पक्षा":{"short":"प.","never":["र्\u200dया"]}`).is_empty()
+}
+
+test "a swap neither parts a particle from a virama nor joins it to one" {
+  entry = `"पक्षा":{"short":"प.","swap":{"वत्":"सम","सम":"वत्"}}`
+  listed = "वत् सम सात्"
+  expect short_forms("पक्षावत् पक्षासम", listed, entry) == ["प.सम", "प.वत्"]
+  expect short_forms("पक्षावत्च पक्षासमच", listed, entry).is_empty()
+  expect short_forms("पक्षासात्च", listed, entry) == ["प.सात्च"]
+}

@@ -106,3 +106,29 @@ test "a stem can't be punctuated or listed twice, but a short stem can" {
     == "the stem सुर्\u{200d}या is listed twice"
   expect mistake_in_stems(`"रुपया":{"short":"रु."},"रुपयां":{"short":"रु."}`) is none
 }
+
+fn mistake_in_exceptions(fields: Str) -> Text? {
+  mistake_in_stems(`"क":{"short":"ख",` + fields + `}`)
+}
+
+test "an ending in swap or never has to be listed, though a new ending needn't be" {
+  expect mistake_in_exceptions(each(`"never":["समोर"]`, `"swap":{"समोर":"त"}`))
+    == "the stem क has समोर in swap or never, but it isn't in endings"
+  expect mistake_in_exceptions(`"swap":{"त":"समोर"}`) is none
+}
+
+test "an ending can be in swap and never just once, in any spelling" {
+  fields = each(
+    `"never":["र्\u200dया","ऱ्या"]`,
+    `"swap":{"र्\u200dया":"त","ऱ्या":"त"}`,
+    `"swap":{"र्\u200dया":"त"},"never":["ऱ्या"]`,
+  )
+
+  expect mistake_in_exceptions(fields) == "the stem क has ऱ्या more than once in swap and never"
+}
+
+test "a swap's new ending is checked as a listed one is" {
+  expect mistake_in_exceptions(`"swap":{"त":"ात"}`)
+    == "the stem क swaps an ending for ात, which doesn't begin with a letter"
+  expect mistake_in_exceptions(`"swap":{"त":"` + each("", "च्या वर", "तः") + `"}`) is not none
+}
