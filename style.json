@@ -55,5 +55,6 @@
     "महाविकास आघाडी": {"short": "मविआ"},
     "किलोमीटर": {"short": "किमी"},
     "रुपयां": {"short": "रु.", "never": ["त", "तील"]}
-  }
+  },
+  "essential_stems": ["संशयिता", "संशयितां", "शक्यते"]
 }

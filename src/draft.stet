@@ -71,7 +71,8 @@ fn mark_essentials(texts: [Text], marks: [Text], house: Style) -> List<Word> fai
   }
 
   runs = Runs(runs_by_word(texts))
-  phrases = house.essential + parse_marks(marks, texts, runs)
+  phrases =
+    house.essential + house.essential_stems.forms_in(runs.texts) + parse_marks(marks, texts, runs)
   var is_marked = List.filled(texts.size, false)
   for index, phrase in phrases {
     invariant every done in phrases[..index] { runs.has_marked(is_marked, done) }

@@ -68,3 +68,10 @@ pub fn Endings.readings_of(self, spelled: Str) -> List<Reading> {
 
   readings
 }
+
+// Whether this is the spelling of one listed ending and at most one particle.
+pub fn Endings.is_tail(self, spelled: Str) -> Bool {
+  particles_or_none.any(
+    particle => spelled.strip_suffix(particle) is some(ending) and @written.has(ending)
+  )
+}

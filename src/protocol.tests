@@ -229,3 +229,15 @@ test "a short stem swaps some endings, and never takes others" {
   expect taken.lines == ["कांदा ५० रु.वर"] and taken.bytes == 36
   expect on_phone("कांदा ५० रुपयांत", 40).reply() == too_long(44)
 }
+
+test "an essential stem isn't dropped when it has an ending" {
+  suspect: List<Text> = ["संशयिताला"]
+  expect on_phone("खुनातील संशयिताला अटक", 50, suspect).reply() == too_long(59, protected: suspect)
+}
+
+test "an essential stem isn't abbreviated, by its short stem or by a full form" {
+  var file = sample_file()
+  file.essential_stems.push("महानगरपालिके")
+  headline = each("महानगरपालिकेने", "महानगरपालिकेची", "‘महानगरपालिके’तही")
+  expect on_phone(headline, 30).reply_with(file) == too_long(headline.size)
+}

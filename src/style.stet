@@ -2,6 +2,7 @@
 import json { Json }
 import ./changes { Abbreviations }
 import ./endings { Endings }
+import ./essential_stems { EssentialStems }
 import ./stems { Stems }
 import ./widths
 import ./words
@@ -12,12 +13,14 @@ pub data File is Json {
   essential: List<Text> = [],              // words and phrases that are essential in any headline
   endings: List<Text> = [],                // those that any stem may take
   stems: Map<Text, stems.Listing> = Map(),
+  essential_stems: List<Text> = [],
 }
 
 pub type Style {
   pub readonly displays: Map<Text, widths.Table>,
   pub readonly abbreviations: Abbreviations,
   pub readonly essential: List<List<Text>>,  // each phrase's runs
+  pub readonly essential_stems: EssentialStems,
 }
 
 pub data Mistake { message: Text }
@@ -38,6 +41,17 @@ fn read_stems(listings: Map<Text, stems.Listing>, listed: Endings) -> Stems fail
   }
 
   approved
+}
+
+fn read_essential_stems(texts: [Text], listed: Endings) -> EssentialStems fails Mistake {
+  var essential = EssentialStems(listed)
+  for index, text in texts {
+    essential.add(text) catch e {
+      fail Mistake { message: "essential_stems[{index}], {text}, {e}" }
+    }
+  }
+
+  essential
 }
 
 pub fn Style.new(file: File) -> Style fails Mistake {
@@ -69,5 +83,10 @@ pub fn Style.new(file: File) -> Style fails Mistake {
     essential.push(runs)
   }
 
-  Style { displays, abbreviations, essential }
+  Style {
+    displays,
+    abbreviations,
+    essential,
+    essential_stems: read_essential_stems(file.essential_stems, listed),
+  }
 }

@@ -132,3 +132,18 @@ test "a swap's new ending is checked as a listed one is" {
     == "the stem क swaps an ending for ात, which doesn't begin with a letter"
   expect mistake_in_exceptions(`"swap":{"त":"` + each("", "च्या वर", "तः") + `"}`) is not none
 }
+
+fn mistake_in_essential_stems(texts: [Text]) -> Text? {
+  mistake_in(File { displays: Map(), essential_stems: texts })
+}
+
+test "an essential stem is checked as any other stem is" {
+  others: List<(Text, Text)> = [
+    ("आघाडी’", "has punctuation around its full form"),
+    (" सुर्\u{200d}या", "is listed twice"),
+  ]
+
+  for (text, reason) in bad_stems + others {
+    expect mistake_in_essential_stems(["सुऱ्या", text]) == "essential_stems[1], {text}, {reason}"
+  }
+}
