@@ -37,12 +37,20 @@ table Term       | dotted: Str      | widths: Str {
   speech         | "वा·क्"           | "11"
   sentence       | "वा·क्य"          | "11"
   question       | "?"              | "1"
+  to_council     | "प·रि·ष·दे·ला"    | "11111"
+  in_council     | "प·रि·ष·दे’त·ही"  | "11131"
+  on_council     | "प·रि·ष·दे·व·र"   | "111111"
+  of_council     | "प·रि·ष·दे·ची"    | "11111"
+  to_doubt       | "शं·के·ला·च"       | "1111"
+  only_doubt     | "शं·के·च"          | "111"
   short_state    | "म·हा"           | "11"
   short_quoted   | "‘म·हा’?"        | "23"
   short_district | "जि."            | "2"
   short_council  | "प."             | "2"
   five_stop      | "५."             | "2"
   short_knives   | "सु"              | "1"
+  short_to       | "प.ला"           | "3"
+  short_in       | "प.’म·धे·ही"      | "411"
   wide_latin     | "abab"           | "4"
 }
 
@@ -65,6 +73,7 @@ fn written(terms: [Term]) -> Text { terms.map(term => term.text()).join(" ") }
 const approved: List<(List<Term>, List<Term>)> = [
   ([:district, :council], [:short_district, :short_council]),
   ([:council], [:five]),
+  ([:of_council], [:five]),
   ([:state], [:short_state]),
   ([:knives], [:short_knives]),
   ([:woman], [:wide_latin]),
@@ -78,6 +87,19 @@ const implied: List<(List<Term>, List<Term>)> = [
   ([:joiner_knives], [:short_knives]),
 ]
 
+const stem_fields: Str = """
+  \{"displays":\{},"endings":["ला","त","वर","ची"],"essential_stems":["शंके"],"stems":\{
+  "जिल्हा परिषदे":\{"short":"जि. प.","never":["त","वर","ची"]},
+  "परिषदे":\{"short":"प.","swap":\{"त":"मधे"},"never":["वर"]}}}
+  """
+
+// What those stems make of the terms. of_council isn't here, since it's a full form.
+const inflected: List<(List<Term>, List<Term>)> = [
+  ([:district, :to_council], [:short_district, :short_to]),
+  ([:to_council], [:short_to]),
+  ([:in_council], [:short_in]),
+]
+
 const house_essentials: List<List<Term>> = [[:likely], [:today, :state]]
 
 fn house_with(space: Int, hyphen: Int) -> Style {
@@ -85,6 +107,7 @@ fn house_with(space: Int, hyphen: Int) -> Style {
   listing.glyphs["क्"] = 0
   listing.glyphs["ः"] = 2
   Style(style.File {
+    ..json.decode_strict<style.File>(stem_fields),
     displays: Map<Text, Listing>.of_pairs([("led", listing)]),
     abbreviations: Map.of(approved, ((full, short)) => (written(full), written(short))),
     essential: house_essentials.map(phrase => written(phrase)),
@@ -154,7 +177,7 @@ fn Case.is_verbatim(self, at: Int) -> Bool {
     }
   }
 
-  @terms[at] == :negation
+  @terms[at] is :negation | :to_doubt
 }
 
 // Whether this is a closing speaker or its colon, or else the last word to read after any colon.
@@ -172,7 +195,7 @@ fn Case.is_speaker(self, at: Int) -> Bool {
 fn Case.abbreviations(self) -> List<Edit> {
   var edits = List<Edit>()
   for start in 0..@terms.size {
-    for (full, short) in approved + implied {
+    for (full, short) in approved + implied + inflected {
       if @terms[start..].first_items(full.size) == full {
         edits.push(Edit { start, end: start + full.size, short })
       }
@@ -318,7 +341,7 @@ fn draw_case(edit rng: random.Rng, space: Int, hyphen: Int) -> Case {
   choices = Int(if rng.below(2) == 0 { Term.quoted_state } else { Term.short_state })
   var terms = List<Term>()
   for _ in 0..1 + rng.below(6) {
-    council = if rng.below(3) == 0 { Term.council_stop } else { Term.council }
+    council = [Term.council, :council, :council_stop, :to_council, :in_council][rng.below(5)]
     terms.push(
       if terms.last() is some(:district | :district_comma) {
         council
