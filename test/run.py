@@ -6,6 +6,7 @@ import socket
 import subprocess
 import time
 from concurrent.futures import ThreadPoolExecutor
+from contextlib import contextmanager
 
 PORT = int(os.environ["PORT"])
 LETTERS = "कखगघचछजझटठडढणतथदधपफबभमयरलवशषहळ"
@@ -15,6 +16,18 @@ def command(style):
     with open("style.json", "w", encoding="utf-8") as file:
         json.dump(style, file, ensure_ascii=False)
     return [os.environ["PROGRAM"], "--listen", f"127.0.0.1:{PORT}", "--style", "style.json"]
+
+
+@contextmanager
+def serving(style):
+    server = subprocess.Popen(command(style), stdout=subprocess.PIPE)
+    try:
+        assert timed("starting", server.stdout.readline).startswith(b"listening on")
+        yield
+        server.terminate()
+        assert server.wait(10) == 0
+    finally:
+        server.kill()
 
 
 def ask(headline, padded_to=0, **fields):
@@ -99,12 +112,54 @@ def ordinary(client):
         assert reply["id"] == name and reply["lines"] == [f"शाळा बंद नाहीत {name}"], reply
 
 
-broken = subprocess.run(command({**STYLE, "essential": [""]}), capture_output=True, timeout=30)
-assert broken.returncode == 2 and b"essential[0] is blank" in broken.stderr, broken
+# A house style of the size that has to start in a second, and answer in a few milliseconds.
+NAMES = [LETTERS[i % 30] + LETTERS[i // 30 % 30] + LETTERS[i // 900] for i in range(1000)]
+ENDINGS = [name + "पाशी" for name in NAMES[:100]]
+STEM_STYLE = {
+    "displays": STYLE["displays"],
+    "endings": ENDINGS,
+    "stems": {
+        f"राज्य विकास {name}मंडळा": {"short": name, "swap": {ENDINGS[0]: "कडे"}, "never": ENDINGS[1:9]}
+        for name in NAMES
+    },
+    "essential_stems": [f"{name} संशयिता" for name in NAMES[:100]],
+}
 
-server = subprocess.Popen(command(STYLE), stdout=subprocess.PIPE)
-try:
-    assert server.stdout.readline().startswith(b"listening on")
+
+def ordinary_with_stems():
+    for i, name in enumerate(NAMES[:100]):
+        suspect = f"{name} संशयिता{ENDINGS[i]}ही"
+        fitted = f"{name}कडेच {suspect} चौकशी"
+        reply = ask(f"राज्य विकास {name}मंडळा{ENDINGS[0]}च {suspect} आज चौकशी",
+                    optional=[suspect, "आज"], max_bytes=len(fitted.encode()), max_width=999)
+        assert reply["lines"] == [fitted] and reply["protected"] == [suspect], reply
+
+
+def most_stems():
+    headline = " ".join(f"राज्य विकास {name}मंडळा{ENDINGS[99]}{'!' * 400}" for name in NAMES[:33])
+    fitted = " ".join(f"{name}{ENDINGS[99]}{'!' * 400}" for name in NAMES[:33])
+    reply = ask(headline, 16384, max_bytes=len(fitted.encode()), max_width=99999)
+    assert reply["lines"] == [fitted], reply
+
+
+def most_runs_with_stems():
+    word = "x1" * 4000 + f"{NAMES[99]},संशयिता{ENDINGS[99]}"
+    reply = ask(f"{word} y", optional=[word], max_bytes=9, max_width=9999)
+    assert reply["reason"] == "too_long" and reply["protected"] == [word], reply
+
+
+for fields, named in [
+    ({"essential": [""]}, "essential[0] is blank"),
+    ({"endings": ["ात"]}, "ात"),
+    ({"endings": ["च्या वर"]}, "च्या वर"),
+    ({"stems": {"परिषद्": {"short": "प."}}}, "परिषद्"),
+    ({"stems": {"महानगरपालिके": {"short": "मन्"}}}, "महानगरपालिके"),
+    ({"stems": {"रुपयां": {"short": "रु.", "never": ["समोर"]}}}, "रुपयां has समोर"),
+]:
+    broken = subprocess.run(command({**STYLE, **fields}), capture_output=True, timeout=30)
+    assert broken.returncode == 2 and named.encode() in broken.stderr, broken
+
+with serving(STYLE):
     for check in [longest_clause, longest_number, longest_word, longest_syllable, most_marks,
                   most_runs, largest_datagram, slowest]:
         timed(check.__name__, check)
@@ -114,7 +169,7 @@ try:
         timed("2,000 requests beside the slowest", lambda: list(pool.map(ordinary, range(20))))
         slow.result()
 
-    server.terminate()
-    assert server.wait(10) == 0
-finally:
-    server.kill()
+with serving(STEM_STYLE):
+    timed("100 ordinary requests with stems", ordinary_with_stems)
+    for check in [most_stems, most_runs_with_stems]:
+        timed(check.__name__, check)
