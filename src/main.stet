@@ -68,12 +68,23 @@ fn serve(socket: net.Socket, house: Style) -> Bool {
   tasks.is_canceled()
 }
 
+fn read_style(path: Path) -> Style {
+  file = settings.json_file<style.File>(path) catch invalid {
+    // That failure never names a map's key, and the operator has to be told which stem is wrong.
+    source = io.read(path) catch _ { fail invalid }
+    if style.json_mistake_in_stems(source) is some(mistake) { fail mistake }
+    fail invalid
+  }
+
+  Style(file)
+}
+
 fn main() -> u8 {
   Options { listen, style: style_file } = cli.read<Options>("headlines") catch e {
     return cli.report(e)
   }
 
-  house = Style(settings.json_file<style.File>(style_file.path())) catch style.Mistake(mistake) {
+  house = read_style(style_file.path()) catch style.Mistake(mistake) {
     return io.report(2, "headlines: {style_file}: {mistake.message}")
   }
 

@@ -25,6 +25,15 @@ pub type Style {
 
 pub data Mistake { message: Text }
 
+// Finds a mistake in the JSON of a stem's entry, such as a stem or a swap that's repeated exactly.
+pub fn json_mistake_in_stems(source: [u8]) -> Mistake? {
+  _ = json.decode_strict<File>(source) catch e {
+    if e.path.starts_with("stems.") { return Mistake { message: "{e.path} {e.reason}" } }
+  }
+
+  none
+}
+
 fn read_endings(texts: [Text]) -> Endings fails Mistake {
   var listed = Endings.empty()
   for index, text in texts {

@@ -147,3 +147,15 @@ test "an essential stem is checked as any other stem is" {
     expect mistake_in_essential_stems(["सुऱ्या", text]) == "essential_stems[1], {text}, {reason}"
   }
 }
+
+fn json_mistake(entries: Str) -> Text? {
+  json_mistake_in_stems(`{"displays":{},"stems":{` + entries + `}}`)?.message
+}
+
+test "a stem or a swap that's repeated exactly is named" {
+  expect json_mistake(`"क":{"short":"ख"},"क":{"short":"ग"}`) == "stems.क appears twice"
+  expect json_mistake(`"क":{"short":"ख","swap":{"त":"ला","त":"ने"}}`)
+    == "stems.क.swap.त appears twice"
+  expect json_mistake(`"क":{}`) == "stems.क.short is needed"
+  expect json_mistake_in_stems(each(`{"displays":{}}`, `{"displays":1}`, `{`)) is none
+}

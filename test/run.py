@@ -14,7 +14,7 @@ LETTERS = "कखगघचछजझटठडढणतथदधपफबभमय
 
 def command(style):
     with open("style.json", "w", encoding="utf-8") as file:
-        json.dump(style, file, ensure_ascii=False)
+        file.write(style if isinstance(style, str) else json.dumps(style, ensure_ascii=False))
     return [os.environ["PROGRAM"], "--listen", f"127.0.0.1:{PORT}", "--style", "style.json"]
 
 
@@ -148,6 +148,11 @@ def most_runs_with_stems():
     assert reply["reason"] == "too_long" and reply["protected"] == [word], reply
 
 
+def check_refused(style, named):
+    broken = subprocess.run(command(style), capture_output=True, timeout=30)
+    assert broken.returncode == 2 and named.encode() in broken.stderr, broken
+
+
 for fields, named in [
     ({"essential": [""]}, "essential[0] is blank"),
     ({"endings": ["ात"]}, "ात"),
@@ -156,8 +161,11 @@ for fields, named in [
     ({"stems": {"महानगरपालिके": {"short": "मन्"}}}, "महानगरपालिके"),
     ({"stems": {"रुपयां": {"short": "रु.", "never": ["समोर"]}}}, "रुपयां has समोर"),
 ]:
-    broken = subprocess.run(command({**STYLE, **fields}), capture_output=True, timeout=30)
-    assert broken.returncode == 2 and named.encode() in broken.stderr, broken
+    check_refused({**STYLE, **fields}, named)
+
+ENTRY = '"महाराष्ट्र नवनिर्माण सेने":{"short":"मनसे"}'
+check_refused('{"displays":{},"stems":{%s,%s}}' % (ENTRY, ENTRY), "महाराष्ट्र नवनिर्माण सेने")
+check_refused("{}", "displays")
 
 with serving(STYLE):
     for check in [longest_clause, longest_number, longest_word, longest_syllable, most_marks,
