@@ -39,6 +39,7 @@ pub fn parse(text: Str) -> Ending fails Fault {
 
 // The listed endings, by their spelling.
 pub type Endings { pub readonly written: Map<Text, Ending> }
+  claim every key, ending in @written { words.spelling(ending) == key }
 
 pub fn Endings.empty() -> Endings { Endings { written: Map() } }
 
@@ -52,8 +53,16 @@ pub fn Endings.add(edit self, text: Str) fails Fault {
 // One way to take a spelling apart. The quote and the particle may be empty.
 pub data Reading { stem: Text, quote: Text, ending: Text, particle: Text }
 
+pub spec fn Reading.is_of(self, spelled: Str) -> Bool {
+  spelled == @stem + @quote + @ending + @particle
+    and @quote is "" | "’" | "”" | "'" | "\""
+    and @particle is "" | "च" | "ही" | "सुद्धा" | "देखील"
+}
+
 // Returns every way to read this as something with a listed ending.
 pub fn Endings.readings_of(self, spelled: Str) -> List<Reading> {
+  claim every reading in result { reading.is_of(spelled) and @written.has(reading.ending) }
+
   var readings = List<Reading>()
   for particle in particles_or_none {
     inflected = spelled.strip_suffix(particle) else continue

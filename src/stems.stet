@@ -73,6 +73,10 @@ pub fn Stems.approve(edit self, text: Str, listing: Listing) fails Fault {
 
 // The longest stem wins, and then the longest ending.
 fn Stems.best_reading(self, spelled: Str) -> Reading? {
+  claim if result is some(reading) {
+    reading.is_of(spelled) and @endings.written.has(reading.ending)
+  }
+
   @endings.readings_of(spelled)
     .filter(reading => @entries.has(reading.stem))
     .max_by(reading => (reading.stem.size, reading.ending.size))
@@ -92,8 +96,25 @@ fn Stems.short_ending(self, reading: Reading) -> Ending? {
   }
 }
 
+// Whether `short` is the reading's short stem, with its quote, its ending or that stem's own swap
+// for it, and its particle. The ending mustn't run into the short stem's last syllable.
+spec fn Stems.is_faithful(self, short: Str, reading: Reading) -> Bool {
+  entry = @entries.get(reading.stem) else return false
+  written = @endings.written.get(reading.ending) else return false
+  exception = entry.exceptions.get(reading.ending)
+  if exception is some(:barred) { return false }
+
+  ending = if exception is some(:swapped(new_ending)) { new_ending } else { written }
+  short == entry.short + reading.quote + ending + reading.particle
+    and syllables.stay_apart(entry.short, ending)
+}
+
 // Takes the spelling of whole words, without the punctuation around them.
 pub fn Stems.shorten(self, spelled: Str) -> Text? {
+  claim if result is some(short) {
+    @best_reading(spelled) is some(best) and best.is_of(spelled) and @is_faithful(short, best)
+  }
+
   reading = try @best_reading(spelled)
   ending = try @short_ending(reading)
   "{@entries[reading.stem].short}{reading.quote}{ending}{reading.particle}"

@@ -83,6 +83,13 @@ spec fn is_joined(before: [Char], next: Char) -> Bool {
   }
 }
 
+// Whether `after` begins a syllable of its own when it's written directly after `before`.
+pub spec fn stay_apart(before: Str, after: Str) -> Bool {
+  after.char_list().first() is some(first)
+    and not cannot_stand_alone(first)
+    and not is_joined(before.char_list(), first)
+}
+
 pub fn split(text: Str) -> List<Syllable> {
   // Nothing is lost, added or moved.
   claim result.flat_map(syllable => syllable.chars) == text.char_list()
