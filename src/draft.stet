@@ -59,6 +59,12 @@ fn mark_essentials(texts: [Text], marks: [Text], house: Style) -> List<Word> fai
   }
 
   claim if succeeds {
+    every phrase: List<Text> {
+      if house.essential_stems.has_form(phrase) { protects(result, runs_by_word(texts), phrase) }
+    }
+  }
+
+  claim if succeeds {
     every mark in marks {
       words.parse_runs(mark) returns phrase and protects(result, runs_by_word(texts), phrase)
     }

@@ -80,6 +80,10 @@ pub fn Endings.readings_of(self, spelled: Str) -> List<Reading> {
 
 // Whether this is the spelling of one listed ending and at most one particle.
 pub fn Endings.is_tail(self, spelled: Str) -> Bool {
+  claim every ending, _ in @written {
+    every particle in particles_or_none { result or spelled != ending + particle }
+  }
+
   particles_or_none.any(
     particle => spelled.strip_suffix(particle) is some(ending) and @written.has(ending)
   )

@@ -26,6 +26,41 @@ fn Pattern.is_inflected_as(self, phrase: [Text], listed: Endings) -> Bool {
     and listed.is_tail(tail)
 }
 
+// Whether these are the stem's runs, bare or with a listed ending and at most one particle.
+spec fn Pattern.has_form(self, phrase: List<Text>, listed: Endings) -> Bool {
+  phrase == @bare or @is_inflected_as(phrase, listed)
+}
+
+// Whether `found` has each form that begins before `end`.
+spec fn Pattern.is_found(
+  self,
+  found: [List<Text>],
+  runs: [Text],
+  end: Int,
+  listed: Endings,
+) -> Bool {
+  every phrase: List<Text> {
+    every start in 0..end {
+      if @has_form(phrase, listed) and words.stands_at(phrase, runs, start) { found.has(phrase) }
+    }
+  }
+}
+
+fn Pattern.forms_in(self, runs: [Text], listed: Endings) -> List<List<Text>> {
+  claim @is_found(result, runs, runs.size, listed)
+
+  var found = List<List<Text>>()
+  for start in 0..runs.size {
+    invariant @is_found(found, runs, start, listed)
+
+    if runs[start..].first_items(@bare.size) == @bare { found.push_unique(@bare) }
+    phrase = runs[start..].first_items(@leading.size + 1)
+    if @is_inflected_as(phrase, listed) { found.push_unique(phrase) }
+  }
+
+  found
+}
+
 // `patterns` is by each stem's spelling.
 pub type EssentialStems { endings: Endings, patterns: Map<Text, Pattern> }
 
@@ -40,16 +75,26 @@ pub fn EssentialStems.add(edit self, text: Str) fails forms.Fault {
   @patterns[key] = Pattern(stem)
 }
 
+pub spec fn EssentialStems.has_form(self, phrase: List<Text>) -> Bool {
+  any _, pattern in @patterns { pattern.has_form(phrase, @endings) }
+}
+
 // Returns the forms that stand among a headline's runs, each as its own runs.
 pub fn EssentialStems.forms_in(self, runs: [Text]) -> List<List<Text>> {
-  var found = Set<List<Text>>()
-  for _, pattern in @patterns {
-    for start in 0..runs.size {
-      if runs[start..].first_items(pattern.bare.size) == pattern.bare { found.add(pattern.bare) }
-      phrase = runs[start..].first_items(pattern.leading.size + 1)
-      if pattern.is_inflected_as(phrase, @endings) { found.add(phrase) }
+  claim every phrase: List<Text> {
+    every start in 0..runs.size {
+      if @has_form(phrase) and words.stands_at(phrase, runs, start) { result.has(phrase) }
     }
   }
 
-  found.keys()
+  var found = List<List<Text>>()
+  for _, pattern in @patterns {
+    invariant every key, done in @patterns {
+      _rest.has(key) or done.is_found(found, runs, runs.size, @endings)
+    }
+
+    found.append(pattern.forms_in(runs, @endings))
+  }
+
+  found
 }
