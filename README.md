@@ -65,8 +65,8 @@ spaces.
 - **Essential words** are those that the request marks, those that the style file lists, and the
   negations and attributions that the server finds. It looks for the Marathi forms in
   src/essential.stet, such as नाही, मिळेना and दावा, for a speaker after a closing colon or dash
-  (but not one between digits, as in १०:३०), and for the last word of an attribution's source. It knows
-  a source by its ending, as in राऊत यांचा मोठा दावा, or by being in its verb's clause, as in
+  (but not one between digits, as in १०:३० or १०ः३०), and for the last word of an attribution's source.
+  It knows a source by its ending, as in राऊत यांचा मोठा दावा, or by being in its verb's clause, as in
   काय म्हणाले पवार.
 - **A visarga that stands alone** counts as a colon, as in कर्जमाफी होणार ः पवार. Any other word that
   begins with a sign is refused.
@@ -78,7 +78,7 @@ spaces.
   - a leading speaker, as in फडणवीस: निर्णय उद्या होणार
   - the first words of a name, such as संजय in संजय राऊत यांचा दावा
   - a word with a negative prefix, such as अपात्र
-  - another form of a marked word, such as शक्यताही for शक्यता
+  - another form of a marked word, such as शक्यताही for शक्यता, unless an essential stem covers it
   - a source with no ending, in another clause than its verb
 - **Changes.** A phrase is dropped only if abbreviations can't do the job, and only if the phrases
   listed before it can't either. No change is made that isn't needed.
@@ -97,10 +97,44 @@ style.json is a sample. Its widths are made up, so replace them with those of yo
   zero-width joiner (U+200D). Elsewhere, as in अर्थात् or before U+200C, the letter is measured whole
   and the virama by itself. So list the virama too, or give `other`.
 - `abbreviations` maps each full form to its short form. They match whole words, so list each
-  inflected form.
+  inflected form, or else its stem.
 - `essential` lists words and phrases that are essential in every headline.
+- `endings` lists the endings that any stem may take, such as ने, ला and च्या.
+- `stems` maps each stem, which is the form of a word or phrase before an ending, to its `short` stem.
+  An entry may also have `swap`, which maps an ending to the one that the short stem takes instead,
+  and `never`, which lists endings that it can't take.
+- `essential_stems` lists stems that are essential when bare, with any listed ending, and with an
+  ending and a particle. So the sample's संशयिता, संशयितां and शक्यते protect संशयिताला, संशयितांचीही
+  and शक्यतेने.
 
-The file is read at startup, and a mistake in it stops the server with exit code 2.
+Only `displays` is required.
+
+### Abbreviating a stem
+Whole words match if they're a stem, exactly one listed ending, and at most one of the particles च,
+ही, सुद्धा and देखील, all joined. One closing quote may stand before the ending. The short form is
+then used like any other abbreviation. With the sample file:
+
+| Words | Short form | Why |
+|-|-|-|
+| महानगरपालिकेने | मनपाने | The ending stays |
+| ‘महाविकास आघाडी’लाही | ‘मविआ’लाही | So do the quotes and the particle |
+| भारतीय जनता पक्षातच | भाजपमध्येच | This stem swaps त for मध्ये |
+| रुपयांवर | रु.वर | |
+| रुपयांत | None | त is in this stem's `never` |
+| महानगरपालिकेसमोर | None | समोर isn't in `endings` |
+
+If the same words are a full form in `abbreviations`, only that entry applies. Otherwise the longest
+stem wins, and then the longest ending.
+
+### Mistakes
+The file is read at startup, and a mistake in it stops the server with exit code 2. For these, the
+message names the entry:
+- An ending, or a swap's new ending, that doesn't begin with a letter, or has a visarga or anything
+  but letters, their signs and joiners.
+- An ending or a stem that's listed twice in one list or map, in any spelling.
+- A stem or an essential stem that couldn't be a full form, a short stem that couldn't be a short
+  form, or any of them that ends with a virama.
+- An ending in `never`, or a key of `swap`, that isn't in `endings`, or that's in both.
 
 ## What's proved, checked and tested
 The proofs about a headline run from the request's fields to those of a `fitted` reply. They don't
@@ -111,6 +145,8 @@ say that any headline gets fitted, which is only tested.
   candrabindu, visarga, nukta or joiner from its letter, or a consonant from the virama before it,
   even across a joiner, as in the eyelash र.
 - Proved: the reply's lines have every syllable of the changed headline, whole and in order.
+- Proved: an ending never begins with a sign, or joins a virama at the end of its short stem. That a
+  swap neither parts a particle from a virama nor joins it to one is only tested.
 - Only tested: that no syllable ends inside one of Unicode's grapheme clusters, for Devanagari text,
   and which words get split.
 
@@ -120,6 +156,9 @@ say that any headline gets fitted, which is only tested.
 - Proved: a phrase that the request or the style file names is never changed or reordered, wherever
   its runs of letters or digits stand together in the headline. A dash or a symbol that stands alone
   between two of them parts them. Spelling a word and cutting it into runs is only tested.
+- Proved: the same holds for an essential stem's runs, bare or with a listed ending and at most one
+  particle. Working out those runs from the style file is only tested, against a style that lists
+  every form.
 - Proved: a word that's recognized as a negation, an attribution or a hedge is never changed either.
 - Proved: the nearest word before an attribution that has a source's ending is essential, however
   many words come between. So is the name just before it, if it's an honorific or an ending by
@@ -134,9 +173,12 @@ say that any headline gets fitted, which is only tested.
   protects nothing, and that a lone visarga does what a colon does.
 
 **Changes**
-- Proved: each change drops a phrase that the editor marked optional, or replaces a full form from
-  the table of abbreviations. Reading that table from the style file, and writing the short form
-  with its punctuation, are only tested.
+- Proved: each change drops a phrase that the editor marked optional, or replaces a full form or a
+  stem with its ending from the table of abbreviations. Reading that table from the style file, and
+  writing the short form with its punctuation, are only tested.
+- Proved: a short form made from a stem is its short stem, the same quote, the same ending or that
+  stem's own swap for it, and the same particle. None is made with an ending in that stem's `never`.
+  That words which match do get a short form, and which reading wins, are only tested.
 - Proved: the reply lists every change and no others, no two overlap, and the other words keep their
   characters and their order. The spaces between them are only tested.
 - Only tested: that the changes leave a word to read.
