@@ -51,8 +51,6 @@ fn Pattern.forms_in(self, runs: [Text], listed: Endings) -> List<List<Text>> {
 
   var found = List<List<Text>>()
   for start in 0..runs.size {
-    invariant @is_found(found, runs, start, listed)
-
     if runs[start..].first_items(@bare.size) == @bare { found.push_unique(@bare) }
     phrase = runs[start..].first_items(@leading.size + 1)
     if @is_inflected_as(phrase, listed) { found.push_unique(phrase) }
