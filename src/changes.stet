@@ -138,7 +138,7 @@ fn Abbreviations.shorten(self, phrase: Str) -> List<Text>? {
   "{parts.opening}{short}{closing}".words().map(word => copy word)
 }
 
-// Whether the change replaces a listed full form with what `shorten` makes of it.
+// Whether the change replaces a listed full form or inflected stem with what `shorten` makes of it.
 pub spec fn Abbreviations.approves(self, change: Change, headline: [Word]) -> Bool {
   change.end <= headline.size and @shorten(change.original(headline)) == change.replacement
 }
