@@ -1,26 +1,27 @@
 # Notes
 
 ## Open questions about the spec
-- **Should an ending that ends with a virama be a mistake?** It's accepted, but a particle after it
-  joins its last syllable. So words with a particle get no short form if a `swap` would take such an
-  ending away or put one in. That can cost a rewrite, but never a syllable.
-- **Does a phrase's `never`, or its entry in `abbreviations`, also bar a stem that's only its last
-  words?** It doesn't now, since those aren't the same words. If जिल्हा परिषदे never takes त, and
-  परिषदे is a stem too, the second word of जिल्हा परिषदेत may still be shortened.
+- **May a cut take an essential word?** The ticket on cutting doesn't say, and SPEC.md says that one
+  is never removed. So it may not, or शाळा बंद राहणार नाही could go out as शाळा बंद राहणार …. The cost is
+  that a headline whose last word is essential still gets a rewrite at night. That includes one that
+  ends with नाही, दावा or a speaker, and any with a colon, a dash or a hyphen outside a number, such as
+  पुणे: पाणी उद्या बंद राहणार.
 
 ## Rules that must always hold
 1. A vowel sign or a joined consonant is never separated from its syllable.
-2. An essential word is never dropped. One that the request or the style file marks, or that is
-   itself a listed negation, attribution or hedge, is never changed at all.
+2. An essential word is never dropped or cut. One that the request or the style file marks, or that
+   is itself a listed negation, attribution or hedge, is never changed at all.
 3. A fitted headline is within the byte limit, the width limit and the number of lines.
-4. Nothing is changed except by an approved abbreviation or by dropping a phrase that the editor
-   marked optional, and the reply lists every change.
+4. Nothing is changed except by an approved abbreviation, by dropping a phrase that the editor
+   marked optional, or by a cut, and the reply lists every change.
 5. No phrase is dropped if abbreviations would do, and no change is made that isn't needed.
 6. An editor is asked for a rewrite only if no allowed changes make the headline fit.
 7. A short form made from a stem never loses or alters its ending or its particle, except by that
    stem's own `swap`.
-8. No listed form of an essential stem is ever dropped or changed.
+8. No listed form of an essential stem is ever dropped, cut or changed.
 9. Joining an ending never splits a syllable, or merges two.
+10. A headline is cut only if its request allows that, and nothing else makes it fit.
+11. A cut headline always ends with …, and its reply says exactly which words went.
 
 ## Other rules
 - The operator supplies the width tables and the abbreviations, in the style file.
@@ -49,7 +50,16 @@
   phrase, mark it essential together with a neighboring word.
 - Optional phrases may be in at most 100 places in all.
 - A phrase is dropped whole or not at all, and two changes that overlap are never both made.
-- A headline is never dropped whole. If it has a word with a letter or a digit, it keeps one.
+- A headline is never dropped whole, or left as just the … of a cut. If it has a word with a letter
+  or a digit, it keeps one.
+- A cut takes the fewest words from the end that let the headline fit, and at most half of those that
+  were sent, rounded down. A dash or an emoji that stands alone counts as a word.
+- A shorter cut is preferred even if it takes more abbreviations and drops. None of those reaches into
+  the cut, so if it begins inside an optional phrase or a full form, the words before it can't be
+  changed as that phrase.
+- A cut takes its words' punctuation with them, even a question mark or a closing quote.
+- A display gets no cut if it has no width for …, or if … is wider than the request's line.
+- If a cut gets around a word that can't be shown but is still too long, the rewrite is `too_long`.
 - Among abbreviations, those that save the most bytes are preferred, and then the earlier ones.
 - An abbreviation keeps the punctuation around its full form, but doesn't double a full stop.
 - Whole words that are a stem, at most one closing quote, one listed ending and at most one particle
@@ -59,7 +69,9 @@
   and then the longest ending. If that reading gives no short form, no other is tried.
 - The endings in `never` and the keys of `swap` match `endings` in any spelling, and neither may have
   one twice. An ending can't begin with an invisible letter.
-- A stem of any kind counts as ending with a virama if only signs or invisible characters follow it.
+- A phrase's `never`, or its entry in `abbreviations`, doesn't bar a stem that's only its last words.
+- An ending, a swap's new ending or a stem of any kind can't end with a virama. It counts as doing so
+  if only signs or invisible characters follow the virama.
 - An abbreviation isn't used on a display that can't show it.
 - Splitting a word that's wider than a line isn't a change, so it's preferred to abbreviating it.
 - The server looks for negations and attributions itself, by the lists in src/essential.stet. If an
