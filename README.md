@@ -129,8 +129,8 @@ stem wins, and then the longest ending.
 ### Mistakes
 The file is read at startup, and a mistake in it stops the server with exit code 2. For these, the
 message names the entry:
-- An ending, or a swap's new ending, that doesn't begin with a letter, or has a visarga or anything
-  but letters, their signs and joiners.
+- An ending, or a swap's new ending, that doesn't begin with a letter, ends with a virama, or has a
+  visarga or anything but letters, their signs and joiners.
 - An ending or a stem that's listed twice in one list or map, in any spelling.
 - A stem or an essential stem that couldn't be a full form, a short stem that couldn't be a short
   form, or any of them that ends with a virama.

@@ -10,20 +10,21 @@ const particles_or_none: List<Text> = particles + [""]
 // What may stand between a stem and its ending, as in ‘महाविकास आघाडी’ला.
 const quotes_or_none: List<Text> = ["’", "”", "'", "\"", ""]
 
-pub type Fault = no_first_letter | stray_character | listed_twice
+pub type Fault = no_first_letter | stray_character | final_virama | listed_twice
 
 pub Fault is Shown {
   fn text(self) -> Text {
     match self {
       :no_first_letter => "doesn't begin with a letter"
       :stray_character => "may only have letters, their signs and joiners, and no visarga"
+      :final_virama => "ends with a virama"
       :listed_twice => "is listed twice"
     }
   }
 }
 
-// An ending as the style file writes it.
-pub type Ending = Text where syllables.begins_syllable(it)
+// An ending as the style file writes it. It joins neither its stem's last syllable nor a particle.
+pub type Ending = Text where syllables.begins_syllable(it) and not syllables.ends_with_virama(it)
 
 fn may_be_in_ending(c: Char) -> Bool {
   c != '\u{903}' and (unicode.is_letter(c) or syllables.is_sign(c))
@@ -33,8 +34,12 @@ pub fn parse(text: Str) -> Ending fails Fault {
   if not text.char_list().all(may_be_in_ending) { fail :stray_character }
 
   // A few letters are invisible, and so aren't in the spelling.
-  if not syllables.begins_syllable(words.spelling(text)) { fail :no_first_letter }
-  Ending.of(text) else fail :no_first_letter
+  for form in [text, words.spelling(text)] {
+    if not syllables.begins_syllable(form) { fail :no_first_letter }
+    if syllables.ends_with_virama(form) { fail :final_virama }
+  }
+
+  text
 }
 
 // The listed endings, by their spelling.

@@ -42,7 +42,7 @@ const odd_stems: List<Text> = [
   "IMD",
 ]
 
-const odd_endings: List<Text> = ["ला", "कडे", "डे", "च", "लाही", "र्\u{200d}या", "वत्"]
+const odd_endings: List<Text> = ["ला", "कडे", "डे", "च", "लाही", "र्\u{200d}या", "वत्स"]
 
 fn pick(edit rng: random.Rng, texts: [Text]) -> Text { texts[rng.below(texts.size)] }
 

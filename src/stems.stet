@@ -87,12 +87,7 @@ fn Stems.short_ending(self, reading: Reading) -> Ending? {
   match @entries[reading.stem].exceptions.get(reading.ending) {
     none => @endings.written[reading.ending]
     some(:barred) => none
-    some(:swapped(new_ending)) => {
-      // A particle joins the syllable of a final virama, so this swap would split one or merge two.
-      has_virama =
-        syllables.ends_with_virama(reading.ending) or syllables.ends_with_virama(new_ending)
-      if has_virama and not reading.particle.is_empty() { none } else { new_ending }
-    }
+    some(:swapped(new_ending)) => new_ending
   }
 }
 

@@ -69,11 +69,3 @@ test "swap and never match any spelling, and a new ending is written as the swap
   expect short_forms("पक्षाऱ्या", "ऱ्या ऱ्हा", swapped) == ["प.र्\u{200d}हा"]
   expect short_forms("पक्षाऱ्या", "ऱ्या", `"पक्षा":{"short":"प.","never":["र्\u200dया"]}`).is_empty()
 }
-
-test "a swap neither parts a particle from a virama nor joins it to one" {
-  entry = `"पक्षा":{"short":"प.","swap":{"वत्":"सम","सम":"वत्"}}`
-  listed = "वत् सम सात्"
-  expect short_forms("पक्षावत् पक्षासम", listed, entry) == ["प.सम", "प.वत्"]
-  expect short_forms("पक्षावत्च पक्षासमच", listed, entry).is_empty()
-  expect short_forms("पक्षासात्च", listed, entry) == ["प.सात्च"]
-}

@@ -51,7 +51,7 @@ fn mistake_in_endings(texts: [Text]) -> Text? {
 }
 
 test "an ending may have letters, their signs and joiners" {
-  expect mistake_in_endings(["च्या", "ऐवजी", "र्\u{200d}या", "वत्\u{200c}", "s"]) is none
+  expect mistake_in_endings(["च्या", "ऐवजी", "र्\u{200d}या", "वत्\u{200c}स", "s"]) is none
 }
 
 test "an ending has to begin with a letter" {
@@ -63,6 +63,13 @@ test "an ending has no space, punctuation, digit or visarga" {
   ending = each("च्या वर", "वर ", " वर", "व\u{a0}र", "व\u{200b}र", "वर.", "’ला", "ला२", "तः")
   expect mistake_in_endings([ending])
     == "endings[0], {ending}, may only have letters, their signs and joiners, and no visarga"
+}
+
+test "neither an ending nor a swap's new ending can end with a virama" {
+  ending = each("वत्", "वत्\u{200c}", "वर्\u{200d}", "वत्\u{93c}", "वत्\u{3164}")
+  expect mistake_in_endings(["ला", ending]) == "endings[1], {ending}, ends with a virama"
+  expect mistake_in_exceptions(`"swap":{"त":"` + ending + `"}`)
+    == "the stem क swaps an ending for {ending}, which ends with a virama"
 }
 
 test "an ending can't be listed twice, in any spelling" {

@@ -157,6 +157,8 @@ for fields, named in [
     ({"essential": [""]}, "essential[0] is blank"),
     ({"endings": ["ात"]}, "ात"),
     ({"endings": ["च्या वर"]}, "च्या वर"),
+    ({"endings": ["वत्"]}, "वत्, ends with a virama"),
+    ({"endings": ["त"], "stems": {"पक्षा": {"short": "प.", "swap": {"त": "वत्"}}}}, "वत्, which ends"),
     ({"stems": {"परिषद्": {"short": "प."}}}, "परिषद्"),
     ({"stems": {"महानगरपालिके": {"short": "मन्"}}}, "महानगरपालिके"),
     ({"stems": {"रुपयां": {"short": "रु.", "never": ["समोर"]}}}, "रुपयां has समोर"),
