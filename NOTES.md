@@ -69,7 +69,6 @@
   and then the longest ending. If that reading gives no short form, no other is tried.
 - The endings in `never` and the keys of `swap` match `endings` in any spelling, and neither may have
   one twice. An ending can't begin with an invisible letter.
-- A phrase's `never`, or its entry in `abbreviations`, doesn't bar a stem that's only its last words.
 - An ending, a swap's new ending or a stem of any kind can't end with a virama. It counts as doing so
   if only signs or invisible characters follow the virama.
 - An abbreviation isn't used on a display that can't show it.

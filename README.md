@@ -124,7 +124,8 @@ then used like any other abbreviation. With the sample file:
 | महानगरपालिकेसमोर | None | समोर isn't in `endings` |
 
 If the same words are a full form in `abbreviations`, only that entry applies. Otherwise the longest
-stem wins, and then the longest ending.
+stem wins, and then the longest ending. A phrase's `never`, or its entry in `abbreviations`, doesn't
+bar a stem that's only its last words.
 
 ### Mistakes
 The file is read at startup, and a mistake in it stops the server with exit code 2. For these, the

@@ -69,3 +69,15 @@ test "swap and never match any spelling, and a new ending is written as the swap
   expect short_forms("पक्षाऱ्या", "ऱ्या ऱ्हा", swapped) == ["प.र्\u{200d}हा"]
   expect short_forms("पक्षाऱ्या", "ऱ्या", `"पक्षा":{"short":"प.","never":["र्\u200dया"]}`).is_empty()
 }
+
+test "a phrase's never, or its full form, doesn't bar a stem that's only its last word" {
+  last_word = `"परिषदे":{"short":"प."}`
+  barring = `"जिल्हा परिषदे":{"short":"जि.प.","never":["त"]},`
+  expect short_forms("जिल्हा परिषदेत", "त", barring + last_word) == ["प.त"]
+
+  var file = json.decode_strict<style.File>(`{"displays":{},"stems":{` + last_word + `}}`)
+  file.endings.push("त")
+  file.abbreviations["जिल्हा परिषदेत"] = "झेडपीत"
+  allowed = Draft(Submission { headline: "जिल्हा परिषदेत" }, Style(file)).allowed
+  expect allowed.map(change => change.replacement.join(" ")) == ["झेडपीत", "प.त"]
+}
