@@ -16,8 +16,11 @@ pub spec fn verbatim_in(headline: [Word]) -> [Word] {
   headline.filter(word => word.protection == :verbatim)
 }
 
+pub type Kind = abbreviated | dropped
+
 // Replaces the words from `start` up to `end`.
-pub data Change { start: Size, end: Size, replacement: List<Text> } where start < end
+pub data Change { kind: Kind, start: Size, end: Size, replacement: List<Text> }
+  where start < end and replacement.is_empty() == (kind == :dropped)
 
 pub fn Change.original(self, headline: [Word]) -> Text {
   headline[@start..@end].map(word => word.text).join(" ")
@@ -26,7 +29,7 @@ pub fn Change.original(self, headline: [Word]) -> Text {
 fn Change.may_cover(self, word: Word) -> Bool {
   match word.protection {
     :ordinary => true
-    :kept => not @replacement.is_empty()
+    :kept => @kind == :abbreviated
     :verbatim => false
   }
 }
@@ -140,7 +143,9 @@ fn Abbreviations.shorten(self, phrase: Str) -> List<Text>? {
 
 // Whether the change replaces a listed full form or inflected stem with what `shorten` makes of it.
 pub spec fn Abbreviations.approves(self, change: Change, headline: [Word]) -> Bool {
-  change.end <= headline.size and @shorten(change.original(headline)) == change.replacement
+  change.kind == :abbreviated
+    and change.end <= headline.size
+    and @shorten(change.original(headline)) == change.replacement
 }
 
 // Lists every place where one can be used, beginning with those that save the most bytes.
@@ -151,7 +156,9 @@ pub fn Abbreviations.find(self, headline: [Word]) -> List<Change> {
   for start in 0..headline.size {
     for end in start + 1..min(start + @most_words, headline.size) + 1 {
       phrase = headline[start..end].map(word => word.text).join(" ")
-      if @shorten(phrase) is some(replacement) { found.push(Change { start, end, replacement }) }
+      if @shorten(phrase) is some(replacement) {
+        found.push(Change { kind: :abbreviated, start, end, replacement })
+      }
     }
   }
 

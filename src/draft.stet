@@ -96,7 +96,8 @@ fn spellings(texts: [Text]) -> List<Text> { texts.map(text => words.spelling(tex
 
 // Whether the change takes out this phrase, and no more.
 spec fn is_drop_of(change: Change, mark: Str, texts: [Text]) -> Bool {
-  change.replacement.size == 0
+  change.kind == :dropped
+    and change.replacement.size == 0
     and words.parse(mark) returns phrase
     and change.end == change.start + phrase.size
     and words.stands_at(spellings(phrase), spellings(texts), change.start)
@@ -118,7 +119,7 @@ fn find_drops(texts: [Text], optional: [Text]) -> List<Change> fails Mistake {
     places = words.places_of(phrase, spelled)
     require_found(places, "optional[{index}]")
     for start in places {
-      drops.push(Change { start, end: start + phrase.size, replacement: [] })
+      drops.push(Change { kind: :dropped, start, end: start + phrase.size, replacement: [] })
     }
 
     if drops.size > max_optional_places {

@@ -35,7 +35,9 @@ pub fn fit(headline: Draft, widths: Table, space: Space) -> Fit fails Shortfall 
   claim if succeeds {
     every change in result.changes {
       every at in change.start..change.end {
-        if headline.words[at].is_essential() { change.replacement.size > 0 }
+        if headline.words[at].is_essential() {
+          change.kind == :abbreviated and change.replacement.size > 0
+        }
       }
     }
   }

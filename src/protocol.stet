@@ -38,8 +38,7 @@ data Fitted {
 }
 
 // `word` counts from 0 in the headline that was sent.
-data Edit { kind: EditKind, word: Int, original: Text, replacement: Text? }
-type EditKind = abbreviated | dropped
+data Edit { kind: changes.Kind, word: Int, original: Text, replacement: Text? }
 
 data Rewrite {
   id: Id,
@@ -105,10 +104,11 @@ spec fn Edit.describes(self, change: Change, headline: Draft) -> Bool {
   has_replacement = match @replacement {
     none => @kind == :dropped and change.replacement.size == 0
     some(text) =>
-      @kind == :abbreviated and change.replacement.size > 0 and text == change.replacement.join(" ")
+      @kind != :dropped and change.replacement.size > 0 and text == change.replacement.join(" ")
   }
 
   has_replacement
+    and @kind == change.kind
     and @word == change.start
     and @original == headline.words[change.start..change.end].map(word => word.text).join(" ")
 }
@@ -192,12 +192,11 @@ fn fit_or_rewrite(id: Id, headline: Draft, widths: Table, space: Space) -> Reply
 }
 
 fn edit_for(change: Change, headline: Draft) -> Edit {
-  word = change.start
-  original = change.original(headline.words)
-  if change.replacement.is_empty() {
-    Edit { kind: :dropped, word, original, replacement: none }
-  } else {
-    Edit { kind: :abbreviated, word, original, replacement: change.replacement.join(" ") }
+  Edit {
+    kind: change.kind,
+    word: change.start,
+    original: change.original(headline.words),
+    replacement: if change.kind == :dropped { none } else { change.replacement.join(" ") },
   }
 }
 

@@ -126,7 +126,7 @@ test "a speaker takes its abbreviation unless it's marked essential, and is stil
 test "a source is abbreviated before an optional phrase is dropped" {
   fitted = on_phone("पुणे महानगरपालिकेची मोठी घोषणा", 75, ["मोठी"]).fitted()
   expect fitted.lines == ["पुणे मनपाची मोठी घोषणा"] and fitted.bytes == 60
-  expect fitted.changes.map(change => change.kind) == [EditKind.abbreviated]
+  expect fitted.changes.map(change => change.kind) == [changes.Kind.abbreviated]
 }
 
 test "a saying verb's clause and the last word after a colon take their abbreviations" {
