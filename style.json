@@ -10,7 +10,7 @@
         "ग ट ठ ड ढ त द न प व ष ह इ ई उ ए ऐ ऽ ?": 9,
         "० १ २ ३ ४ ५ ६ ७ ८ ९ 0 1 2 3 4 5 6 7 8 9 ₹ –": 9,
         "घ ङ च छ ज थ ध ब भ म य स ऊ": 10,
-        "क ख झ ञ ण फ ल ळ श अ ऋ ॲ % —": 12,
+        "क ख झ ञ ण फ ल ळ श अ ऋ ॲ % — …": 12,
         "आ ऑ ओ औ": 16,
         "र्": 0,
         "ऱ् ग् त् न् प् व् ष्": 5,

@@ -16,7 +16,7 @@ pub spec fn verbatim_in(headline: [Word]) -> [Word] {
   headline.filter(word => word.protection == :verbatim)
 }
 
-pub type Kind = abbreviated | dropped
+pub type Kind = abbreviated | dropped | cut
 
 // Replaces the words from `start` up to `end`.
 pub data Change { kind: Kind, start: Size, end: Size, replacement: List<Text> }

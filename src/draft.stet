@@ -6,7 +6,12 @@ import ./style { Style }
 import ./words
 
 // What an editor sends. `optional` begins with the phrase that they'd miss least.
-pub data Submission { headline: Text, essential: List<Text> = [], optional: List<Text> = [] }
+pub data Submission {
+  headline: Text,
+  essential: List<Text> = [],
+  optional: List<Text> = [],
+  may_cut: Bool = false,
+}
 
 pub type Draft {
   pub readonly words: List<Word>,
@@ -130,6 +135,13 @@ fn find_drops(texts: [Text], optional: [Text]) -> List<Change> fails Mistake {
   drops
 }
 
+// Lists the ways to cut up to half of the words off the end, beginning with the fewest.
+fn find_cuts(word_count: Size) -> List<Change> {
+  List.filled_by(word_count / 2, index => {
+    Change { kind: :cut, start: word_count - 1 - index, end: word_count, replacement: ["…"] }
+  })
+}
+
 pub fn Draft.new(sent: Submission, house: Style) -> Draft fails Mistake {
   claim if succeeds {
     result.words == mark_essentials(words.parse(sent.headline), sent.essential, house)
@@ -145,7 +157,9 @@ pub fn Draft.new(sent: Submission, house: Style) -> Draft fails Mistake {
   texts = parse(sent.headline, "the headline")
   headline = mark_essentials(texts, sent.essential, house)
   drops = find_drops(texts, sent.optional)
-  allowed = (house.abbreviations.find(headline) + drops).filter(c => c.spares_essentials(headline))
+  cuts = if sent.may_cut { find_cuts(headline.size) } else { [] }
+  allowed =
+    (house.abbreviations.find(headline) + drops + cuts).filter(c => c.spares_essentials(headline))
   protected = drops.filter(c => not c.spares_essentials(headline)).map(c => c.original(headline))
   Draft { words: headline, allowed, protected: Set.of(protected).keys() }
 }

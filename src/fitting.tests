@@ -1,7 +1,14 @@
 import ./samples { house_style, narrow_table }
 
-fn fitted(text: Str, optional: [Text], width: Int, bytes: Int = 999, lines: Int = 1) -> Text {
-  headline = Draft(draft.Submission { headline: text, optional }, house_style())
+fn fitted(
+  text: Str,
+  optional: [Text],
+  width: Int,
+  bytes: Int = 999,
+  lines: Int = 1,
+  may_cut: Bool = false,
+) -> Text {
+  headline = Draft(draft.Submission { headline: text, optional, may_cut }, house_style())
   space = Space { max_bytes: bytes, max_width: width, max_lines: lines, encoding: :utf8 }
   fit(headline, narrow_table(), space).texts().join("/")
 }
@@ -57,4 +64,25 @@ test "a word that can't be shown is dropped if it may be, and otherwise named" {
 
 test "a negation stays, even if the editor marked it optional and dropping it would fit" {
   expect fitted("शाळा बंद नाही", ["नाही"], 5) fails :too_long(35, 2)
+}
+
+test "a cut may begin inside an optional phrase, which then can't be dropped" {
+  expect fitted("आज शाळा बंद z", ["आज शाळा बंद"], 99, bytes: 32, may_cut: true) == "आज शाळा …"
+  expect fitted("आज शाळा बंद z", ["आज शाळा बंद"], 99, bytes: 22, may_cut: true) fails :too_long(23, 1)
+}
+
+test "an abbreviation or a drop is taken back if the cut makes it needless" {
+  expect fitted("आज ५ रुपये महाराष्ट्र", ["आज"], 99, bytes: 30, may_cut: true) == "आज ५ रुपये …"
+  expect fitted("आज ५ रुपये महाराष्ट्र", ["आज"], 99, bytes: 29, may_cut: true) == "आज ५ रु. …"
+}
+
+test "a cut leaves a word to read, and never just its ellipsis" {
+  expect fitted("शाळा बंद", ["शाळा"], 99, bytes: 8, may_cut: true) fails :too_long(9, 1)
+  expect fitted("? शाळा बंद", ["शाळा"], 99, bytes: 8, may_cut: true) fails :too_long(11, 1)
+  expect fitted("😀 😀", ["😀"], 99, bytes: 3, may_cut: true) fails :too_long(4, 1)
+}
+
+test "the ellipsis may have a line to itself" {
+  expect fitted("शाळा १२३", [], 2, lines: 2, may_cut: true) == "शाळा/…"
+  expect fitted("शाळा १२३", [], 2, may_cut: true) fails :too_long(16, 2)
 }

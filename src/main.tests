@@ -107,6 +107,23 @@ test "a rewrite names a word that the display can't show" {
   })
 }
 
+test "a cut is the last change, and may_cut has to be true or false" {
+  with_server(() => {
+    fields = `{"id":"a","display":"phone","max_bytes":140,"max_width":999,`
+      + `"headline":"पुणे महानगरपालिका उद्या पाणी बंद ठेवणार, कोथरूड आणि वारजे भागाला फटका"`
+    expect ask(fields + `,"may_cut":true}`)
+      == `{"status":"fitted","id":"a","lines":["पुणे मनपा उद्या पाणी बंद ठेवणार, कोथरूड आणि वारजे …"],`
+        + `"widths":[70],"bytes":133,"changes":[`
+        + `{"kind":"abbreviated","word":1,"original":"महानगरपालिका","replacement":"मनपा"},`
+        + `{"kind":"cut","word":9,"original":"भागाला फटका","replacement":"…"}],"protected":[]}`
+    expect ask(fields + each(`}`, `,"may_cut":false}`))
+      == `{"status":"rewrite","id":"a","reason":"too_long","least_bytes":161,"least_lines":1,`
+        + `"protected":[]}`
+    expect ask(fields + `,"may_cut":` + each(`"yes"`, "1", "null") + `}`)
+      .starts_with(`{"status":"refused","id":"a","error":"\"may_cut\"`)
+  })
+}
+
 test "a misspelled field, an unknown display or a limit below 1 is refused" {
   with_server(() => {
     good = request("पाऊस", 12)

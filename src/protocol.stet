@@ -23,6 +23,7 @@ data Request is Json {
   max_width: Limit,
   max_lines: Limit = 1,
   encoding: Encoding = :utf8,
+  may_cut: Bool = false,
 }
 
 type Reply = fitted(Fitted) | rewrite(Rewrite) | refused(Refused)
@@ -136,6 +137,7 @@ fn reply_to(house: Style, datagram: [u8]) -> Reply {
       headline: asked.headline,
       essential: asked.essential,
       optional: asked.optional,
+      may_cut: asked.may_cut,
     }
 
     limits = Space {
@@ -158,10 +160,10 @@ fn reply_to(house: Style, datagram: [u8]) -> Reply {
 
   // A strict reading, so that a misspelled field can't silently lose what the editor marked.
   request = json.decode_strict<Request>(datagram) catch e { return refusal(datagram, "{e}") }
-  Request { id, headline, essential, optional, display, .. } = request
+  Request { id, headline, essential, optional, may_cut, display, .. } = request
   Request { max_bytes, max_width, max_lines, encoding, .. } = request
   widths = house.displays.get(display) else return refusal(datagram, "there's no such display")
-  marked = Draft(Submission { headline, essential, optional }, house) catch mistake {
+  marked = Draft(Submission { headline, essential, optional, may_cut }, house) catch mistake {
     return refusal(datagram, mistake.message)
   }
 

@@ -241,3 +241,92 @@ test "an essential stem isn't abbreviated, by its short stem or by a full form" 
   headline = each("महानगरपालिकेने", "महानगरपालिकेची", "‘महानगरपालिके’तही")
   expect on_phone(headline, 30).reply_with(file) == too_long(headline.size)
 }
+
+const water_cut: Str = "पुणे महानगरपालिका उद्या पाणी बंद ठेवणार, कोथरूड आणि वारजे भागाला फटका"
+
+fn Request.cuttable(self) -> Request { Request { ..self, may_cut: true } }
+
+fn cut(word: Int, original: Str) -> Edit { Edit { kind: :cut, word, original, replacement: "…" } }
+
+fn Fitted.outline(self) -> List<Text> { @changes.map(change => "{change.kind.name} {change.word}") }
+
+test "a headline is cut by the fewest words, and only if its request allows that" {
+  fitted = on_phone(water_cut, 140).cuttable().fitted()
+  expect fitted.lines == ["पुणे मनपा उद्या पाणी बंद ठेवणार, कोथरूड आणि वारजे …"]
+  expect fitted.bytes == 133 and fitted.widths == [70]
+  expect fitted.outline() == ["abbreviated 1", "cut 9"]
+    and fitted.changes[1] == cut(9, "भागाला फटका")
+  expect on_phone(water_cut, 140).reply() == too_long(161)
+}
+
+test "an optional phrase is dropped to avoid a cut, or to shorten one" {
+  whole = on_phone(water_cut, 147, ["उद्या"]).cuttable().fitted()
+  expect whole.lines == ["पुणे मनपा पाणी बंद ठेवणार, कोथरूड आणि वारजे भागाला फटका"]
+  expect whole.bytes == 145 and whole.outline() == ["abbreviated 1", "dropped 2"]
+
+  fitted = on_phone(water_cut, 140, ["उद्या"]).cuttable().fitted()
+  expect fitted.lines == ["पुणे मनपा पाणी बंद ठेवणार, कोथरूड आणि वारजे भागाला …"]
+  expect fitted.bytes == 136 and fitted.outline() == ["abbreviated 1", "dropped 2", "cut 10"]
+}
+
+test "at most half of the words are cut, and a rewrite counts the cut versions" {
+  fitted = on_phone(water_cut, 88).cuttable().fitted()
+  expect fitted.lines == ["पुणे मनपा उद्या पाणी बंद ठेवणार, …"]
+  expect fitted.changes.last() == cut(6, "कोथरूड आणि वारजे भागाला फटका")
+  expect on_phone(water_cut, 87).cuttable().reply() == too_long(88)
+  expect on_phone("महाराष्ट्र", 20).cuttable().reply() == too_long(30)
+}
+
+test "the ellipsis is laid out as a word, and a display without one gets no cut" {
+  request = Request { ..on_ticker(water_cut, max_width: 160), max_lines: 2 }.cuttable()
+  fitted = request.fitted()
+  expect fitted.lines == ["पुणे मनपा उद्या पाणी बंद", "ठेवणार, कोथरूड आणि …"]
+  expect fitted.widths == [139, 143] and fitted.bytes == 117
+
+  without = json.decode_strict<style.File>(sample_style.replace("…", ""))
+  expect request.reply_with(without) == too_long(161, least_lines: 3)
+}
+
+test "the ellipsis is counted in the request's encoding" {
+  fitted = Request { ..on_phone(water_cut, 100), encoding: :utf16 }.cuttable().fitted()
+  expect fitted.lines == ["पुणे मनपा उद्या पाणी बंद ठेवणार, कोथरूड आणि …"] and fitted.bytes == 90
+}
+
+test "a word that can't be shown is cut, if it's in the second half" {
+  request = on_ticker("पुण्यात आजपासून क्रिकेटचा थरार IPL").cuttable()
+  fitted = request.fitted()
+  expect fitted.lines == ["पुण्यात आजपासून क्रिकेटचा थरार …"]
+  expect fitted.bytes == 88 and fitted.widths == [206]
+  expect Request { ..request, max_bytes: 74 }.reply() == too_long(75)
+  expect on_ticker("आज IPL थरार MI").cuttable().reply()
+    == :rewrite(Rewrite { id: "a", reason: :no_width, word: "IPL", protected: [] })
+}
+
+test "a cut never takes an essential word" {
+  headline = each(
+    "शाळा उद्या बंद राहणार नाही",
+    "शाळा उद्या बंद राहण्याची शक्यता",
+    "पोलिसांकडून अखेर अटक संशयिताला",
+    "शाळा उद्या बंद राहणार: पवार",
+    "पुणे: शाळा उद्या बंद राहणार",
+    "सरकार पडणार असे म्हणाले पवार",
+  )
+
+  expect on_phone(headline, headline.size - 1).cuttable().reply() == too_long(headline.size)
+}
+
+test "a cut may begin just after an essential word" {
+  request = Request { ..on_phone(water_cut, 133), essential: ["वारजे"] }.cuttable()
+  expect request.fitted().changes.last() == cut(9, "भागाला फटका")
+  expect Request { ..request, max_bytes: 132 }.reply() == too_long(133)
+}
+
+test "a short form that's an ellipsis isn't reported as a cut" {
+  var file = sample_file()
+  file.abbreviations["इत्यादी"] = "…"
+  :fitted(fitted) = on_phone("कांदा बटाटा इत्यादी", 40).cuttable().reply_with(file) else {
+    panic("it wasn't fitted")
+  }
+
+  expect fitted.lines == ["कांदा बटाटा …"] and fitted.outline() == ["abbreviated 2"]
+}

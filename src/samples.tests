@@ -8,6 +8,7 @@ pub fn narrow_listing() -> widths.Listing {
   glyphs = Map<Text, widths.Width>.of_pairs([
     (letters, 1),
     ("० १ २ ३ ४ ५ , ; : ? ‘ ’ . a b 😀 \u{a0}", 1),
+    ("…", 1),
     (
       "ा ि ी \u{0941} \u{0942} \u{0943} \u{0947} \u{0948} \u{094b} \u{094c} \u{0902} \u{93c} \u{94d}",
       0,

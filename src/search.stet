@@ -15,7 +15,14 @@ pub type Shortfall =
   | blocked(word: Text, obstacle: Obstacle)
 
 // One way to show the words up to `end`: a word as it's written, or else a change.
-data Step { end: Size, pieces: List<Piece>, bytes: Int, is_readable: Bool, change: Size? }
+data Step {
+  end: Size,
+  pieces: List<Piece>,
+  bytes: Int,
+  is_readable: Bool,
+  is_cut: Bool,
+  change: Size?,
+}
 
 // The room that one version of the words so far takes, and whether it has a word to read yet.
 data Extent { position: Position, bytes: Int, is_readable: Bool }
@@ -36,6 +43,7 @@ fn step_over(texts: [Text], end: Size, widths: Table, space: Space) -> Step fail
     pieces,
     bytes: pieces.sum(piece => space.encoding.size_of(piece.text())),
     is_readable: texts.any(text => words.has_letter_or_digit(text)),
+    is_cut: false,
     change: none,
   }
 }
@@ -51,9 +59,9 @@ fn Versions.new(headline: Draft, widths: Table, space: Space) -> Versions {
   }
 
   for index, change in headline.allowed {
-    // An abbreviation that this display can't show is of no use.
+    // An abbreviation or an ellipsis that this display can't show is of no use.
     step = step_over(change.replacement, change.end, widths, space) catch _ { continue }
-    steps[change.start].push(Step { ..step, change: index })
+    steps[change.start].push(Step { ..step, is_cut: change.kind == :cut, change: index })
   }
 
   needs_readable = headline.words.any(word => words.has_letter_or_digit(word.text))
@@ -96,7 +104,11 @@ fn Versions.explore(self, is_permitted: [Bool]) -> List<List<Extent>> {
     extents = unbeaten(reached[start])
     for step in steps {
       if step.change is some(index) and not is_permitted[index] { continue }
-      for extent in extents { reached[step.end].push(@after(extent, step)) }
+      for extent in extents {
+        // An ellipsis by itself isn't a headline.
+        if step.is_cut and extent.position.is_empty() { continue }
+        reached[step.end].push(@after(extent, step))
+      }
     }
   }
 
@@ -133,9 +145,10 @@ fn Versions.shortfall(self, headline: Draft) -> Shortfall {
 
 // Returns the changes to make, in the headline's order.
 //
-// It begins by permitting them all, and withdraws each one that it can do without, starting with
-// the one that it would least like to make. Each that's left is needed, so any version that still
-// fits makes every one of them, and they can't overlap.
+// It begins by permitting all but the cuts, and then longer and longer cuts until something fits.
+// Then it withdraws each change that it can do without, starting with the one that it would least
+// like to make. Each that's left is needed, so any version that still fits makes every one of them,
+// and they can't overlap.
 pub fn choose(headline: Draft, widths: Table, space: Space) -> List<Change> fails Shortfall {
   claim if succeeds {
     every change in result { headline.allowed.has(change) }
@@ -144,11 +157,15 @@ pub fn choose(headline: Draft, widths: Table, space: Space) -> List<Change> fail
   versions = Versions(headline, widths, space)
   if versions.any_fits(List.filled(headline.allowed.size, false)) { return [] }
 
-  var is_permitted = List.filled(headline.allowed.size, true)
-  if not versions.any_fits(is_permitted) { fail versions.shortfall(headline) }
+  var is_permitted = headline.allowed.map(change => change.kind != :cut)
+  while not versions.any_fits(is_permitted) {
+    next_cut = is_permitted.find(false) else fail versions.shortfall(headline)
+    is_permitted[next_cut] = true
+  }
 
   var chosen = List<Change>()
   for index, change in reverse headline.allowed {
+    if not is_permitted[index] { continue }
     is_permitted[index] = false
     if not versions.any_fits(is_permitted) {
       is_permitted[index] = true
