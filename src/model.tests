@@ -52,13 +52,17 @@ table Term       | dotted: Str      | widths: Str {
   short_to       | "प.ला"           | "3"
   short_in       | "प.’म·धे·ही"      | "411"
   wide_latin     | "abab"           | "4"
+  ellipsis       | "…"              | "3"
 }
 
 fn Term.text(self) -> Text { @dotted.replace("·", "") }
 fn Term.spelled(self) -> Text { @text().replace("र्\u{200d}", "ऱ्").replace("\u{200d}", "") }
 
 fn Term.is_colon(self) -> Bool { self is :colon | :visarga }
-fn Term.is_readable(self) -> Bool { self is not :emoji | :question and not @is_colon() }
+
+fn Term.is_readable(self) -> Bool {
+  self is not :emoji | :question | :ellipsis and not @is_colon()
+}
 
 fn Term.runs(self) -> List<Text> {
   if self == :question or @is_colon() { return [""] }  // Any punctuation matches any other.
@@ -106,6 +110,7 @@ fn house_with(space: Int, hyphen: Int) -> Style {
   var listing = Listing { ..narrow_listing(), space, hyphen }
   listing.glyphs["क्"] = 0
   listing.glyphs["ः"] = 2
+  listing.glyphs["…"] = 3  // which is wider than some lines
   Style(style.File {
     ..json.decode_strict<style.File>(stem_fields),
     displays: Map<Text, Listing>.of_pairs([("led", listing)]),
@@ -116,7 +121,15 @@ fn house_with(space: Int, hyphen: Int) -> Style {
 
 // `space` and `hyphen` are those characters' widths.
 data Room { bytes: Int, width: Int, lines: Int, is_utf16: Bool, space: Int, hyphen: Int }
-data Case { terms: List<Term>, optional: List<List<Term>>, essential: List<List<Term>>, room: Room }
+
+data Case {
+  terms: List<Term>,
+  optional: List<List<Term>>,
+  essential: List<List<Term>>,
+  room: Room,
+  may_cut: Bool = false,
+}
+
 data Edit { start: Int, end: Int, short: List<Term> }
 
 // Returns the lines, each with its width, or none if a word can't be shown.
@@ -152,7 +165,7 @@ fn bytes_in(lines: [Text], is_utf16: Bool) -> Int {
   if is_utf16 { 2 * (text.char_count() + text.count("😀")) } else { text.size }
 }
 
-// Returns none if the edits overlap, or leave nothing to read.
+// Returns none if the edits overlap, or leave nothing to read, or nothing but an ellipsis.
 fn edited(terms: [Term], edits: [Edit]) -> List<Term>? {
   var kept = List<Term>()
   for at, term in terms {
@@ -164,7 +177,7 @@ fn edited(terms: [Term], edits: [Edit]) -> List<Term>? {
   }
 
   is_unreadable = terms.any(term => term.is_readable()) and not kept.any(term => term.is_readable())
-  if kept.is_empty() or is_unreadable { none } else { kept }
+  if kept is [] | [:ellipsis] or is_unreadable { none } else { kept }
 }
 
 fn Case.is_verbatim(self, at: Int) -> Bool {
@@ -222,13 +235,17 @@ fn Case.drops(self) -> List<Edit> {
 data Version { edits: List<Edit>, lines: List<Text>, widths: List<Int>, bytes: Int }
 
 // `allowed` begins with the edit that's made most readily, so counting in binary lists the sets of
-// edits from the most preferred to the least.
-fn Case.versions(self, allowed: [Edit]) -> List<Version> {
+// edits from the most preferred to the least. Each version also has `cut_words` cut off its end.
+fn Case.versions(self, allowed: [Edit], cut_words: Int) -> List<Version> {
   var versions = List<Version>()
   for set in 0..1 << allowed.size {
     var edits = List<Edit>()
     for i, each_edit in allowed {
       if ((set >> i) & 1) == 1 { edits.push(each_edit) }
+    }
+
+    if cut_words > 0 {
+      edits.push(Edit { start: @terms.size - cut_words, end: @terms.size, short: [:ellipsis] })
     }
 
     measured = set_in_lines(edited(@terms, edits) else continue, @room) else continue
@@ -255,6 +272,7 @@ data Request is Json {
   max_width: Int,
   max_lines: Int,
   encoding: Text,
+  may_cut: Bool,
 }
 
 data Listed { kind: Text, word: Int, original: Text, replacement: Text? }
@@ -286,11 +304,21 @@ fn Case.right_replies(self) -> List<Reply> {
 
   allowed = @abbreviations().filter(e => not is_verbatim[e.start..e.end].has(true))
     + @drops().filter(e => not is_essential[e.start..e.end].has(true))
-  versions = @versions(allowed)
+  var versions = @versions(allowed, cut_words: 0)
+  for cut_words in 1..=@terms.size / 2 {
+    if @may_cut and not is_essential.last_items(cut_words).has(true) {
+      versions += @versions(allowed, cut_words)
+    }
+  }
+
   if versions.first_where(v => v.lines.size <= @room.lines and v.bytes <= @room.bytes)
       is some(best) {
     changes = best.edits.map(e => Listed {
-      kind: if e.short.is_empty() { "dropped" } else { "abbreviated" },
+      kind: match e.short {
+        [] => "dropped"
+        [:ellipsis] => "cut"
+        else => "abbreviated"
+      },
       word: e.start,
       original: written(@terms[e.start..e.end]),
       replacement: if e.short.is_empty() { none } else { written(e.short) },
@@ -327,6 +355,7 @@ fn Case.ask(self, house: Style) -> Reply {
     max_width: @room.width,
     max_lines: @room.lines,
     encoding: if @room.is_utf16 { "utf16" } else { "utf8" },
+    may_cut: @may_cut,
   })
 
   json.decode_strict<Reply>(protocol.answer(house, request) else panic("no reply"))
@@ -384,4 +413,30 @@ test "a reply agrees with trying every set of changes" {
 
   // The cases have to be hard enough to show something.
   expect rewrites > 300 and with_several_changes > 100
+}
+
+test "a reply that may be cut agrees with trying every cut and every set of changes" {
+  (space, hyphen) = each((1, 1), (2, 0), (0, 2))
+  house = house_with(space, hyphen)
+  var rng = random.new(3 + space), long_cuts = 0, cuts_with_changes = 0
+  for _ in 0..3000 {
+    // More words and more lines make it likelier that a cut will do.
+    var case = Case { ..draw_case(edit rng, space, hyphen), may_cut: true }
+    case.terms += draw_case(edit rng, space, hyphen).terms.first_items(rng.below(4))
+    case.room.lines += rng.below(4)
+    reply = case.ask(house)
+    expect case.right_replies().has(reply)
+
+    // This part doesn't rest on the model: a cut only ever takes the place of a rewrite.
+    uncut = Case { ..case, may_cut: false }.ask(house)
+    if uncut.status != "rewrite" { expect reply == uncut }
+
+    if reply.changes is some(changes) and changes.last() is some(last) and last.kind == "cut" {
+      if last.original.contains(" ") { long_cuts += 1 }
+      if changes.size > 1 { cuts_with_changes += 1 }
+    }
+  }
+
+  // The cases have to be hard enough to show something.
+  expect long_cuts > 100 and cuts_with_changes > 50
 }
