@@ -64,6 +64,25 @@ def slowest():
     assert reply["status"] == "fitted" and reply["bytes"] <= size // 2, reply
 
 
+def slowest_cuts():
+    # No short form saves a byte, so only the longest cut will do, and every other is tried first.
+    headline = " ".join(WIDE)
+    half = " ".join(WIDE[:50])
+    limits = {"may_cut": True, "max_width": 99999}
+    least = len(f"{half} …".encode())
+    reply = ask(headline, 16384, max_bytes=least, **limits)
+    assert reply["lines"] == [f"{half} …"], reply
+    assert reply["changes"] == [
+        {"kind": "cut", "word": 50, "original": " ".join(WIDE[50:]), "replacement": "…"}], reply
+    assert ask(headline, 16384, max_bytes=least - 1, **limits)["least_bytes"] == least
+
+
+def longest_cut():
+    word = "क्षी" * 1350
+    reply = ask(f"आज {word}", may_cut=True, max_bytes=10, max_width=5)
+    assert reply["lines"] == ["आज …"] and reply["changes"][0]["original"] == word, reply
+
+
 def longest_clause():
     clause = WIDE[:99]
     reply = ask(" ".join(clause + ["म्हणाले"]), 16384, optional=clause, max_bytes=9999, max_width=9000)
@@ -171,7 +190,7 @@ check_refused("{}", "displays")
 
 with serving(STYLE):
     for check in [longest_clause, longest_number, longest_word, longest_syllable, most_marks,
-                  most_runs, largest_datagram, slowest]:
+                  most_runs, largest_datagram, slowest, slowest_cuts, longest_cut]:
         timed(check.__name__, check)
 
     with ThreadPoolExecutor(21) as pool:
