@@ -26,6 +26,11 @@ pub fn Change.original(self, headline: [Word]) -> Text {
   headline[@start..@end].map(word => word.text).join(" ")
 }
 
+// Whether this puts an ellipsis in place of a headline's last words, and at most half of them.
+pub spec fn Change.cuts_end_of(self, word_count: Int) -> Bool {
+  @end == word_count and 2 * (@end - @start) <= word_count and @replacement == ["…"]
+}
+
 fn Change.may_cover(self, word: Word) -> Bool {
   match word.protection {
     :ordinary => true

@@ -19,6 +19,7 @@ pub type Draft {
   pub readonly protected: List<Text>,  // optional phrases that have an essential word, and so stay
 }
   claim every change in @allowed { change.spares_essentials(@words) }
+  claim every change in @allowed { change.kind != :cut or change.cuts_end_of(@words.size) }
 
 pub data Mistake { message: Text }
 
@@ -137,6 +138,8 @@ fn find_drops(texts: [Text], optional: [Text]) -> List<Change> fails Mistake {
 
 // Lists the ways to cut up to half of the words off the end, beginning with the fewest.
 fn find_cuts(word_count: Size) -> List<Change> {
+  claim every change in result { change.kind == :cut and change.cuts_end_of(word_count) }
+
   List.filled_by(word_count / 2, index => {
     Change { kind: :cut, start: word_count - 1 - index, end: word_count, replacement: ["…"] }
   })
@@ -151,6 +154,7 @@ pub fn Draft.new(sent: Submission, house: Style) -> Draft fails Mistake {
     every change in result.allowed {
       house.abbreviations.approves(change, result.words)
         or any mark in sent.optional { is_drop_of(change, mark, words.parse(sent.headline)) }
+        or (change.kind == :cut and sent.may_cut)
     }
   }
 

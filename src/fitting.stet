@@ -63,6 +63,11 @@ pub fn fit(headline: Draft, widths: Table, space: Space) -> Fit fails Shortfall 
         .flat_map(text => syllables.split(text))
   }
 
+  // A cut is the last resort.
+  claim if succeeds and search.fits_uncut(headline, widths, space) {
+    every change in result.changes { change.kind != :cut }
+  }
+
   chosen = search.choose(headline, widths, space)
   texts = changes.apply(headline.words, chosen).map(word => word.text)
   pieces = layout.pieces_of_all(texts, widths, space.max_width) catch _ {

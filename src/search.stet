@@ -143,6 +143,11 @@ fn Versions.shortfall(self, headline: Draft) -> Shortfall {
   panic("a headline with no obstacle can be shown as it's written")
 }
 
+// Whether the search finds a version that fits, when it may make any allowed change but a cut.
+pub spec fn fits_uncut(headline: Draft, widths: Table, space: Space) -> Bool {
+  Versions(headline, widths, space).any_fits(headline.allowed.map(change => change.kind != :cut))
+}
+
 // Returns the changes to make, in the headline's order.
 //
 // It begins by permitting all but the cuts, and then longer and longer cuts until something fits.
@@ -154,17 +159,30 @@ pub fn choose(headline: Draft, widths: Table, space: Space) -> List<Change> fail
     every change in result { headline.allowed.has(change) }
   }
 
+  claim if succeeds and fits_uncut(headline, widths, space) {
+    every change in result { change.kind != :cut }
+  }
+
   versions = Versions(headline, widths, space)
   if versions.any_fits(List.filled(headline.allowed.size, false)) { return [] }
 
   var is_permitted = headline.allowed.map(change => change.kind != :cut)
+  spec uncut = is_permitted
   while not versions.any_fits(is_permitted) {
+    invariant is_permitted == uncut or not versions.any_fits(uncut)
+
     next_cut = is_permitted.find(false) else fail versions.shortfall(headline)
     is_permitted[next_cut] = true
   }
 
   var chosen = List<Change>()
   for index, change in reverse headline.allowed {
+    invariant is_permitted.size == uncut.size
+    invariant if fits_uncut(headline, widths, space) {
+      (every at in 0..index { is_permitted[at] == uncut[at] })
+        and every made in chosen { made.kind != :cut }
+    }
+
     if not is_permitted[index] { continue }
     is_permitted[index] = false
     if not versions.any_fits(is_permitted) {
