@@ -85,6 +85,18 @@ proof fn a_change_shows_once(headline: [Word], changes: [Change], index: Int, en
   if changes[index].start < end - 1 { a_change_shows_once(headline, changes, index, end - 1) }
 }
 
+pub proof fn a_cut_shows_last(headline: [Word], changes: [Change], index: Int) {
+  require are_apart(changes), every change in changes { change.end <= headline.size }
+  require 0 <= index < changes.size, changes[index].cuts_end_of(headline.size)
+  claim index == changes.size - 1
+  claim shown(headline, changes, headline.size)
+    == shown(headline, changes, changes[index].start) + ["…"]
+
+  prove if index + 1 < changes.size { changes[index].end <= changes[index + 1].start }
+
+  a_change_shows_once(headline, changes, index, headline.size)
+}
+
 // Returns the headline with these changes made. They're in order, and don't overlap.
 pub fn apply(headline: [Word], changes: [Change]) -> List<Word> {
   proved require every change in changes { change.spares_essentials(headline) }

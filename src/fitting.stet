@@ -14,6 +14,18 @@ pub fn Fit.texts(self) -> List<Text> {
   @lines.map(line => layout.text_of(line))
 }
 
+// Whether any cut is the last change, and a reader can see that something is missing.
+spec fn Fit.shows_cut(self, word_count: Int) -> Bool {
+  every at, change in @changes {
+    if change.kind == :cut {
+      at == @changes.size - 1
+        and change.cuts_end_of(word_count)
+        and @lines.last() is some(line)
+        and line.map(piece => piece.bytes()).join(" ").ends_with("…")
+    }
+  }
+}
+
 pub fn fit(headline: Draft, widths: Table, space: Space) -> Fit fails Shortfall {
   // This one rests on the check at the end.
   claim if succeeds { space.is_met_by(result.texts(), widths) }
@@ -68,6 +80,8 @@ pub fn fit(headline: Draft, widths: Table, space: Space) -> Fit fails Shortfall 
     every change in result.changes { change.kind != :cut }
   }
 
+  claim if succeeds { result.shows_cut(headline.words.size) }
+
   chosen = search.choose(headline, widths, space)
   texts = changes.apply(headline.words, chosen).map(word => word.text)
   pieces = layout.pieces_of_all(texts, widths, space.max_width) catch _ {
@@ -79,5 +93,25 @@ pub fn fit(headline: Draft, widths: Table, space: Space) -> Fit fails Shortfall 
     panic("the search chose a headline that doesn't fit")
   }
 
+  proof a_cut_shows(fitted, headline)
   fitted
+}
+
+proof fn a_cut_shows(fitted: Fit, headline: Draft) {
+  require changes.are_apart(fitted.changes)
+  require every change in fitted.changes { headline.allowed.has(change) }
+  require every line in fitted.lines { line.size > 0 }
+  require layout.ends_whole(fitted.lines.flat_map(line => line))
+  require syllables_in(fitted.lines.flat_map(line => line))
+    == changes.shown(headline.words, fitted.changes, headline.words.size)
+      .flat_map(text => syllables.split(text))
+  claim fitted.shows_cut(headline.words.size)
+
+  if fitted.changes.find_where(change => change.kind == :cut) is some(at) {
+    spec ellipsis = syllables.Syllable { chars: ['…'] }
+    prove syllables.split("…") == [ellipsis]
+    prove ellipsis.bytes() == "…"
+    changes.a_cut_shows_last(headline.words, fitted.changes, at)
+    layout.last_syllable_ends_last_line(fitted.lines, ellipsis)
+  }
 }

@@ -48,6 +48,12 @@ pub spec fn syllables_in(pieces: [Piece]) -> [Syllable] {
   pieces.flat_map(piece => piece.syllables)
 }
 
+// Whether the last piece, if there is one, ends with a syllable and not with a hyphen.
+pub spec fn ends_whole(pieces: [Piece]) -> Bool {
+  last = pieces.last() else return true
+  last.syllables.size > 0 and not last.is_hyphenated
+}
+
 // Whether a piece's width is that of its syllables and its hyphen, and is within the limit.
 pub spec fn Piece.is_within(self, widths: Table, max_width: Int) -> Bool {
   hyphen = if @is_hyphenated { widths.hyphen } else { 0 }
@@ -70,6 +76,7 @@ fn can_split_at(word: [Syllable], at: Int) -> Bool {
 fn first_piece(word: [Syllable], widths: Table, max_width: Limit) -> Piece fails Obstacle {
   claim if succeeds { result.syllables.is_prefix_of(word) }
   claim if succeeds { result.is_within(widths, max_width) }
+  claim if succeeds and result.is_hyphenated { result.syllables.size < word.size }
 
   var width = 0, best: (Int, Int)? = none
   for at, syllable in word {
@@ -97,6 +104,7 @@ fn first_piece(word: [Syllable], widths: Table, max_width: Limit) -> Piece fails
 // Returns one piece for a word that fits on a line. Each piece of a wider word starts a line.
 fn pieces_of(word: [Syllable], widths: Table, max_width: Limit) -> List<Piece> fails Obstacle {
   claim if succeeds { syllables_in(result) == word }
+  claim if succeeds { ends_whole(result) }
   claim if succeeds {
     every piece in result { piece.is_within(widths, max_width) }
   }
@@ -116,6 +124,8 @@ pub fn pieces_of_all(texts: [Text], widths: Table, max_width: Limit) -> List<Pie
   claim if succeeds {
     syllables_in(result) == texts.flat_map(text => syllables.split(text))
   }
+
+  claim if succeeds { ends_whole(result) }
 
   claim if succeeds {
     every piece in result { piece.is_within(widths, max_width) }
@@ -146,6 +156,7 @@ pub fn Position.after(self, piece: Piece, widths: Table, max_width: Limit) -> Po
 // Fills each line with as many pieces as fit.
 pub fn wrap(pieces: [Piece], widths: Table, max_width: Limit) -> List<List<Piece>> {
   claim result.flat_map(line => line) == pieces
+  claim every line in result { line.size > 0 }
   claim if every piece in pieces { piece.width <= max_width } {
     every line in result { width_of_line(line, widths) <= max_width }
   }
@@ -178,6 +189,26 @@ pub fn text_of(line: [Piece]) -> Text {
   claim result == line.map(piece => piece.bytes()).join(" ")
 
   line.map(piece => piece.text()).join(" ")
+}
+
+pub proof fn last_syllable_ends_last_line(lines: [List<Piece>], syllable: Syllable) {
+  require every line in lines { line.size > 0 }
+  require ends_whole(lines.flat_map(line => line))
+  require syllables_in(lines.flat_map(line => line)).last() == syllable
+  claim lines.last() is some(line)
+    and line.map(piece => piece.bytes()).join(" ").ends_with(syllable.bytes())
+
+  prove lines.size > 0
+
+  spec line = lines[lines.size - 1]
+  spec piece = line[line.size - 1]
+  spec pieces = lines.flat_map(each => each)
+  prove lines == lines[..lines.size - 1] + [line]
+  prove line == line[..line.size - 1] + [piece]
+  prove pieces == lines[..lines.size - 1].flat_map(each => each) + line[..line.size - 1] + [piece]
+  prove piece.syllables == piece.syllables[..piece.syllables.size - 1] + [syllable]
+  prove piece.bytes().ends_with(syllable.bytes())
+  prove line.map(each => each.bytes()).join(" ").ends_with(piece.bytes())
 }
 
 // The limits as README.md gives them. Keep this apart from `holds`, so that one slip can't change

@@ -7,6 +7,7 @@ import ./layout { Encoding, Limit, Space }
 import ./search { Shortfall }
 import ./style { Style }
 import ./widths { Table }
+import ./words
 
 const max_request_size = 16_384
 
@@ -129,6 +130,21 @@ spec fn Fitted.has_true_sizes(self, widths: Table, encoding: Encoding) -> Bool {
     and every at, line in @lines { widths.measure_text(line) == @widths[at] }
 }
 
+// Whether any cut is the last change, names all the words from its own to the end, and shows as an
+// ellipsis.
+spec fn Fitted.owns_up_to_cut(self, sent: [Text]) -> Bool {
+  every at, listed in @changes {
+    if listed.kind == :cut {
+      at == @changes.size - 1
+        and sent.size <= 2 * listed.word < 2 * sent.size
+        and listed.original == sent[listed.word..].join(" ")
+        and listed.replacement == "…"
+        and @lines.last() is some(line)
+        and line.ends_with("…")
+    }
+  }
+}
+
 fn reply_to(house: Style, datagram: [u8]) -> Reply {
   // This carries the claims of `Draft.new` and `fit` from the request's own fields to the reply.
   claim if result is :fitted(reply) {
@@ -154,6 +170,12 @@ fn reply_to(house: Style, datagram: [u8]) -> Reply {
       and reply.reports(fitting.fit(Draft(sent, house), its_widths, limits), Draft(sent, house))
   }
 
+  claim if result is :fitted(reply) {
+    asked = json.decode_strict<Request>(datagram)
+    (asked.may_cut or every listed in reply.changes { listed.kind != :cut })
+      and reply.owns_up_to_cut(words.parse(asked.headline))
+  }
+
   if datagram.size > max_request_size {
     return refusal(datagram, "a request must be at most {max_request_size} bytes")
   }
@@ -176,6 +198,7 @@ fn fit_or_rewrite(id: Id, headline: Draft, widths: Table, space: Space) -> Reply
       and space.is_met_by(reply.lines, widths)
       and reply.has_true_sizes(widths, space.encoding)
       and reply.reports(fitting.fit(headline, widths, space), headline)
+      and reply.owns_up_to_cut(headline.words.map(word => word.text))
   }
 
   fit = fitting.fit(headline, widths, space) catch shortfall {
