@@ -92,7 +92,8 @@ fn Stems.short_ending(self, reading: Reading) -> Ending? {
 }
 
 // Whether `short` is the reading's short stem, with its quote, its ending or that stem's own swap
-// for it, and its particle. The ending mustn't run into the short stem's last syllable.
+// for it, and its particle. The ending mustn't run into the short stem's last syllable, nor the
+// particle into the ending's.
 spec fn Stems.is_faithful(self, short: Str, reading: Reading) -> Bool {
   entry = @entries.get(reading.stem) else return false
   written = @endings.written.get(reading.ending) else return false
@@ -102,6 +103,7 @@ spec fn Stems.is_faithful(self, short: Str, reading: Reading) -> Bool {
   ending = if exception is some(:swapped(new_ending)) { new_ending } else { written }
   short == entry.short + reading.quote + ending + reading.particle
     and syllables.stay_apart(entry.short, ending)
+    and (reading.particle == "" or syllables.stay_apart(ending, reading.particle))
 }
 
 // Takes the spelling of whole words, without the punctuation around them.
