@@ -92,8 +92,6 @@ pub proof fn a_cut_shows_last(headline: [Word], changes: [Change], index: Int) {
   claim shown(headline, changes, headline.size)
     == shown(headline, changes, changes[index].start) + ["…"]
 
-  prove if index + 1 < changes.size { changes[index].end <= changes[index + 1].start }
-
   a_change_shows_once(headline, changes, index, headline.size)
 }
 

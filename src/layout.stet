@@ -198,17 +198,11 @@ pub proof fn last_syllable_ends_last_line(lines: [List<Piece>], syllable: Syllab
   claim lines.last() is some(line)
     and line.map(piece => piece.bytes()).join(" ").ends_with(syllable.bytes())
 
-  prove lines.size > 0
-
   spec line = lines[lines.size - 1]
   spec piece = line[line.size - 1]
-  spec pieces = lines.flat_map(each => each)
   prove lines == lines[..lines.size - 1] + [line]
   prove line == line[..line.size - 1] + [piece]
-  prove pieces == lines[..lines.size - 1].flat_map(each => each) + line[..line.size - 1] + [piece]
   prove piece.syllables == piece.syllables[..piece.syllables.size - 1] + [syllable]
-  prove piece.bytes().ends_with(syllable.bytes())
-  prove line.map(each => each.bytes()).join(" ").ends_with(piece.bytes())
 }
 
 // The limits as README.md gives them. Keep this apart from `holds`, so that one slip can't change

@@ -169,15 +169,12 @@ pub fn choose(headline: Draft, widths: Table, space: Space) -> List<Change> fail
   var is_permitted = headline.allowed.map(change => change.kind != :cut)
   spec uncut = is_permitted
   while not versions.any_fits(is_permitted) {
-    invariant is_permitted == uncut or not versions.any_fits(uncut)
-
     next_cut = is_permitted.find(false) else fail versions.shortfall(headline)
     is_permitted[next_cut] = true
   }
 
   var chosen = List<Change>()
   for index, change in reverse headline.allowed {
-    invariant is_permitted.size == uncut.size
     invariant if fits_uncut(headline, widths, space) {
       (every at in 0..index { is_permitted[at] == uncut[at] })
         and every made in chosen { made.kind != :cut }
