@@ -4,8 +4,8 @@
 - **May a cut take an essential word?** The ticket on cutting doesn't say, and SPEC.md says that one
   is never removed. So it may not, or शाळा बंद राहणार नाही could go out as शाळा बंद राहणार …. The cost is
   that a headline whose last word is essential still gets a rewrite at night. That includes one that
-  ends with नाही, दावा or a speaker, and any with a colon, a dash or a hyphen outside a number, such as
-  पुणे: पाणी उद्या बंद राहणार.
+  ends with नाही, दावा or a speaker, and nearly any with a colon, a visarga, a dash or a hyphen outside
+  a number, such as पुणे: पाणी उद्या बंद राहणार.
 
 ## Rules that must always hold
 1. A vowel sign or a joined consonant is never separated from its syllable.
@@ -52,13 +52,11 @@
 - A phrase is dropped whole or not at all, and two changes that overlap are never both made.
 - A headline is never dropped whole, or left as just the … of a cut. If it has a word with a letter
   or a digit, it keeps one.
-- A cut takes the fewest words from the end that let the headline fit, and at most half of those that
-  were sent, rounded down. A dash or an emoji that stands alone counts as a word.
-- A shorter cut is preferred even if it takes more abbreviations and drops. None of those reaches into
-  the cut, so if it begins inside an optional phrase or a full form, the words before it can't be
-  changed as that phrase.
+- For a cut, and for the half that it may take, a sign or an emoji that stands alone counts as a word.
+- A shorter cut is preferred even if it takes more abbreviations and drops.
+- A cut may begin inside a full form, which then isn't abbreviated.
 - A cut takes its words' punctuation with them, even a question mark or a closing quote.
-- A display gets no cut if it has no width for …, or if … is wider than the request's line.
+- There's no cut if … is wider than the request's line.
 - If a cut gets around a word that can't be shown but is still too long, the rewrite is `too_long`.
 - Among abbreviations, those that save the most bytes are preferred, and then the earlier ones.
 - An abbreviation keeps the punctuation around its full form, but doesn't double a full stop.

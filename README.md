@@ -1,8 +1,9 @@
 # Headline Fitting Service
 
 A UDP server that fits Devanagari headlines into byte and width limits, for tickers, phone alerts
-and text messages. It tries approved abbreviations, then drops optional phrases, and otherwise asks
-for a rewrite. It never breaks a syllable or removes an essential word.
+and text messages. It tries approved abbreviations, then drops optional phrases, then cuts the
+headline short if the request allows that, and otherwise asks for a rewrite. It never breaks a
+syllable or removes an essential word.
 
 ## Running it
 
@@ -46,11 +47,12 @@ no reply comes, send it again.
 | `max_width` | The limit for each line, in the width table's units |
 | `max_lines` | Default: 1 |
 | `encoding` | How bytes are counted: `utf8` (the default), or `utf16` for text messages |
+| `may_cut` | Whether to cut the headline short rather than ask for a rewrite: `true` or `false` (the default) |
 
 ## Replies
 | `status` | Other fields |
 |-|-|
-| `fitted` | `lines`, their `widths`, their `bytes`, and the `changes`. A change's `word` counts from 0 in the headline that was sent |
+| `fitted` | `lines`, their `widths`, their `bytes`, and the `changes`. A change's `kind` is `abbreviated`, `dropped` or `cut`, and its `word` counts from 0 in the headline that was sent |
 | `rewrite` | A `reason`. `too_long` comes with the `least_bytes` and the `least_lines` that any allowed version takes at this width. `too_wide` and `no_width` come with the `word` that can't be shown |
 | `refused` | An `error` that says what's wrong with the request, or that a bug stopped the server's work on it |
 
@@ -84,6 +86,30 @@ spaces.
   listed before it can't either. No change is made that isn't needed.
 - **Lines** break at spaces. A word that's wider than a whole line starts a new one, and is split
   between Devanagari syllables with a hyphen. Numbers and Latin words are never split.
+
+### Cutting a headline short
+Set `may_cut` when nobody is there to rewrite a headline. If the reply would be a rewrite, for any
+reason, the server cuts words off the end and puts … (U+2026) in their place. On the sample `phone`,
+with `max_bytes` 140:
+
+    पुणे महानगरपालिका उद्या पाणी बंद ठेवणार, कोथरूड आणि वारजे भागाला फटका
+    पुणे मनपा उद्या पाणी बंद ठेवणार, कोथरूड आणि वारजे …
+
+The cut is the last of the `changes`, and its `word` is the first word cut:
+
+    {"kind":"cut","word":9,"original":"भागाला फटका","replacement":"…"}
+
+- It cuts the fewest whole words that let the headline fit, and at most half of those that were
+  sent, rounded down. A cut may begin inside an optional phrase.
+- **It never cuts an essential word,** since शाळा बंद राहणार नाही would become the opposite news. So a
+  headline that ends with one, such as a negation or a speaker, still gets a rewrite. So do most with
+  a colon, a dash or a hyphen, since their last word may be a speaker's name.
+- The words before the cut are abbreviated and dropped as far as is still needed. None of those
+  changes reaches into the cut.
+- The … is a word by itself, and is laid out, measured and counted like any other. A display that
+  can't show it gets no cut, so list it in `glyphs`, or give `other`.
+- If no cut will do, the reply is a rewrite, and its `least_bytes` and `least_lines` count the cut
+  versions too.
 
 ## The style file
 style.json is a sample. Its widths are made up, so replace them with those of your fonts.
@@ -146,14 +172,14 @@ say that any headline gets fitted, which is only tested.
   candrabindu, visarga, nukta or joiner from its letter, or a consonant from the virama before it,
   even across a joiner, as in the eyelash र.
 - Proved: the reply's lines have every syllable of the changed headline, whole and in order.
-- Proved: an ending never begins with a sign, or joins a virama at the end of its short stem. That a
-  swap neither parts a particle from a virama nor joins it to one is only tested.
+- Proved: in a short form, an ending never begins with a sign, or joins a virama at the end of its
+  short stem. Nor does a particle join the ending's last syllable.
 - Only tested: that no syllable ends inside one of Unicode's grapheme clusters, for Devanagari text,
   and which words get split.
 
 **Essential words**
-- Proved: once a word is known to be essential, no change drops it. The only change that can cover
-  it is an approved abbreviation.
+- Proved: once a word is known to be essential, no change drops or cuts it. The only change that
+  can cover it is an approved abbreviation.
 - Proved: a phrase that the request or the style file names is never changed or reordered, wherever
   its runs of letters or digits stand together in the headline. A dash or a symbol that stands alone
   between two of them parts them. Spelling a word and cutting it into runs is only tested.
@@ -174,15 +200,23 @@ say that any headline gets fitted, which is only tested.
   protects nothing, and that a lone visarga does what a colon does.
 
 **Changes**
-- Proved: each change drops a phrase that the editor marked optional, or replaces a full form or a
-  stem with its ending from the table of abbreviations. Reading that table from the style file, and
-  writing the short form with its punctuation, are only tested.
+- Proved: each change is a cut, or drops a phrase that the editor marked optional, or replaces a full
+  form or a stem with its ending from the table of abbreviations. Reading that table from the style
+  file, and writing the short form with its punctuation, are only tested.
 - Proved: a short form made from a stem is its short stem, the same quote, the same ending or that
   stem's own swap for it, and the same particle. None is made with an ending in that stem's `never`.
   That words which match do get a short form, and which reading wins, are only tested.
 - Proved: the reply lists every change and no others, no two overlap, and the other words keep their
   characters and their order. The spaces between them are only tested.
 - Only tested: that the changes leave a word to read.
+
+**Cuts**
+- Proved: a headline is cut only if its request has `may_cut`, and the search found no version that
+  fits without a cut. That the search misses none is only tested.
+- Proved: a cut is the last change, and takes at most half of the words. Its `original` is every word
+  that was sent from its `word` on, and the last line ends with ….
+- Only tested: that a headline does get a cut if one will do, that it's the shortest, and that a
+  rewrite's numbers count the cut versions.
 
 **Limits**
 - Proved: a syllable is measured by the longest listed glyph each time, leaving out any that ends
@@ -198,6 +232,6 @@ say that any headline gets fitted, which is only tested.
 
 **Only tested**
 - That abbreviations come before drops, that no change is needless, and that a rewrite is asked for
-  only when nothing fits. Whole replies are compared with those of a model that tries every set of
-  changes, and has its own widths.
+  only when nothing fits. Whole replies are compared with those of a model that tries every cut and
+  every set of changes, and has its own widths.
 - The protocol, on a simulated network, and the largest requests and many clients, on real sockets.
