@@ -76,12 +76,14 @@ spaces.
   and nor is a negation, an attribution or a hedge, such as नाही, दावा or कथित. A word that's only
   essential as a source or a speaker may take its approved abbreviation.
 - **The word lists are a safety net,** and an editor's own marks are the guarantee. No Marathi editor
-  has reviewed the lists. If they're inside an optional phrase, these are only safe when marked:
+  has reviewed the lists. Unless they're marked essential, these can be dropped with an optional
+  phrase, or taken by a cut that reaches them:
+  - a negation or an attribution that the lists lack, and that attribution's source
   - a leading speaker, as in फडणवीस: निर्णय उद्या होणार
   - the first words of a name, such as संजय in संजय राऊत यांचा दावा
   - a word with a negative prefix, such as अपात्र
   - another form of a marked word, such as शक्यताही for शक्यता, unless an essential stem covers it
-  - a source with no ending, in another clause than its verb
+  - a source with no ending, outside the clause of a saying verb such as म्हणाले
 - **Changes.** A phrase is dropped only if abbreviations can't do the job, and only if the phrases
   listed before it can't either. No change is made that isn't needed.
 - **Lines** break at spaces. A word that's wider than a whole line starts a new one, and is split
@@ -104,6 +106,8 @@ The cut is the last of the `changes`, and its `word` is the first word cut:
 - **It never cuts an essential word,** since शाळा बंद राहणार नाही would become the opposite news. So a
   headline that ends with one, such as a negation or a speaker, still gets a rewrite. So do most with
   a colon, a dash or a hyphen, since their last word may be a speaker's name.
+- **Any other word can be cut,** even one that the meaning turns on, such as अफवा, a final का? or the
+  हजार of ५० हजार. To keep such a word, list it as `essential` in the request or the style file.
 - The words before the cut are abbreviated and dropped as far as is still needed. None of those
   changes reaches into the cut.
 - The … is a word by itself, and is laid out, measured and counted like any other. A display that
@@ -164,69 +168,74 @@ message names the entry:
 - An ending in `never`, or a key of `swap`, that isn't in `endings`, or that's in both.
 
 ## What's proved, checked and tested
-The proofs about a headline run from the request's fields to those of a `fitted` reply. They don't
-say that any headline gets fitted, which is only tested.
+The proofs say what a `fitted` reply can hold, given its request. They don't say that any headline
+gets fitted. They also rely on these jobs, which are only tested:
+- reading the widths, abbreviations, endings, stems and essential stems from the style file
+- treating a letter's spellings alike, and finding a word's letters and digits among its punctuation
+- writing a short form into the headline, with the punctuation around it
+
+If a bug broke a rule that's "checked on every call", the server would log that and send a refusal.
 
 **Syllables**
-- Proved: grouping a word into syllables loses nothing. It never cuts a vowel sign, virama, anusvara,
+- Proved: grouping a word into syllables loses nothing. It never parts a vowel sign, virama, anusvara,
   candrabindu, visarga, nukta or joiner from its letter, or a consonant from the virama before it,
   even across a joiner, as in the eyelash र.
 - Proved: the reply's lines have every syllable of the changed headline, whole and in order.
-- Proved: in a short form, an ending never begins with a sign, or joins a virama at the end of its
-  short stem. Nor does a particle join the ending's last syllable.
+- Proved: when a stem's short form is worked out, its ending and its particle each begin a new
+  syllable.
 - Only tested: that no syllable ends inside one of Unicode's grapheme clusters, for Devanagari text,
   and which words get split.
 
 **Essential words**
-- Proved: once a word is known to be essential, no change drops or cuts it. The only change that
-  can cover it is an approved abbreviation.
-- Proved: a phrase that the request or the style file names is never changed or reordered, wherever
-  its runs of letters or digits stand together in the headline. A dash or a symbol that stands alone
-  between two of them parts them. Spelling a word and cutting it into runs is only tested.
-- Proved: the same holds for an essential stem's runs, bare or with a listed ending and at most one
-  particle. Working out those runs from the style file is only tested, against a style that lists
-  every form.
+
+It isn't proved that every negation, attribution or source is found, and some aren't. Recognizing
+them, their endings and the end of a clause is only tested, with an example for each listed negation,
+attribution and ending.
+- Proved: once a word is known to be essential, it's never dropped or cut. At most it's abbreviated.
+- Proved: a phrase that the request or the style file lists as essential is never changed or
+  reordered, wherever its words stand together in the headline. They don't count as together if a
+  dash or a symbol stands alone between them.
+- Proved: the same holds for an essential stem, bare or with a listed ending and at most one particle.
+  Working out those forms is only tested, against a style that lists them all.
 - Proved: a word that's recognized as a negation, an attribution or a hedge is never changed either.
-- Proved: the nearest word before an attribution that has a source's ending is essential, however
-  many words come between. So is the name just before it, if it's an honorific or an ending by
-  itself.
-- Proved: in the clause of a saying verb, such as म्हणाले, every word but a known modifier is
-  essential. In the clause of any other attribution, every word with a source's ending is.
-- Only tested: recognizing those words, their endings and particles, and where a clause ends, with
-  an example for each listed negation, attribution and ending.
+- Proved: before an attribution, the nearest word with a source's ending, such as पोलिसांचा, is
+  essential, however far back it is. If that word is an honorific or just an ending, as in राऊत यांचा
+  or IMD चा, so is the name before it.
+- Proved: in the clause of a saying verb, such as म्हणाले, every word is essential, apart from known
+  modifiers such as आज. In the clause of any other attribution, every word with a source's ending is.
 - Only tested: finding a speaker, the name before an honorific that follows its attribution, and a
   saying verb's source in an earlier clause.
-- Only tested: that a source or a speaker does get its abbreviation, that a mark between digits
-  protects nothing, and that a lone visarga does what a colon does.
+- Only tested: that a source or a speaker does get its abbreviation, that a colon or a dash between
+  digits protects nothing, and that a lone visarga does what a colon does.
 
 **Changes**
-- Proved: each change is a cut, or drops a phrase that the editor marked optional, or replaces a full
-  form or a stem with its ending from the table of abbreviations. Reading that table from the style
-  file, and writing the short form with its punctuation, are only tested.
-- Proved: a short form made from a stem is its short stem, the same quote, the same ending or that
-  stem's own swap for it, and the same particle. None is made with an ending in that stem's `never`.
-  That words which match do get a short form, and which reading wins, are only tested.
-- Proved: the reply lists every change and no others, no two overlap, and the other words keep their
-  characters and their order. The spaces between them are only tested.
-- Only tested: that the changes leave a word to read.
+- Proved: each change is a cut, drops a phrase that the editor marked optional, or replaces words that
+  have an approved abbreviation.
+- Proved: a stem's short form is worked out as its short stem, the same quote, the same ending or that
+  stem's own swap for it, and the same particle. There's none for an ending in that stem's `never`.
+- Checked on every call: no two changes overlap, and they're in the headline's order.
+- Proved: the reply lists every change and no others, and the other words keep their characters and
+  their order. The spaces between them are only tested.
+- Only tested: that words which match a stem do get a short form, which stem and ending win if
+  several match, and that the changes leave a word to read.
 
 **Cuts**
 - Proved: a headline is cut only if its request has `may_cut`, and the search found no version that
-  fits without a cut. That the search misses none is only tested.
-- Proved: a cut is the last change, and takes at most half of the words. Its `original` is every word
-  that was sent from its `word` on, and the last line ends with ….
+  fits without a cut. That it overlooks no abbreviation, drop or version is only tested.
+- Proved: a cut takes at most half of the words. Its `original` is every word that was sent from its
+  `word` on, and the last line ends with ….
+- Checked on every call: a cut is the last change.
 - Only tested: that a headline does get a cut if one will do, that it's the shortest, and that a
   rewrite's numbers count the cut versions.
 
 **Limits**
 - Proved: a syllable is measured by the longest listed glyph each time, leaving out any that ends
-  with a letter's virama unless a consonant or U+200D follows. Reading the widths from the style
-  file, and treating a letter's spellings alike, are only tested.
+  with a letter's virama unless a consonant or U+200D follows.
 - Proved: the layout never makes a line whose syllables, spaces and hyphens are over the width limit.
 - Checked on every call: the finished text is measured afresh against the byte, width and line
   limits. It's proved that no `fitted` reply skips that check, that the limits are the request's own,
   and that the bytes are those of UTF-8 or UTF-16. That the search always passes the check is only
-  tested. If a bug made it fail, the server would log that and send a refusal.
+  tested.
 - Proved: a `fitted` reply has its request's `id`, and the `widths` and `bytes` of its own lines.
 - Proved: a reply is at most three times the size of its request, plus 128 bytes.
 
