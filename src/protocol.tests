@@ -330,3 +330,16 @@ test "a short form that's an ellipsis isn't reported as a cut" {
 
   expect fitted.lines == ["कांदा बटाटा …"] and fitted.outline() == ["abbreviated 2"]
 }
+
+test "a negative verb is neither cut nor dropped" {
+  (headline, max_bytes, least_bytes) = each(
+    ("रुग्णालयात रुग्णांवर उपचार होईनासे", 90, 96),
+    ("गावात एसटी बस येईनाशी झाली", 50, 61),
+    ("आज तुम्ही घराबाहेर पडू नकात", 70, 73),
+    ("तू आज घराबाहेर पडू नयेस", 55, 61),
+  )
+
+  expect on_phone(headline, max_bytes).cuttable().reply() == too_long(least_bytes)
+  expect on_phone("गावात नळाला पाणी येईनासे झाले", 70, ["येईनासे"]).reply()
+    == too_long(79, protected: ["येईनासे"])
+}
