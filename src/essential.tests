@@ -46,6 +46,22 @@ test "a negation or a hedge is found in each of its forms" {
   }
 }
 
+// These forms come from the grammar, and not from the server's list.
+test "a negative verb is found in every person, number and gender" {
+  (stems, endings) = each(
+    ("मिळे दिसे थांबे होई येई जाई देई घेई", "ना नास नात नासा नाशी नासे नासं नाशा"),
+    ("नाही नको नये नव्हता नव्हती नव्हते", "_ स त"),
+    ("नका", "_ त"),
+  )
+
+  for stem in stems.words() {
+    for ending in endings.words() {
+      verb = "{stem}{ending.replace("_", "")}"
+      expect found_in("पाणी {verb} आज") == verb
+    }
+  }
+}
+
 test "an attribution is found in each of its forms" {
   for word in attribution_examples.words() {
     source = if saying_verb_examples.words().has(word) { "पाऊस पोलीस" } else { "पोलीस" }
