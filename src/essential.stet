@@ -10,9 +10,9 @@ import ./words { runs_of }
 // In these lists, * stands for any letters, since Marathi joins endings to its words.
 // U+0947 is the vowel sign of मिळेना.
 const negations: Str = """
-  न ना *नाही* *नाहि* नहीं नव्ह* नको* नका नये नयेत नाय नो नॉट
+  न ना *नाही* *नाहि* नहीं नव्ह* नको* नका नकात नये नयेत नयेस नाय नो नॉट
   नसत* नसल* नसण* नसे* नसू* नसा* नसो* नसशील
-  *\u{0947}ना *\u{0947}नात *\u{0947}नास* *\u{0947}नाश* *ईना *ईनात
+  *\u{0947}ना *\u{0947}नात *\u{0947}नास* *\u{0947}नाश* *ईना *ईनात *ईनास* *ईनाश*
   विना* बिना* बिगर*
   नकार* नाकार* नामंजूर अमान्य इन्कार* खंडन* फेटाळ*
   """

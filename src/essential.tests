@@ -12,7 +12,7 @@ fn found_in(text: Str) -> Text {
 const negation_examples: Str = """
   न ना नच नाही नाहीत नाहीच होणारनाही नहीं नव्हते नव्हे नको नकोच नका नये नयेत नाय नाहिये नाहित नो नॉट
   नसताना नसल्याने नसणार नसेल नसून नसावा नसो नसोत नसशील
-  मिळेना दिसेना मिळेनाच मिळेनात दिसेनासा दिसेनाशी होईना होईनाच होईनात
+  मिळेना दिसेना मिळेनाच मिळेनात दिसेनासा दिसेनाशी होईना होईनाच होईनात होईनासे येईनाशी नकात नयेस
   विनापरवाना पाण्याविना चर्चेविनाच बिनाशर्त बिगरशेती परवानगीशिवाय चर्चेशिवायच
   नकार नकारघंटा नाकारली नामंजूर अमान्य इन्कार इन्कारानंतर खंडन खंडनानंतर फेटाळला
   """
