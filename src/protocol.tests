@@ -343,3 +343,27 @@ test "a negative verb is neither cut nor dropped" {
   expect on_phone("गावात नळाला पाणी येईनासे झाले", 70, ["येईनासे"]).reply()
     == too_long(79, protected: ["येईनासे"])
 }
+
+test "an essential word isn't cut when it's typed another way" {
+  (headline, max_bytes, least_bytes) = each(
+    ("शहरात नवीन दारू दुकानांना परवानगी नक\u{93e}\u{947}", 95, 104),
+    ("नागरिकांनी आज घराबाहेर पडू नय\u{947}\u{947}", 80, 85),
+    ("मुख्यमंत्री भ्रष्ट आहेत, राऊतांचा अ\u{93e}रोप", 80, 107),
+    ("खुनाच्या प्रकरणात पाटील स\u{902}\u{902}शयित", 75, 87),
+  )
+
+  expect on_phone(headline, max_bytes).cuttable().reply() == too_long(least_bytes)
+}
+
+test "an optional phrase matches another typing, and is protected as the headline types it" {
+  typed = "नक\u{93e}\u{947}"
+  expect on_phone("शहरात दारू दुकाने {typed}", 50, ["नको"]).reply() == too_long(60, protected: [typed])
+}
+
+test "a full form that's typed another way is abbreviated, or else keeps its bytes and width" {
+  headline = "पुण्यात ड\u{93e}\u{945}क्टर पाटील यांना अटक"
+  short = on_phone(headline, 75).cuttable().fitted()
+  expect short.lines == ["पुण्यात डॉ. पाटील यांना अटक"] and short.bytes == 71
+  whole = on_phone(headline).cuttable().fitted()
+  expect whole.lines == [headline] and whole.bytes == 85 and whole.widths == [42]
+}
