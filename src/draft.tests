@@ -1,4 +1,6 @@
-import ./samples { house_style }
+import random
+import ./samples { house_style, retyped }
+import ./stems
 
 fn draft(headline: Str, optional: [Text] = [], marks: [Text] = []) -> Draft {
   Draft(Submission { headline, optional, essential: marks }, house_style())
@@ -51,6 +53,38 @@ test "an essential word stays when the colon after it is typed as a visarga" {
 // What's decided about a headline, without its text.
 fn Draft.outline(self) -> (List<changes.Protection>, List<Change>) {
   (@words.map(word => word.protection), @allowed)
+}
+
+// Uses every part of a request and of a style file that has words to match.
+fn draft_typed_by(typing: fn(Str) -> Text) -> Draft {
+  party = stems.Listing {
+    short: "प.",
+    swap: Map<Text, Text>.of_pairs([(typing("समोर"), "पुढे")]),
+    barred: [typing("सोबत")],
+  }
+
+  house = Style(style.File {
+    displays: Map(),
+    abbreviations: Map<Text, Text>.of_pairs([(typing("डॉक्टर"), "डॉ.")]),
+    essential: [typing("ऑरेंज अलर्ट")],
+    endings: ["ला", typing("समोर"), typing("सोबत")],
+    stems: Map.of_pairs([(typing("लोक पक्षा"), party)]),
+    essential_stems: [typing("औषधा")],
+  })
+
+  headline =
+    typing("आज डॉक्टर ऑरेंज अलर्ट ओढा औषधासोबतही लोक पक्षासमोरही लोक पक्षासोबत लोक पक्षालादेखील चौकात")
+  optional: List<Text> = [typing("आज"), typing("चौकात")]
+  Draft(Submission { headline, essential: [typing("ओढा")], optional, may_cut: true }, house)
+}
+
+test "the same changes are allowed however the request and the style file are typed" (seed: u32) {
+  usual = draft_typed_by(text => copy text)
+  expect usual.words.count(word => word.is_essential()) == 4
+  expect usual.allowed.count(change => change.kind == :abbreviated) == 3
+
+  var rng = random.new(seed)
+  expect draft_typed_by(text => retyped(edit rng, text)).outline() == usual.outline()
 }
 
 test "a visarga that stands alone does just what a colon does, wherever it stands" {

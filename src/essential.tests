@@ -1,3 +1,5 @@
+import ./samples { retypings }
+
 fn found_in(text: Str) -> Text {
   headline = words.parse(text)
   var kept = List<Text>()
@@ -100,6 +102,23 @@ test "every entry of a list has an example that no other entry matches" {
 test "punctuation and invisible characters don't hide a negation" {
   negation = each("‘नको’,", "न;मंत्री", "आज\u{a0}न", "न\u{200c}को", "न\u{200b}को", "नको।")
   expect found_in("पाणी {negation} आज") == negation
+}
+
+test "retyping a listed word doesn't change what's found" {
+  (examples, frame) = each(
+    ("{negation_examples} {hedge_examples} {lookalike_examples}", "पाणी _ आज"),
+    (copy attribution_examples, "पाऊस पोलीस _ आज"),
+    ("{owner_examples} {agent_examples} यांचा ह्यांनी चा", "राज्य _ अत्यंत अजब दावा"),
+    ("{circumstance_examples} {modifier_examples}", "पवार _ वक्तव्य"),
+    (copy "की", "पवार म्हणाले _ सरकार टिकणार"),
+  )
+
+  for word in examples.words() {
+    expected = find(words.parse(frame.replace("_", word)))
+    for typed in retypings(word) {
+      expect find(words.parse(frame.replace("_", typed))) == expected
+    }
+  }
 }
 
 test "a listed word is found whatever mark is typed after it" {

@@ -1,3 +1,5 @@
+import ./samples { retypings }
+
 test "words are split at whitespace, but not at a no-break space" {
   expect parse("  शाळा\tआज \n बंद ") == ["शाळा", "आज", "बंद"]
   expect parse("५\u{a0}कोटी") == ["५\u{a0}कोटी"]
@@ -50,6 +52,20 @@ test "the ways of typing a word have one spelling" {
   expect spelling("सुर्या") != spelling("सुऱ्या")
   expect spelling("अ\u{200d}\u{945}प") == "ॲप"
   expect spelling("ना\u{200b}ही") == "नाही"
+}
+
+test "no retyping changes the spelling of any four characters" {
+  chars = "अआओऔऑॲरऱ\u{93e}\u{947}\u{948}\u{945}\u{94b}\u{94c}\u{949}\u{902}\u{93c}\u{94d}\u{200d}"
+  pairs = chars.char_list().flat_map(first => chars.char_list().map(second => "{first}{second}"))
+  for text in pairs.flat_map(first => pairs.map(second => first + second)) {
+    spelled = spelling(text)
+    for typed in retypings(text) { expect spelling(typed) == spelled }
+  }
+}
+
+test "a text that's typed the usual way is its own spelling, even if a letter or a digit repeats" {
+  usual = "अ आ ओ औ ऑ ॲ का के कै कॅ को कौ कॉ कां कॉं ममता अअ आआ ५०० ।। ऽऽ ?? see x\u{301}\u{301}"
+  expect spelling(usual) == usual
 }
 
 test "only the punctuation at a text's ends is set apart" {
