@@ -84,7 +84,11 @@ test "the same changes are allowed however the request and the style file are ty
   expect usual.allowed.count(change => change.kind == :abbreviated) == 3
 
   var rng = random.new(seed)
-  expect draft_typed_by(text => retyped(edit rng, text)).outline() == usual.outline()
+  (protections, allowed) = draft_typed_by(text => retyped(edit rng, text)).outline()
+  expect protections == usual.outline().0
+
+  // Their order may differ, since it goes by the bytes that each abbreviation saves.
+  expect allowed.sorted_by(c => c.start) == usual.allowed.sorted_by(c => c.start)
 }
 
 test "a visarga that stands alone does just what a colon does, wherever it stands" {

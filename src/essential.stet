@@ -110,7 +110,7 @@ fn clues_in(headline: [Text]) -> List<Clue> {
       follows_name: has_listed(runs, honorifics)
         or runs.first_items(1).any(run => is_only_ending(run)),
       is_saying_verb: has_listed(runs, saying_verbs),
-      ends_clause: word == "की"
+      ends_clause: words.spelling(word) == "की"
         or words.is_lone_visarga(word)
         or [",", ";", ":", "?", "!", "।"].any(mark => word.ends_with(mark)),
     }

@@ -52,15 +52,55 @@ pub fn parse(text: Str, origin: Origin = :request) -> List<Text> fails Fault {
   words
 }
 
-// The form in which texts are compared. Keyboards differ in how they type the eyelash र, ॲ and a
-// nukta, and in the invisible characters that they leave behind.
+// The vowel that two characters make together, as अ and U+093E make आ. One of them may already
+// include the other, if that stroke was struck twice.
+table vowel_of(first: Char, second: Char) -> Char? {
+  '\u{93e}' or '\u{94b}' | '\u{947}' or '\u{94b}' => '\u{94b}'
+  '\u{93e}' or '\u{94c}' | '\u{948}' or '\u{94c}' => '\u{94c}'
+  '\u{93e}' or '\u{949}' | '\u{945}' or '\u{949}' => '\u{949}'
+  'अ' or 'आ'             | '\u{93e}'              => 'आ'
+  'अ' or 'ॲ'             | '\u{945}'              => 'ॲ'
+  'अ'                    | '\u{94b}'              => 'ओ'
+  'अ'                    | '\u{94c}'              => 'औ'
+  'अ'                    | '\u{949}'              => 'ऑ'
+  'आ' or 'ओ'             | '\u{947}' or '\u{94b}' => 'ओ'
+  'आ' or 'औ'             | '\u{948}' or '\u{94c}' => 'औ'
+  'आ' or 'ऑ'             | '\u{945}' or '\u{949}' => 'ऑ'
+  _                      | _                      => none
+}
+
+// Whether `second` strikes a Devanagari sign again. NFC builds the nukta into ऩ, ऱ and ऴ.
+fn is_struck_again(first: Char, second: Char) -> Bool {
+  (first == second and second is '\u{900}'..='\u{97f}' and syllables.is_sign(second))
+    or (first is '\u{929}' | '\u{931}' | '\u{934}' and second == '\u{93c}')
+}
+
+// Writes each vowel or sign as one character, however many strokes it was typed in.
+fn join_strokes(text: Str) -> Text {
+  var chars = List<Char>()
+  for stroke in text.chars {
+    var next = stroke
+    while chars.last() is some(last) {
+      next = if is_struck_again(last, next) { last } else { vowel_of(last, next) else break }
+      _ = chars.pop()
+    }
+
+    chars.push(next)
+  }
+
+  Text.from_chars(chars)
+}
+
+// The form in which texts are compared. Keyboards differ in how they type the eyelash र, a vowel
+// and a nukta, and in the invisible characters that they leave behind.
 pub fn spelling(text: Str) -> Text {
   var visible = ""
-  for c in text.replace("र\u{94d}\u{200d}", "ऱ\u{94d}").chars {
+  for c in join_strokes(text).replace("र\u{94d}\u{200d}", "ऱ\u{94d}").chars {
     if not unicode.is_default_ignorable(c) { visible.push_char(c) }
   }
 
-  unicode.nfc(visible).replace("अ\u{945}", "ॲ")
+  // An invisible character may have stood between two strokes.
+  join_strokes(unicode.nfc(visible))
 }
 
 fn is_punctuation(c: Char) -> Bool { unicode.category(c).label.starts_with("P") }

@@ -52,6 +52,7 @@ test "the ways of typing a word have one spelling" {
   expect spelling("सुर्या") != spelling("सुऱ्या")
   expect spelling("अ\u{200d}\u{945}प") == "ॲप"
   expect spelling("ना\u{200b}ही") == "नाही"
+  expect spelling("नक\u{93e}\u{200b}\u{947}\u{200c}\u{947}") == "नको"
 }
 
 test "no retyping changes the spelling of any four characters" {
