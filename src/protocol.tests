@@ -367,3 +367,28 @@ test "a full form that's typed another way is abbreviated, or else keeps its byt
   whole = on_phone(headline).cuttable().fitted()
   expect whole.lines == [headline] and whole.bytes == 85 and whole.widths == [42]
 }
+
+test "a cut doesn't take an accuser from an accusation" {
+  (headline, max_bytes, least_bytes) = each(
+    ("मुख्यमंत्री भ्रष्ट आहेत, राऊतांचा हल्लाबोल", 80, 116),
+    ("मुख्यमंत्री भ्रष्ट आहेत, राऊतांचे टीकास्त्र", 80, 119),
+    ("मुख्यमंत्री भ्रष्ट आहेत, राऊतांचा घणाघात", 80, 110),
+    ("मुख्यमंत्री भ्रष्ट आहेत, राऊतांचा टोला", 80, 104),
+    ("मुख्यमंत्र्यांनी राजीनामा द्यावा, विरोधकांची मागणी", 100, 140),
+    ("सरकार कोसळणार, असा दावा करतात संजय राऊत", 85, 103),
+    ("मुख्यमंत्री भ्रष्ट असल्याचा आरोप काँग्रेसतर्फे करण्यात आला", 100, 162),
+  )
+
+  expect on_phone(headline, max_bytes).cuttable().reply() == too_long(least_bytes)
+}
+
+test "the clause after an attribution's can still be cut" {
+  fitted = on_phone("हवामान विभागाचा इशारा, कोकणात उद्या मुसळधार पाऊस पडणार", 140).cuttable().fitted()
+  expect fitted.lines == ["हवामान विभागाचा इशारा, कोकणात उद्या मुसळधार पाऊस …"]
+    and fitted.bytes == 134
+}
+
+test "a word of an attribution's clause can still be dropped" {
+  fitted = on_phone("सरकार कोसळणार, असा दावा करतात संजय राऊत", 90, ["संजय"]).cuttable().fitted()
+  expect fitted.lines == ["सरकार कोसळणार, असा दावा करतात राऊत"] and fitted.protected.is_empty()
+}
