@@ -20,6 +20,14 @@ pub type Draft {
 }
   claim every change in @allowed { change.spares_essentials(@words) }
   claim every change in @allowed { change.kind != :cut or change.cuts_end_of(@words.size) }
+  claim every change in @allowed {
+    change.kind != :cut or is_safe_cut(@words.map(word => word.text), change.start)
+  }
+
+// Whether the words from `start` on can go without taking part of an attribution's clause.
+spec fn is_safe_cut(texts: [Text], start: Int) -> Bool {
+  every at in start..texts.size { not essential.shares_clause_with_attribution(texts, at) }
+}
 
 pub data Mistake { message: Text }
 

@@ -102,6 +102,12 @@ fn is_only_ending(run: Str) -> Bool {
   is_listed(run, "{owner_endings} {agent_endings}".replace("*", ""))
 }
 
+fn ends_clause(word: Str) -> Bool {
+  words.spelling(word) == "की"
+    or words.is_lone_visarga(word)
+    or [",", ";", ":", "?", "!", "।"].any(mark => word.ends_with(mark))
+}
+
 fn clues_in(headline: [Text]) -> List<Clue> {
   headline.map(word => {
     runs = runs_of(word)
@@ -110,9 +116,7 @@ fn clues_in(headline: [Text]) -> List<Clue> {
       follows_name: has_listed(runs, honorifics)
         or runs.first_items(1).any(run => is_only_ending(run)),
       is_saying_verb: has_listed(runs, saying_verbs),
-      ends_clause: words.spelling(word) == "की"
-        or words.is_lone_visarga(word)
-        or [",", ";", ":", "?", "!", "।"].any(mark => word.ends_with(mark)),
+      ends_clause: ends_clause(word),
     }
   })
 }
@@ -352,4 +356,14 @@ pub fn find(headline: [Text]) -> List<Protection> {
       Protection.ordinary
     }
   })
+}
+
+fn has_attribution(word: Str) -> Bool { has_listed(runs_of(word), attributions) }
+
+// Whether no clause ends between this word and some attribution, on either side of it.
+pub spec fn shares_clause_with_attribution(headline: [Text], at: Int) -> Bool {
+  0 <= at < headline.size and any other, word in headline {
+    has_attribution(word)
+      and every i in min(at, other)..max(at, other) { not ends_clause(headline[i]) }
+  }
 }
