@@ -144,13 +144,18 @@ fn find_drops(texts: [Text], optional: [Text]) -> List<Change> fails Mistake {
   drops
 }
 
-// Lists the ways to cut up to half of the words off the end, beginning with the fewest.
-fn find_cuts(word_count: Size) -> List<Change> {
-  claim every change in result { change.kind == :cut and change.cuts_end_of(word_count) }
+// Lists the safe ways to cut up to half of the words off the end, beginning with the fewest.
+fn find_cuts(texts: [Text]) -> List<Change> {
+  claim every change in result {
+    change.kind == :cut and change.cuts_end_of(texts.size) and is_safe_cut(texts, change.start)
+  }
 
-  List.filled_by(word_count / 2, index => {
-    Change { kind: :cut, start: word_count - 1 - index, end: word_count, replacement: ["…"] }
+  earliest = essential.end_of_attributed_clauses(texts)
+  cuts = List.filled_by(texts.size / 2, index => {
+    Change { kind: :cut, start: texts.size - 1 - index, end: texts.size, replacement: ["…"] }
   })
+
+  cuts.filter(cut => cut.start >= earliest)
 }
 
 pub fn Draft.new(sent: Submission, house: Style) -> Draft fails Mistake {
@@ -169,7 +174,7 @@ pub fn Draft.new(sent: Submission, house: Style) -> Draft fails Mistake {
   texts = parse(sent.headline, "the headline")
   headline = mark_essentials(texts, sent.essential, house)
   drops = find_drops(texts, sent.optional)
-  cuts = if sent.may_cut { find_cuts(headline.size) } else { [] }
+  cuts = if sent.may_cut { find_cuts(texts) } else { [] }
   allowed =
     (house.abbreviations.find(headline) + drops + cuts).filter(c => c.spares_essentials(headline))
   protected = drops.filter(c => not c.spares_essentials(headline)).map(c => c.original(headline))

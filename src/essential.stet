@@ -29,6 +29,7 @@ const attributions: Str = """
   दावा दावे दाव्या* आरोप आरोपा* माहिती* वृत्त वृत्ता* अहवाल* वक्तव्य* विधान विधाना* विधाने
   प्रतिक्रिय* इशार* इशाऱ्या* अंदाज* संशय संशया* टीका टीके* खुलास* खुलाश* स्पष्टीकरण* कबुली*
   ग्वाही* आश्वासन* घोषण* गौप्यस्फोट* भाकीत भाकित* प्रतिपादन*
+  टीकास्त्र* हल्लाबोल* घणाघात घणाघाता* टोला टोल्या* मागणी*
   """
 
 // The attributions whose source has no ending, so that any word near one could be the name.
@@ -366,4 +367,17 @@ pub spec fn shares_clause_with_attribution(headline: [Text], at: Int) -> Bool {
     has_attribution(word)
       and every i in min(at, other)..max(at, other) { not ends_clause(headline[i]) }
   }
+}
+
+// Returns the position after the last clause that has an attribution, or 0 if none has.
+pub fn end_of_attributed_clauses(headline: [Text]) -> Size {
+  claim every at in result..headline.size { not shares_clause_with_attribution(headline, at) }
+  claim result == 0 or shares_clause_with_attribution(headline, result - 1)
+
+  last = headline.find_last_where(word => has_attribution(word)) else return 0
+  for at in last..headline.size {
+    if ends_clause(headline[at]) { return at + 1 }
+  }
+
+  headline.size
 }

@@ -25,6 +25,7 @@ const attribution_examples: Str = """
   इशारा अंदाज संशय टीका खुलासा स्पष्टीकरण कबुली ग्वाही आश्वासन घोषणा
   वृत्तावर विधानावर विधाने इशाऱ्यानंतर संशयावरून टीकेनंतर खुलाशानंतर
   म्हंटले गौप्यस्फोट भाकीत भाकिताने प्रतिपादन
+  टीकास्त्र हल्लाबोल घणाघात घणाघातानंतर टोला टोल्यावर मागणी
   """
 
 const saying_verb_examples: Str = "म्हणाले म्हणतात म्हणे सांगतात"
@@ -162,7 +163,7 @@ test "a particle on a word doesn't change what's found" {
 // The form that each noun takes before an ending.
 const attribution_stems: Str = """
   दाव्या आरोपा माहिती वृत्ता अहवाला वक्तव्या विधाना प्रतिक्रिये इशाऱ्या अंदाजा संशया टीके खुलाशा
-  स्पष्टीकरणा कबुली आश्वासना घोषणे
+  स्पष्टीकरणा कबुली आश्वासना घोषणे टीकास्त्रा हल्लाबोला घणाघाता टोल्या मागणी
   """
 
 test "an attribution's noun is found before any ending" {
@@ -181,6 +182,10 @@ test "everyday spellings, loanwords and headline words are found" {
 
 test "words that only resemble a negation aren't essential" {
   expect found_in("शिवसेना नाशिक नवीन नदी विनायक विधानसभा मतदान") == ""
+}
+
+test "words that only resemble an attribution aren't essential" {
+  expect found_in("टोल टोलनाका घणाघाती मागील टीकाकार") == ""
 }
 
 test "an attribution is found with its source" {
