@@ -392,3 +392,32 @@ test "a word of an attribution's clause can still be dropped" {
   fitted = on_phone("सरकार कोसळणार, असा दावा करतात संजय राऊत", 90, ["संजय"]).cuttable().fitted()
   expect fitted.lines == ["सरकार कोसळणार, असा दावा करतात राऊत"] and fitted.protected.is_empty()
 }
+
+test "a cut doesn't turn a rumor or a question into a fact" {
+  (headline, max_bytes, least_bytes) = each(
+    ("राज्यातील सर्व शाळा उद्या बंद राहणार ही अफवा", 105, 118),
+    ("राज्यातील सर्व शाळा उद्या बंद राहणार हे खोटे", 105, 118),
+    ("राज्यातील सर्व शाळा उद्या बंद ठेवण्याचा निर्णय अखेर रद्द", 140, 152),
+    ("मुख्यमंत्री आज राजीनामा देणार का?", 85, 89),
+    ("मुख्यमंत्री राजीनामा देणार ? चर्चांना उधाण", 78, 80),
+  )
+
+  expect on_phone(headline, max_bytes).cuttable().reply() == too_long(least_bytes)
+}
+
+test "a cut may begin just after a question mark" {
+  expect on_phone("मुख्यमंत्री राजीनामा देणार ? चर्चांना उधाण", 80).cuttable().fitted().lines
+    == ["मुख्यमंत्री राजीनामा देणार ? …"]
+}
+
+test "a cut takes all of a number or none of it" {
+  for amount in ["५० हजार", "दोन लाख"] {
+    fitted = on_phone("शेतकऱ्यांना हेक्टरी मदत मिळणार {amount}", 100).cuttable().fitted()
+    expect fitted.lines == ["शेतकऱ्यांना हेक्टरी मदत मिळणार …"] and fitted.bytes == 88
+  }
+
+  total = on_phone("शेतकऱ्यांसाठी राज्य सरकारकडून मदत जाहीर, एकूण ५ हजार कोटी", 150).cuttable().fitted()
+  expect total.lines == ["शेतकऱ्यांसाठी राज्य सरकारकडून मदत जाहीर, एकूण …"] and total.bytes == 127
+  expect Request { ..on_phone("यंदा वीज दरात ५० % वाढ", 47), essential: ["५०%"] }.cuttable().reply()
+    == too_long(48)
+}
