@@ -1,5 +1,6 @@
 // A headline with its essential words marked, and the changes that are allowed to it.
 import ./changes { Change, Word }
+import ./cuts
 import ./essential
 import ./named { Runs, protects, runs_by_word }
 import ./style { Style }
@@ -21,13 +22,8 @@ pub type Draft {
   claim every change in @allowed { change.spares_essentials(@words) }
   claim every change in @allowed { change.kind != :cut or change.cuts_end_of(@words.size) }
   claim every change in @allowed {
-    change.kind != :cut or is_safe_cut(@words.map(word => word.text), change.start)
+    change.kind != :cut or cuts.is_safe(@words.map(word => word.text), change.start)
   }
-
-// Whether the words from `start` on can go without taking part of an attribution's clause.
-spec fn is_safe_cut(texts: [Text], start: Int) -> Bool {
-  every at in start..texts.size { not essential.shares_clause_with_attribution(texts, at) }
-}
 
 pub data Mistake { message: Text }
 
@@ -144,20 +140,6 @@ fn find_drops(texts: [Text], optional: [Text]) -> List<Change> fails Mistake {
   drops
 }
 
-// Lists the safe ways to cut up to half of the words off the end, beginning with the fewest.
-fn find_cuts(texts: [Text]) -> List<Change> {
-  claim every change in result {
-    change.kind == :cut and change.cuts_end_of(texts.size) and is_safe_cut(texts, change.start)
-  }
-
-  earliest = essential.end_of_attributed_clauses(texts)
-  cuts = List.filled_by(texts.size / 2, index => {
-    Change { kind: :cut, start: texts.size - 1 - index, end: texts.size, replacement: ["…"] }
-  })
-
-  cuts.filter(cut => cut.start >= earliest)
-}
-
 pub fn Draft.new(sent: Submission, house: Style) -> Draft fails Mistake {
   claim if succeeds {
     result.words == mark_essentials(words.parse(sent.headline), sent.essential, house)
@@ -174,9 +156,10 @@ pub fn Draft.new(sent: Submission, house: Style) -> Draft fails Mistake {
   texts = parse(sent.headline, "the headline")
   headline = mark_essentials(texts, sent.essential, house)
   drops = find_drops(texts, sent.optional)
-  cuts = if sent.may_cut { find_cuts(texts) } else { [] }
-  allowed =
-    (house.abbreviations.find(headline) + drops + cuts).filter(c => c.spares_essentials(headline))
+  safe_cuts = if sent.may_cut { cuts.find(texts) } else { [] }
+  allowed = (house.abbreviations.find(headline) + drops + safe_cuts).filter(
+    c => c.spares_essentials(headline)
+  )
   protected = drops.filter(c => not c.spares_essentials(headline)).map(c => c.original(headline))
   Draft { words: headline, allowed, protected: Set.of(protected).keys() }
 }

@@ -23,7 +23,7 @@ fn is_control(c: Char) -> Bool {
   unicode.category(c) is :control | :line_separator | :paragraph_separator
 }
 
-fn is_blank(text: Str) -> Bool {
+pub fn is_blank(text: Str) -> Bool {
   text.char_list().all(c => c.is_space() or unicode.is_default_ignorable(c))
 }
 
