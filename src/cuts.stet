@@ -27,6 +27,13 @@ fn begins_with_multiplier(word: Str) -> Bool {
     and multipliers.any(multiplier => run.starts_with(multiplier))
 }
 
+// An invisible word doesn't keep a number's two parts apart.
+fn parts_number(kept: [Text], taken: [Text]) -> Bool {
+  (kept.last_where(word => not words.is_blank(word)) is some(last) and ends_with_number(last))
+    or (taken.first_where(word => not words.is_blank(word)) is some(first)
+      and begins_with_multiplier(first))
+}
+
 // Whether a reader sees this word as the last before `start`, or as the first from there on.
 spec fn is_beside(texts: [Text], at: Int, start: Int) -> Bool {
   0 <= at < texts.size
@@ -55,10 +62,18 @@ pub fn find(texts: [Text]) -> List<Change> {
     change.kind == :cut and change.cuts_end_of(texts.size) and is_safe(texts, change.start)
   }
 
-  earliest = essential.end_of_attributed_clauses(texts)
-  cuts = List.filled_by(texts.size / 2, index => {
-    Change { kind: :cut, start: texts.size - 1 - index, end: texts.size, replacement: ["…"] }
-  })
+  claim every start in 0..texts.size {
+    if 2 * start >= texts.size and is_safe(texts, start) { result.any(cut => cut.start == start) }
+  }
 
-  cuts.filter(cut => cut.start >= earliest)
+  earliest = max(texts.size - texts.size / 2, essential.end_of_attributed_clauses(texts))
+  var cuts = List<Change>()
+  for start in reverse earliest..texts.size {
+    if has_question_mark(texts[start]) { break }
+    if not parts_number(texts[..start], texts[start..]) {
+      cuts.push(Change { kind: :cut, start, end: texts.size, replacement: ["…"] })
+    }
+  }
+
+  cuts
 }

@@ -15,6 +15,7 @@ const negations: Str = """
   *\u{0947}ना *\u{0947}नात *\u{0947}नास* *\u{0947}नाश* *ईना *ईनात *ईनास* *ईनाश*
   विना* बिना* बिगर*
   नकार* नाकार* नामंजूर अमान्य इन्कार* खंडन* फेटाळ*
+  अफवा खोटा खोटी खोटे खोटं रद्द
   """
 
 // Common names that only look like negations.

@@ -17,6 +17,7 @@ const negation_examples: Str = """
   मिळेना दिसेना मिळेनाच मिळेनात दिसेनासा दिसेनाशी होईना होईनाच होईनात होईनासे येईनाशी नकात नयेस
   विनापरवाना पाण्याविना चर्चेविनाच बिनाशर्त बिगरशेती परवानगीशिवाय चर्चेशिवायच
   नकार नकारघंटा नाकारली नामंजूर अमान्य इन्कार इन्कारानंतर खंडन खंडनानंतर फेटाळला
+  अफवा खोटा खोटी खोटे खोटं रद्द
   """
 
 const attribution_examples: Str = """

@@ -9,7 +9,7 @@ import ./style { Style }
 import ./widths { Listing }
 
 // A dot is wherever a word may be split, and each part has a digit for its width. Those from
-// short_state on are never in a headline.
+// short_state on are never in a headline, except that an accusation may be its first word.
 table Term       | dotted: Str      | widths: Str {
   today          | "आ·ज"            | "11"
   state          | "म·हा·रा·ष्ट्र"    | "1113"
@@ -43,6 +43,9 @@ table Term       | dotted: Str      | widths: Str {
   of_council     | "प·रि·ष·दे·ची"    | "11111"
   to_doubt       | "शं·के·ला·च"       | "1111"
   only_doubt     | "शं·के·च"          | "111"
+  crore          | "को·टी"          | "11"
+  retyped_crore  | "का\u{947}·टी"   | "11"
+  lakh_comma     | "ला·ख,"          | "12"
   short_state    | "म·हा"           | "11"
   short_quoted   | "‘म·हा’?"        | "23"
   short_district | "जि."            | "2"
@@ -52,13 +55,21 @@ table Term       | dotted: Str      | widths: Str {
   short_to       | "प.ला"           | "3"
   short_in       | "प.’म·धे·ही"      | "411"
   wide_latin     | "abab"           | "4"
+  accusation     | "आ·रो·प"         | "111"
   ellipsis       | "…"              | "3"
 }
 
 fn Term.text(self) -> Text { @dotted.replace("·", "") }
-fn Term.spelled(self) -> Text { @text().replace("र्\u{200d}", "ऱ्").replace("\u{200d}", "") }
+
+fn Term.spelled(self) -> Text {
+  @text().replace("र्\u{200d}", "ऱ्").replace("\u{200d}", "").replace("\u{93e}\u{947}", "\u{94b}")
+}
 
 fn Term.is_colon(self) -> Bool { self is :colon | :visarga }
+
+fn Term.ends_clause(self) -> Bool {
+  @is_colon() or self is :question | :quoted_state | :district_comma | :lakh_comma
+}
 
 fn Term.is_readable(self) -> Bool {
   self is not :emoji | :question | :ellipsis and not @is_colon()
@@ -190,7 +201,7 @@ fn Case.is_verbatim(self, at: Int) -> Bool {
     }
   }
 
-  @terms[at] is :negation | :to_doubt
+  @terms[at] is :negation | :to_doubt | :accusation
 }
 
 // Whether this is a closing speaker or its colon, or else the last word to read after any colon.
@@ -203,6 +214,22 @@ fn Case.is_speaker(self, at: Int) -> Bool {
   @terms.any(term => term.is_colon())
     and @terms.any(term => term.is_readable())
     and not @terms[at + 1..].any(term => term.is_readable())
+}
+
+// An accusation's source is each word with a source's ending, in the first clause that has one.
+fn Case.is_source(self, at: Int) -> Bool {
+  @terms[0] == :accusation
+    and @terms[at] == :of_council
+    and @terms.find(:of_council) is some(first)
+    and not @terms[first..at].any(term => term.ends_clause())
+}
+
+fn Case.may_cut_at(self, at: Int) -> Bool {
+  is_in_accusation = @terms[0] == :accusation and not @terms[..at].any(term => term.ends_clause())
+  not is_in_accusation
+    and not @terms[at..].any(term => term is :question | :quoted_state)
+    and @terms[at - 1] is not :number | :five | :time | :span | :crore | :retyped_crore
+    and @terms[at] is not :crore | :retyped_crore | :lakh_comma
 }
 
 fn Case.abbreviations(self) -> List<Edit> {
@@ -294,7 +321,8 @@ data Reply is Json {
 // There's one, unless several words can't be shown, and then a rewrite may name any of them.
 fn Case.right_replies(self) -> List<Reply> {
   is_verbatim = List.filled_by(@terms.size, at => @is_verbatim(at))
-  is_essential = List.filled_by(@terms.size, at => is_verbatim[at] or @is_speaker(at))
+  is_essential =
+    List.filled_by(@terms.size, at => is_verbatim[at] or @is_speaker(at) or @is_source(at))
   var protected = List<Text>()
   for e in @drops() {
     if is_essential[e.start..e.end].has(true) {
@@ -306,7 +334,8 @@ fn Case.right_replies(self) -> List<Reply> {
     + @drops().filter(e => not is_essential[e.start..e.end].has(true))
   var versions = @versions(allowed, cut_words: 0)
   for cut_words in 1..=@terms.size / 2 {
-    if @may_cut and not is_essential.last_items(cut_words).has(true) {
+    start = @terms.size - cut_words
+    if @may_cut and @may_cut_at(start) and not is_essential[start..].has(true) {
       versions += @versions(allowed, cut_words)
     }
   }
@@ -419,11 +448,12 @@ test "a reply that may be cut agrees with trying every cut and every set of chan
   (space, hyphen) = each((1, 1), (2, 0), (0, 2))
   house = house_with(space, hyphen)
   var rng = random.new(3 + space), long_cuts = 0, cuts_with_changes = 0
-  for _ in 0..3000 {
+  for _ in 0..5000 {
     // More words and more lines make it likelier that a cut will do.
     var case = Case { ..draw_case(edit rng, space, hyphen), may_cut: true }
     case.terms += draw_case(edit rng, space, hyphen).terms.first_items(rng.below(4))
     case.room.lines += rng.below(4)
+    if rng.below(8) == 0 { case.terms.insert(0, :accusation) }
     reply = case.ask(house)
     expect case.right_replies().has(reply)
 
