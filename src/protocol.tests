@@ -421,3 +421,31 @@ test "a cut takes all of a number or none of it" {
   expect Request { ..on_phone("यंदा वीज दरात ५० % वाढ", 47), essential: ["५०%"] }.cuttable().reply()
     == too_long(48)
 }
+
+test "a word whose ना is only an ending can be cut or abbreviated" {
+  women = on_phone("एसटीचा मोफत प्रवास आता महिलांनाही", 80).cuttable().fitted()
+  expect women.lines == ["एसटीचा मोफत प्रवास आता …"] and women.bytes == 64
+  quoted = on_phone("सिलिंडर ‘५०० रुपयां’ना मिळणार", 75).cuttable().fitted()
+  expect quoted.lines == ["सिलिंडर ‘५०० रु.’ना मिळणार"] and quoted.bytes == 70
+}
+
+test "a stem with ना and ही isn't abbreviated" {
+  fitted = on_phone("कांदा शंभर रुपयांनाही मिळणे कठीण", 85).cuttable().fitted()
+  expect fitted.lines == ["कांदा शंभर रुपयांनाही मिळणे …"] and fitted.bytes == 79
+}
+
+fn election_ending_with(word: Str) -> Request {
+  on_phone("पुणे महानगरपालिका निवडणुकीसाठी सज्ज झाली {word}", 95).cuttable()
+}
+
+test "a word that only looks like a negation can be cut" {
+  word = each("शिंदेसेना", "उद्धवसेना", "युवासेना", "नाच", "विनाश", "विनाशकारी")
+  fitted = election_ending_with(word).fitted()
+  expect fitted.lines == ["पुणे मनपा निवडणुकीसाठी सज्ज झाली …"] and fitted.bytes == 92
+}
+
+test "a negation that looks like an ordinary word isn't cut" {
+  (word, least_bytes) =
+    each(("दिसेना", 107), ("विनाशुल्क", 116), ("होणारनाही", 116), ("झालंनाही", 113), ("'ना'", 97))
+  expect election_ending_with(word).reply() == too_long(least_bytes)
+}
