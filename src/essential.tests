@@ -185,6 +185,45 @@ test "words that only resemble a negation aren't essential" {
   expect found_in("शिवसेना नाशिक नवीन नदी विनायक विधानसभा मतदान") == ""
 }
 
+test "an ending on a plural neither makes a negation nor hides one" {
+  ending = each("ना", "नी", "चा", "ला", "त", "वर", "साठी", "कडून")
+  tail = each("", "’", "”", "'", "\"") + ending + each("", "च", "ही", "सुद्धा", "देखील")
+  for frame in ["_", "‘_’,", "_,आज", "_/_"] {
+    for stem in "महिलां विमानां मुलीं साधूं शिंदें बायकों बायक\u{93e}\u{947}\u{902}\u{902}".words() {
+      expect found_in(frame.replace("_", stem + tail)) == ""
+    }
+
+    for stem in "नसलेल्यां नाकारणाऱ्यां नाही,महिलां ना/महिलां".words() {
+      word = frame.replace("_", stem + tail)
+      expect found_in(word) == word
+    }
+  }
+}
+
+test "ना is still a negation unless it's final, and joined to a vowel sign with an anusvara" {
+  word = each(
+    "झालंनाही",
+    "झालं’ना",
+    "आईंनाही",
+    "महिलानाही",
+    "महिला’ना",
+    "महिलाँनाही",
+    "महिलां’’ना",
+    "महिलां‘ना’",
+    "महिलां,नाही",
+    "महिलां\u{a0}नाही",
+    "महिलांनाहीत",
+    "महिलां’नाहीच",
+    "महिलां’नाकारले",
+    "महिलांनानाही",
+    "महिलांनाहीनाही",
+    "महिलांना,नाही",
+    "महिलांनाही’ना",
+  )
+
+  expect found_in("पाणी {word} आज") == word
+}
+
 test "words that only resemble an attribution aren't essential" {
   expect found_in("टोल टोलनाका घणाघाती मागील टीकाकार") == ""
 }

@@ -25,6 +25,14 @@ test "a stem needs exactly one listed ending, and at most one quote and one part
   expect short_forms("जिल्हा परिषदे{tail}", "त चा", council).is_empty()
 }
 
+test "no short form is made from ना and ही, or has them" {
+  (tail, swap) = each(("नाही", ""), ("’नाही", ""), ("नाही", `"ना":"ला"`), ("लाही", `"ला":"ना"`))
+  entry = `"रुपयां":{"short":"रु.","swap":{` + swap + `}}`
+  listed = each("ना ला", "ना ला नाही")
+  expect short_forms("रुपयां{tail}", listed, entry).is_empty()
+  expect short_forms("रुपयां{tail.replace("ही", "च")}", listed, entry).size == 1
+}
+
 test "a stem is whole words" {
   expect short_forms(each("उपजिल्हा परिषदेत", "जिल्हा, परिषदेत", "परिषदेत"), "त", council).is_empty()
 }
