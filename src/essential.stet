@@ -18,8 +18,10 @@ const negations: Str = """
   अफवा खोटा खोटी खोटे खोटं रद्द
   """
 
-// Common names that only look like negations.
-const lookalikes: Str = "सेना शिवसेना वायुसेना नौसेना विनायक*"
+// Common names and words that only look like negations.
+const lookalikes: Str = """
+  सेना शिवसेना शिंदेसेना उद्धवसेना युवासेना वायुसेना नौसेना विनायक* नाच विनाश विनाशकारी
+  """
 
 // These mean "without", even on such a name.
 const negative_endings: Str = "*विना *शिवाय*"
@@ -81,7 +83,8 @@ fn is_listed(run: Str, list: Str) -> Bool {
 
 fn has_listed(runs: [Text], list: Str) -> Bool { runs.any(run => is_listed(run, list)) }
 
-fn is_negation(runs: [Text]) -> Bool {
+fn is_negation(word: Str) -> Bool {
+  runs = runs_of(endings.without_dative(words.spelling(word)))
   has_listed(runs, negative_endings)
     or runs.any(run => is_listed(run, negations) and not is_listed(run, lookalikes))
 }
@@ -326,7 +329,7 @@ pub fn find(headline: [Text]) -> List<Protection> {
   claim every at, word in headline {
     runs = runs_of(word)
     (result[at] == :verbatim)
-      == (is_negation(runs) or has_listed(runs, hedges) or has_listed(runs, attributions))
+      == (is_negation(word) or has_listed(runs, hedges) or has_listed(runs, attributions))
   }
 
   claim every at, word in headline {
@@ -350,7 +353,7 @@ pub fn find(headline: [Text]) -> List<Protection> {
   sourced = attributed(headline, is_attribution)
   speaker = start_of_speaker(headline) else headline.size
   List.filled_by(headline.size, at => {
-    if is_attribution[at] or is_negation(runs[at]) or has_listed(runs[at], hedges) {
+    if is_attribution[at] or is_negation(headline[at]) or has_listed(runs[at], hedges) {
       Protection.verbatim
     } else if sourced.has(at) or at >= speaker {
       Protection.kept

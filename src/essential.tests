@@ -31,7 +31,10 @@ const attribution_examples: Str = """
 
 const saying_verb_examples: Str = "म्हणाले म्हणतात म्हणे सांगतात"
 const hedge_examples: Str = "कथित कथितरीत्या तथाकथित सूत्र सूत्रांकडून"
-const lookalike_examples: Str = "सेना शिवसेना वायुसेना नौसेना विनायक विनायकराव"
+const lookalike_examples: Str = """
+  सेना शिवसेना शिंदेसेना उद्धवसेना युवासेना वायुसेना नौसेना विनायक विनायकराव नाच विनाश विनाशकारी
+  """
+
 const owner_examples: Str = "सरकारचा सरकारची सरकारचे सरकारचं सरकारच्या"
 const agent_examples: Str = "सरकारने मंत्र्यांनी सरकारनं सरकारकडून"
 const circumstance_examples: Str = """
@@ -157,6 +160,9 @@ test "a particle on a word doesn't change what's found" {
     // This one spells नाही by chance, and so is taken for a negation too.
     var expected = find(words.parse(frame.replace("_", word)))
     if joined == "बोलतानाही" { expected[1] = :verbatim }
+
+    // This one spells the word for a dance, which isn't a negation.
+    if joined == "नाच" { expected[1] = :ordinary }
     expect find(words.parse(frame.replace("_", joined))) == expected
   }
 }

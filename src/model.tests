@@ -46,6 +46,7 @@ table Term       | dotted: Str      | widths: Str {
   crore          | "को·टी"          | "11"
   retyped_crore  | "का\u{947}·टी"   | "11"
   lakh_comma     | "ला·ख,"          | "12"
+  to_women_too   | "म·हि·लां·ना·ही"  | "11111"
   short_state    | "म·हा"           | "11"
   short_quoted   | "‘म·हा’?"        | "23"
   short_district | "जि."            | "2"

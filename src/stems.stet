@@ -114,5 +114,11 @@ pub fn Stems.shorten(self, spelled: Str) -> Text? {
 
   reading = try @best_reading(spelled)
   ending = try @short_ending(reading)
+
+  // With ना and ही, a short form such as रु.नाही would read as "not".
+  if [reading.ending, words.spelling(ending)].any(each => each + reading.particle == "नाही") {
+    return none
+  }
+
   "{@entries[reading.stem].short}{reading.quote}{ending}{reading.particle}"
 }
