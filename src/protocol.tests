@@ -449,3 +449,9 @@ test "a negation that looks like an ordinary word isn't cut" {
     each(("दिसेना", 107), ("विनाशुल्क", 116), ("होणारनाही", 116), ("झालंनाही", 113), ("'ना'", 97))
   expect election_ending_with(word).reply() == too_long(least_bytes)
 }
+
+test "a pasted no-break space or zero-width space costs no words on the ticker" {
+  (headline, bytes) = each(("पुण्यात उद्या पाणी बंद\u{200b}", 63), ("पुण्यात उद्या पाणी\u{a0}बंद", 61))
+  fitted = on_ticker(headline).cuttable().fitted()
+  expect fitted.lines == [headline] and fitted.bytes == bytes and fitted.widths == [123]
+}
