@@ -12,6 +12,8 @@
         "घ ङ च छ ज थ ध ब भ म य स ऊ": 10,
         "क ख झ ञ ण फ ल ळ श अ ऋ ॲ % — …": 12,
         "आ ऑ ओ औ": 16,
+        "\u00a0": 4,
+        "\u200b": 0,
         "र्": 0,
         "ऱ् ग् त् न् प् व् ष्": 5,
         "च् ज् थ् ध् ब् भ् म् य् स्": 6,
