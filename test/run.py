@@ -83,6 +83,24 @@ def longest_cut():
     assert reply["lines"] == ["आज …"] and reply["changes"][0]["original"] == word, reply
 
 
+def most_barred_cuts():
+    # Each cut has to look past the invisible words, at the same long number.
+    headline = "1" * 15000 + " \u200b" * 98 + " y"
+    reply = ask(headline, may_cut=True, max_bytes=9, max_width=99999)
+    assert reply["least_bytes"] == len(headline.encode()), reply
+
+
+def most_strokes():
+    headline = "परवानगी नक" + "\u093e" * 2700 + "\u0947" * 2700
+    reply = ask(headline, may_cut=True, max_bytes=99, max_width=99999)
+    assert reply["least_bytes"] == len(headline.encode()), reply
+
+
+def most_endings():
+    reply = ask("आज " + "नां" * 1800 + "नाही", may_cut=True, max_bytes=10, max_width=99999)
+    assert reply["lines"] == ["आज …"], reply
+
+
 def longest_clause():
     clause = WIDE[:99]
     reply = ask(" ".join(clause + ["म्हणाले"]), 16384, optional=clause, max_bytes=9999, max_width=9000)
@@ -190,7 +208,8 @@ check_refused("{}", "displays")
 
 with serving(STYLE):
     for check in [longest_clause, longest_number, longest_word, longest_syllable, most_marks,
-                  most_runs, largest_datagram, slowest, slowest_cuts, longest_cut]:
+                  most_runs, largest_datagram, slowest, slowest_cuts, longest_cut,
+                  most_barred_cuts, most_strokes, most_endings]:
         timed(check.__name__, check)
 
     with ThreadPoolExecutor(21) as pool:
