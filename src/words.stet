@@ -78,6 +78,7 @@ fn is_struck_again(first: Char, second: Char) -> Bool {
 // Writes each vowel or sign as one character, however many strokes it was typed in.
 fn join_strokes(text: Str) -> Text {
   var chars = List<Char>()
+  chars.reserve(text.size)
   for stroke in text.chars {
     var next = stroke
     while chars.last() is some(last) {
@@ -91,15 +92,21 @@ fn join_strokes(text: Str) -> Text {
   Text.from_chars(chars)
 }
 
+// Writes the eyelash र with a nukta in place of its joiner, even if its virama was struck twice.
+fn respell_eyelash(text: Str) -> Text {
+  if not text.contains("\u{200d}") { return text }
+  join_strokes(text).replace("र\u{94d}\u{200d}", "ऱ\u{94d}")
+}
+
 // The form in which texts are compared. Keyboards differ in how they type the eyelash र, a vowel
 // and a nukta, and in the invisible characters that they leave behind.
 pub fn spelling(text: Str) -> Text {
   var visible = ""
-  for c in join_strokes(text).replace("र\u{94d}\u{200d}", "ऱ\u{94d}").chars {
+  visible.reserve(text.size)
+  for c in respell_eyelash(text).chars {
     if not unicode.is_default_ignorable(c) { visible.push_char(c) }
   }
 
-  // An invisible character may have stood between two strokes.
   join_strokes(unicode.nfc(visible))
 }
 
