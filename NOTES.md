@@ -1,11 +1,7 @@
 # Notes
 
 ## Open questions about the spec
-- **May a cut take an essential word?** The ticket on cutting doesn't say, and SPEC.md says that one
-  is never removed. So it may not, or शाळा बंद राहणार नाही could go out as शाळा बंद राहणार …. The cost is
-  that a headline whose last word is essential still gets a rewrite at night. That includes one that
-  ends with नाही, दावा or a speaker, and nearly any with a colon, a visarga, a dash or a hyphen outside
-  a number, such as पुणे: पाणी उद्या बंद राहणार.
+None.
 
 ## Rules that must always hold
 1. A vowel sign or a joined consonant is never separated from its syllable.
@@ -22,6 +18,9 @@
 9. Joining an ending never splits a syllable, or merges two.
 10. A headline is cut only if its request allows that, and nothing else makes it fit.
 11. A cut headline always ends with …, and its reply says exactly which words went.
+12. A listed or marked essential word is never removed, in any of the spellings that README.md gives.
+13. A cut never takes a question mark or part of an attribution's clause, or parts a number from its
+    हजार, लाख or कोटी.
 
 ## Other rules
 - The operator supplies the width tables and the abbreviations, in the style file.
@@ -38,13 +37,11 @@
   phrase that isn't in the headline.
 - A request is refused if its reply would be too large even for the largest request, which takes
   thousands of lines.
-- Phrases match however the eyelash र, ॲ or a nukta was typed, and invisible characters are ignored.
-  The words that stay keep the editor's own bytes.
 - An essential phrase is matched by its runs of letters or of digits, whatever punctuation, symbol
   or no-break space is on them or joins them. All of a word that has one of those runs is essential,
   as शक्यता,शाळा is for शक्यता.
 - An essential phrase that's only punctuation has to stand alone in the headline. To keep a question
-  mark that's on a word, mark the word.
+  mark that's on a word from being dropped, mark the word.
 - A visarga ends a run as a colon does, since each is often typed for the other.
 - A phrase that occurs more than once is marked in each place. To protect one place of an optional
   phrase, mark it essential together with a neighboring word.
@@ -55,7 +52,12 @@
 - For a cut, and for the half that it may take, a sign or an emoji that stands alone counts as a word.
 - A shorter cut is preferred even if it takes more abbreviations and drops.
 - A cut may begin inside a full form, which then isn't abbreviated.
-- A cut takes its words' punctuation with them, even a question mark or a closing quote.
+- A cut takes its words' punctuation with them, even a closing quote.
+- The Arabic, doubled, emoji, small and full-width question marks bar a cut, as ? does.
+- A word such as ५०% or ५०, doesn't end with a digit, so a cut may begin after it. But a word begins
+  with हजार, लाख or कोटी even behind a quote or another symbol. For both rules, an invisible word
+  beside the cut's start is passed over.
+- A hedge such as कथित isn't an attribution, so the rest of its clause may be cut.
 - There's no cut if … is wider than the request's line.
 - If a cut gets around a word that can't be shown but is still too long, the rewrite is `too_long`.
 - Among abbreviations, those that save the most bytes are preferred, and then the earlier ones.
@@ -65,6 +67,7 @@
   writes it, and that particle.
 - A full form in `abbreviations` outranks a stem for the same words. Otherwise the longest stem wins,
   and then the longest ending. If that reading gives no short form, no other is tried.
+- A stem with ना and ही has no short form even if it swaps ना away, nor if it swaps an ending for ना.
 - The endings in `never` and the keys of `swap` match `endings` in any spelling, and neither may have
   one twice. An ending can't begin with an invisible letter.
 - An ending, a swap's new ending or a stem of any kind can't end with a virama. It counts as doing so
@@ -83,6 +86,12 @@
 - An essential stem counts as if `essential` listed it bare, with each ending, and with each ending
   and particle. A particle alone isn't an ending, so संशयिता doesn't cover संशयिताही.
 - A listed negation, attribution or ending still counts with च, ही, सुद्धा or देखील joined to it.
+  So does a lookalike. The exception is नाच, which is a lookalike and not ना with च.
+- An attribution's noun also counts before an ending, as in टीकेनंतर, टोल्यावर or मागणीसाठी. अफवा, खोटा,
+  खोटी, खोटे, खोटं and रद्द have no other listed forms, so अफवांवर and खोट्या aren't negations.
+- A final ना, with or without a particle, is only an ending if it's joined to a vowel sign with an
+  anusvara, with at most one closing quote between. It's final if no letter is joined after it. So
+  महिलांनाही isn't a negation, but झालंनाही is, and so is नसलेल्यांनाही, by its stem.
 - An attribution's source is the nearest word before it that has a letter or a digit, and isn't a
   known modifier such as मोठा. If that's an honorific, an ending by itself or a circumstance, such as
   यांचा, चा or पुण्यात, the word before it counts too.

@@ -70,6 +70,13 @@ spaces.
   (but not one between digits, as in १०:३० or १०ः३०), and for the last word of an attribution's source.
   It knows a source by its ending, as in राऊत यांचा मोठा दावा, or by being in its verb's clause, as in
   काय म्हणाले पवार.
+- **Spellings.** Wherever words are matched, in the server's lists, the request or the style file,
+  invisible characters are ignored, and the spellings below are the same. Words that stay keep the
+  editor's bytes, and a vowel or a sign is measured by the strokes that were typed.
+  - ा followed by े, ै or ॅ is ो, ौ or ॉ.
+  - अ followed by ा, ो, ौ or ॉ is आ, ओ, औ or ऑ. So आ followed by े is ओ.
+  - A Devanagari sign that's struck several times in a row counts once.
+  - The eyelash र, ॲ and a letter with a nukta match however they're typed.
 - **A visarga that stands alone** counts as a colon, as in कर्जमाफी होणार ः पवार. Any other word that
   begins with a sign is refused.
 - **No essential word is dropped.** One that's marked or in the style file isn't abbreviated either,
@@ -106,14 +113,27 @@ The cut is the last of the `changes`, and its `word` is the first word cut:
 - **It never cuts an essential word,** since शाळा बंद राहणार नाही would become the opposite news. So a
   headline that ends with one, such as a negation or a speaker, still gets a rewrite. So do most with
   a colon, a dash or a hyphen, since their last word may be a speaker's name.
-- **Any other word can be cut,** even one that the meaning turns on, such as अफवा, a final का? or the
-  हजार of ५० हजार. To keep such a word, list it as `essential` in the request or the style file.
+- **It never cuts a word with a question mark, or any word of an attribution's clause.** A clause ends
+  at की, a danda, a lone visarga, or a word that ends with one of `, ; : ? !`.
+- **It never cuts into a number.** A cut doesn't begin straight after a word that ends with a digit,
+  हजार, लाख or कोटी, nor at a word that begins with हजार, लाख or कोटी. A longer cut may be made instead.
+- Those last two rules go by the headline as it was sent. They only bar cuts, so an optional phrase
+  with such a word can still be dropped.
 - The words before the cut are abbreviated and dropped as far as is still needed. None of those
   changes reaches into the cut.
 - The … is a word by itself, and is laid out, measured and counted like any other. A display that
   can't show it gets no cut, so list it in `glyphs`, or give `other`.
-- If no cut will do, the reply is a rewrite, and its `least_bytes` and `least_lines` count the cut
-  versions too.
+- If no cut will do, the reply is a rewrite, and its `least_bytes` and `least_lines` count the allowed
+  cuts too.
+
+### Known limits
+| Limit | What to do about it |
+|-|-|
+| A cut can take an unlisted word that matters, such as the कमी of शक्यता कमी | Mark the word or the phrase `essential` in the request, or list it in the style file's `essential` |
+| A cut can take a speaker after `\|`, as in भ्रष्ट आहेत \| राऊत, or in another clause, as in भ्रष्टाचाराचा आरोप; राऊतांनी डागली तोफ | Put the speaker last, after a colon or a dash. Or mark the name `essential`, or leave out `may_cut` |
+| A mark doesn't cover a sign that stands apart, so ५०% doesn't protect the % of ५० % | Join the sign to its word in the headline, or write the mark with the same space |
+| An emoji breaks an essential phrase, so रेड अलर्ट doesn't protect रेड 🚨 अलर्ट | Put the emoji outside the phrase, or mark or list each word by itself |
+| A full form isn't abbreviated if a no-break space or a visarga is joined to it, as in महानगरपालिकाः | Type a plain space or a colon. Or list the joined form in `abbreviations` |
 
 ## The style file
 style.json is a sample. Its widths are made up, so replace them with those of your fonts.
@@ -126,6 +146,8 @@ style.json is a sample. Its widths are made up, so replace them with those of yo
 - A half form, or any glyph that ends with a letter's virama, only counts before a consonant or a
   zero-width joiner (U+200D). Elsewhere, as in अर्थात् or before U+200C, the letter is measured whole
   and the virama by itself. So list the virama too, or give `other`.
+- Pasted text often has a no-break space or U+200B, and a word with no width can't be shown. So list
+  them, as the sample `ticker` does, or give `other`.
 - `abbreviations` maps each full form to its short form. They match whole words, so list each
   inflected form, or else its stem.
 - `essential` lists words and phrases that are essential in every headline.
@@ -151,6 +173,7 @@ then used like any other abbreviation. With the sample file:
 | भारतीय जनता पक्षातच | भाजपमध्येच | This stem swaps त for मध्ये |
 | रुपयांवर | रु.वर | |
 | रुपयांत | None | त is in this stem's `never` |
+| रुपयांनाही | None | With ना and ही, रु.नाही would read as "not" |
 | महानगरपालिकेसमोर | None | समोर isn't in `endings` |
 
 If the same words are a full form in `abbreviations`, only that entry applies. Otherwise the longest
@@ -162,7 +185,7 @@ The file is read at startup, and a mistake in it stops the server with exit code
 message names the entry:
 - An ending, or a swap's new ending, that doesn't begin with a letter, ends with a virama, or has a
   visarga or anything but letters, their signs and joiners.
-- An ending or a stem that's listed twice in one list or map, in any spelling.
+- A full form, an ending or a stem that's listed twice in one list or map, in any spelling.
 - A stem or an essential stem that couldn't be a full form, a short stem that couldn't be a short
   form, or any of them that ends with a virama.
 - An ending in `never`, or a key of `swap`, that isn't in `endings`, or that's in both.
@@ -171,7 +194,7 @@ message names the entry:
 The proofs say what a `fitted` reply can hold, given its request. They don't say that any headline
 gets fitted. They also rely on these jobs, which are only tested:
 - reading the widths, abbreviations, endings, stems and essential stems from the style file
-- treating a letter's spellings alike, and finding a word's letters and digits among its punctuation
+- treating a word's spellings alike, and finding its letters and digits among its punctuation
 - writing a short form into the headline, with the punctuation around it
 
 If a bug broke a rule that's "checked on every call", the server would log that and send a refusal.
@@ -224,9 +247,12 @@ attribution and ending.
   fits without a cut. That it overlooks no abbreviation, drop or version is only tested.
 - Proved: a cut takes at most half of the words. Its `original` is every word that was sent from its
   `word` on, and the last line ends with ….
+- Proved: a cut takes no word with a question mark, and no word in the clause of a recognized
+  attribution. It doesn't begin after a word that ends with a digit, हजार, लाख or कोटी, nor at one that
+  begins with हजार, लाख or कोटी. Recognizing such words, and the end of a clause, is only tested.
 - Checked on every call: a cut is the last change.
 - Only tested: that a headline does get a cut if one will do, that it's the shortest, and that a
-  rewrite's numbers count the cut versions.
+  rewrite's numbers count just the allowed cuts.
 
 **Limits**
 - Proved: a syllable is measured by the longest listed glyph each time, leaving out any that ends
