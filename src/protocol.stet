@@ -189,6 +189,8 @@ fn reply_to(house: Style, datagram: [u8]) -> Reply {
     return refusal(datagram, mistake.message)
   }
 
+  // A fit only makes allowed changes, so this is why a cut needs the request's consent.
+  prove may_cut or every change in marked.allowed { change.kind != :cut }
   fit_or_rewrite(id, marked, widths, Space { max_bytes, max_width, max_lines, encoding })
 }
 
