@@ -1,16 +1,10 @@
 import random
-import ./draft { Draft, Submission }
-import ./style { Style }
+import ./samples { draft_of, style_with }
 
 fn kept_in(headline: Str, marks: [Text] = []) -> Text {
-  house = Style(style.File {
-    displays: Map(),
-    essential: ["शाळा"],
-    endings: ["ला", "वर"],
-    essential_stems: ["आरोपी", "मोठ्या भावा"],
-  })
-
-  marked = Draft(Submission { headline, essential: marks }, house).words
+  house =
+    style_with(essential: ["शाळा"], endings: ["ला", "वर"], essential_stems: ["आरोपी", "मोठ्या भावा"])
+  marked = draft_of(headline, essential: marks, house: house).words
   marked.filter(word => word.protection == :verbatim).map(word => word.text).join(" ")
 }
 
@@ -56,8 +50,8 @@ test "essential stems mark just what listing each of their forms would" {
     }
   }
 
-  by_stems = Style(style.File { displays: Map(), endings: odd_endings, essential_stems: odd_stems })
-  by_forms = Style(style.File { displays: Map(), essential: every_form })
+  by_stems = style_with(endings: odd_endings, essential_stems: odd_stems)
+  by_forms = style_with(essential: every_form)
   var rng = random.new(1), marked = 0
   for _ in 0..2000 {
     var headline = ""
@@ -69,8 +63,8 @@ test "essential stems mark just what listing each of their forms would" {
       headline += pick(edit rng, [" ", " ", " ", ",", ""])
     }
 
-    found = Draft(Submission { headline }, by_stems).words
-    expect found == Draft(Submission { headline }, by_forms).words
+    found = draft_of(headline, house: by_stems).words
+    expect found == draft_of(headline, house: by_forms).words
     if found.any(word => word.protection == :verbatim) { marked += 1 }
   }
 

@@ -1,4 +1,4 @@
-import ./samples { house_style, narrow_table }
+import ./samples { draft_of, narrow_table }
 
 fn fitted(
   text: Str,
@@ -8,7 +8,7 @@ fn fitted(
   lines: Int = 1,
   may_cut: Bool = false,
 ) -> Text {
-  headline = Draft(draft.Submission { headline: text, optional, may_cut }, house_style())
+  headline = draft_of(text, optional, may_cut: may_cut)
   space = Space { max_bytes: bytes, max_width: width, max_lines: lines, encoding: :utf8 }
   fit(headline, narrow_table(), space).texts().join("/")
 }

@@ -2,14 +2,14 @@
 import sim
 import tasks
 import server/scenarios { checkpoint, send_sigterm, udp_connect_to, write_bytes }
+import ./samples { sample_json }
 
 with scenarios
 
-const sample_style: Str = embed "../style.json"
 const arguments: List<Text> = ["--listen", "127.0.0.1:8090", "--style", "style.json"]
 
 fn with_server(scenario: fn()) {
-  scenarios.run(main, settings: arguments, files: [("style.json", sample_style)], () => {
+  scenarios.run(main, settings: arguments, files: [("style.json", sample_json)], () => {
     udp_connect_to("desk", 8090)
     scenario()
   })

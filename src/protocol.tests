@@ -1,10 +1,6 @@
 import random
 import unicode
-
-const sample_style: Str = embed "../style.json"
-
-fn sample_file() -> style.File { json.decode_strict<style.File>(sample_style) }
-fn house() -> Style { Style(sample_file()) }
+import ./samples { sample_file, sample_json }
 
 const sample_request: Str = """
   \{"id":"a","headline":"महानगरपालिका आज पाणी देणार नाही","essential":["पाणी"],"optional":["आज"],
@@ -14,9 +10,9 @@ const sample_request: Str = """
 test "a damaged request gets a reply, which isn't itself answered" (damage: List<(u8, u8)>) {
   var datagram = copy sample_request.bytes
   for (at, byte) in damage { datagram[1 + Int(at) % (datagram.size - 1)] = byte }
-  reply = answer(house(), datagram) else panic("no reply")
+  reply = answer(Style(sample_file()), datagram) else panic("no reply")
   expect json.try_decode<Reply>(reply) is not none
-  expect answer(house(), reply) is none
+  expect answer(Style(sample_file()), reply) is none
 }
 
 test "any text and any limits get a reply" (text: Text, bytes: Limit, width: Limit, lines: Limit) {
@@ -30,7 +26,7 @@ test "any text and any limits get a reply" (text: Text, bytes: Limit, width: Lim
     max_lines: lines,
   }
 
-  expect answer(house(), json.encode(request)) is not none
+  expect answer(Style(sample_file()), json.encode(request)) is not none
 }
 
 // The search adds up a word at a time, and the final check measures whole lines. They'd be
@@ -64,7 +60,7 @@ const scraps: List<Text> = [
 test "oddly written headlines are fitted within their limits, and broken between syllables" (
   seed: u32,
 ) {
-  sample = house()
+  sample = Style(sample_file())
   var rng = random.new(seed)
   for _ in 0..20 {
     request = Request {
@@ -101,7 +97,7 @@ fn on_phone(headline: Str, max_bytes: Limit = 999, optional: [Text] = []) -> Req
   Request { id: "a", headline, optional, display: "phone", max_bytes, max_width: 999 }
 }
 
-fn Request.reply(self) -> Reply { reply_to(house(), json.encode(self)) }
+fn Request.reply(self) -> Reply { reply_to(Style(sample_file()), json.encode(self)) }
 
 fn Request.fitted(self) -> Fitted {
   :fitted(fitted) = @reply() else panic("it wasn't fitted")
@@ -283,7 +279,7 @@ test "the ellipsis is laid out as a word, and a display without one gets no cut"
   expect fitted.lines == ["पुणे मनपा उद्या पाणी बंद", "ठेवणार, कोथरूड आणि …"]
   expect fitted.widths == [139, 143] and fitted.bytes == 117
 
-  without = json.decode_strict<style.File>(sample_style.replace("…", ""))
+  without = json.decode_strict<style.File>(sample_json.replace("…", ""))
   expect request.reply_with(without) == too_long(161, least_lines: 3)
 }
 

@@ -1,7 +1,55 @@
 // What several modules' tests share.
+import json
 import random
-import ./style
+import ./draft { Draft, Submission }
+import ./style { Style }
 import ./widths
+
+// The sample style file that README.md describes.
+pub const sample_json: Str = embed "../style.json"
+
+pub fn sample_file() -> style.File { json.decode_strict<style.File>(sample_json) }
+
+// A style with no displays. `stems` is the members of that object, in the style file's JSON.
+pub fn style_with(
+  abbreviations: [(Text, Text)] = [],
+  essential: [Text] = [],
+  endings: [Text] = [],
+  stems: Str = "",
+  essential_stems: [Text] = [],
+) -> Style {
+  Style(style.File {
+    ..json.decode_strict<style.File>(`{"displays":{},"stems":{` + stems + `}}`),
+    abbreviations: Map.of_pairs(abbreviations),
+    essential,
+    endings,
+    essential_stems,
+  })
+}
+
+pub fn tiny_style() -> Style {
+  style_with(
+    abbreviations: [("महानगरपालिका", "मनपा"), ("जिल्हा परिषद", "जि. प."), ("रुपये", "रु.")],
+    essential: ["संभाव्य"],
+  )
+}
+
+// The draft of a request with these fields, in the tiny style unless another is given.
+pub fn draft_of(
+  headline: Str,
+  optional: [Text] = [],
+  essential: [Text] = [],
+  may_cut: Bool = false,
+  house: Style? = none,
+) -> Draft {
+  sent = Submission { headline, optional, essential, may_cut }
+  if house is some(given) { Draft(sent, given) } else { Draft(sent, tiny_style()) }
+}
+
+// What each allowed change would put in place of its words.
+pub fn replacements_in(headline: Draft) -> List<Text> {
+  headline.allowed.map(change => change.replacement.join(" "))
+}
 
 // Letters, digits, spaces and hyphens are 1 wide, signs take no room, and nothing else is listed.
 pub fn narrow_listing() -> widths.Listing {
@@ -20,13 +68,6 @@ pub fn narrow_listing() -> widths.Listing {
 
 pub fn narrow_table() -> widths.Table {
   widths.Table(narrow_listing()) catch e { panic("{e}") }
-}
-
-pub fn house_style() -> style.Style {
-  abbreviations =
-    Map<Text, Text>.of_pairs([("महानगरपालिका", "मनपा"), ("जिल्हा परिषद", "जि. प."), ("रुपये", "रु.")])
-  file = style.File { displays: Map(), abbreviations, essential: ["संभाव्य"] }
-  style.Style(file) catch e { panic("{e.message}") }
 }
 
 // Each of these letters and vowel signs can also be typed in two strokes.

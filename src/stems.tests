@@ -1,12 +1,9 @@
-import json
-import ./draft { Draft, Submission }
-import ./style { Style }
+import ./samples { draft_of, replacements_in, style_with }
 
 // The short forms that a headline is allowed, in a style with these endings and stems.
 fn short_forms(headline: Str, listed: Str, entries: Str) -> List<Text> {
-  var file = json.decode_strict<style.File>(`{"displays":{},"stems":{` + entries + `}}`)
-  file.endings = listed.words().map(ending => copy ending)
-  Draft(Submission { headline }, Style(file)).allowed.map(change => change.replacement.join(" "))
+  house = style_with(endings: listed.words().map(ending => copy ending), stems: entries)
+  replacements_in(draft_of(headline, house: house))
 }
 
 const council: Str = `"जिल्हा परिषदे":{"short":"जि. प."}`
@@ -83,9 +80,6 @@ test "a phrase's never, or its full form, doesn't bar a stem that's only its las
   barring = `"जिल्हा परिषदे":{"short":"जि.प.","never":["त"]},`
   expect short_forms("जिल्हा परिषदेत", "त", barring + last_word) == ["प.त"]
 
-  var file = json.decode_strict<style.File>(`{"displays":{},"stems":{` + last_word + `}}`)
-  file.endings.push("त")
-  file.abbreviations["जिल्हा परिषदेत"] = "झेडपीत"
-  allowed = Draft(Submission { headline: "जिल्हा परिषदेत" }, Style(file)).allowed
-  expect allowed.map(change => change.replacement.join(" ")) == ["झेडपीत", "प.त"]
+  house = style_with(abbreviations: [("जिल्हा परिषदेत", "झेडपीत")], endings: ["त"], stems: last_word)
+  expect replacements_in(draft_of("जिल्हा परिषदेत", house: house)) == ["झेडपीत", "प.त"]
 }
