@@ -1,6 +1,45 @@
+// Whole requests and their replies, in the sample style unless a test changes it.
 import random
 import unicode
 import ./samples { sample_file, sample_json }
+
+fn on_phone(headline: Str, max_bytes: Limit = 999, optional: [Text] = []) -> Request {
+  Request { id: "a", headline, optional, display: "phone", max_bytes, max_width: 999 }
+}
+
+fn on_ticker(headline: Str, max_width: Limit = 999) -> Request {
+  Request { id: "a", headline, display: "ticker", max_bytes: 999, max_width }
+}
+
+fn Request.cuttable(self) -> Request { Request { ..self, may_cut: true } }
+
+fn Request.marking(self, essential: [Text]) -> Request { Request { ..self, essential } }
+
+fn Request.reply(self, file: style.File = sample_file()) -> Reply {
+  reply_to(Style(file), json.encode(self))
+}
+
+fn Request.fitted(self, file: style.File = sample_file()) -> Fitted {
+  :fitted(fitted) = @reply(file) else panic("it wasn't fitted")
+  fitted
+}
+
+fn Fitted.outline(self) -> List<Text> { @changes.map(change => "{change.kind.name} {change.word}") }
+
+fn too_long(least_bytes: Int, least_lines: Int = 1, protected: [Text] = []) -> Reply {
+  :rewrite(Rewrite { id: "a", reason: :too_long, least_bytes, least_lines, protected })
+}
+
+fn cut(word: Int, original: Str) -> Edit { Edit { kind: :cut, word, original, replacement: "…" } }
+
+// Each row has a headline that no cut may fit, its `max_bytes`, and its rewrite's `least_bytes`.
+fn expect_rewrites(rows: [(Text, Limit, Int)]) {
+  for (headline, max_bytes, least_bytes) in rows {
+    expect on_phone(headline, max_bytes).cuttable().reply() == too_long(least_bytes)
+  }
+}
+
+// Any request
 
 const sample_request: Str = """
   \{"id":"a","headline":"महानगरपालिका आज पाणी देणार नाही","essential":["पाणी"],"optional":["आज"],
@@ -29,6 +68,8 @@ test "any text and any limits get a reply" (text: Text, bytes: Limit, width: Lim
   expect answer(Style(sample_file()), json.encode(request)) is not none
 }
 
+// Widths and lines
+
 // The search adds up a word at a time, and the final check measures whole lines. They'd be
 // likeliest to disagree where a virama or a joiner meets a space, a hyphen or an abbreviation.
 const scraps: List<Text> = [
@@ -56,6 +97,13 @@ const scraps: List<Text> = [
   " रुपये",
   " ‘डॉक्टर’",
 ]
+
+// Unicode's grapheme clusters, apart from those that a line break may add or take away.
+fn clusters_in(text: Str) -> List<Str> {
+  unicode.graphemes(text).filter(cluster => {
+    cluster.char_list().any(c => c is not ' ' | '\n' | '-' | '\u{200c}' | '\u{200d}')
+  })
+}
 
 test "oddly written headlines are fitted within their limits, and broken between syllables" (
   seed: u32,
@@ -86,27 +134,82 @@ test "oddly written headlines are fitted within their limits, and broken between
   }
 }
 
-// Unicode's grapheme clusters, apart from those that a line break may add or take away.
-fn clusters_in(text: Str) -> List<Str> {
-  unicode.graphemes(text).filter(cluster => {
-    cluster.char_list().any(c => c is not ' ' | '\n' | '-' | '\u{200c}' | '\u{200d}')
-  })
+test "a consonant with a visible virama takes its whole width on a ticker" {
+  expect on_ticker("अर्थात्").fitted().widths == [35]
+  expect on_ticker("पुनर्").fitted().widths == [25]
+  expect on_ticker("सत्कार").fitted().widths == [38]
+  expect on_ticker("सत्\u{200d}कार").fitted().widths == [38]
+  expect on_ticker("सत्\u{200c}कार").fitted().widths == [42]
+  expect on_ticker("अर्थात्", max_width: 34).reply() == too_long(23, least_lines: 2)
 }
 
-fn on_phone(headline: Str, max_bytes: Limit = 999, optional: [Text] = []) -> Request {
-  Request { id: "a", headline, optional, display: "phone", max_bytes, max_width: 999 }
+test "a pasted no-break space or zero-width space costs no words on the ticker" {
+  (headline, bytes) = each(("पुण्यात उद्या पाणी बंद\u{200b}", 63), ("पुण्यात उद्या पाणी\u{a0}बंद", 61))
+  fitted = on_ticker(headline).cuttable().fitted()
+  expect fitted.lines == [headline] and fitted.bytes == bytes and fitted.widths == [123]
 }
 
-fn Request.reply(self) -> Reply { reply_to(Style(sample_file()), json.encode(self)) }
+// Other ways to type a word
 
-fn Request.fitted(self) -> Fitted {
-  :fitted(fitted) = @reply() else panic("it wasn't fitted")
-  fitted
+test "an essential word isn't cut when it's typed another way" {
+  expect_rewrites([
+    ("शहरात नवीन दारू दुकानांना परवानगी नक\u{93e}\u{947}", 95, 104),
+    ("नागरिकांनी आज घराबाहेर पडू नय\u{947}\u{947}", 80, 85),
+    ("मुख्यमंत्री भ्रष्ट आहेत, राऊतांचा अ\u{93e}रोप", 80, 107),
+    ("खुनाच्या प्रकरणात पाटील स\u{902}\u{902}शयित", 75, 87),
+  ])
 }
 
-fn too_long(least_bytes: Int, least_lines: Int = 1, protected: [Text] = []) -> Reply {
-  :rewrite(Rewrite { id: "a", reason: :too_long, least_bytes, least_lines, protected })
+test "an optional phrase matches another typing, and is protected as the headline types it" {
+  typed = "नक\u{93e}\u{947}"
+  expect on_phone("शहरात दारू दुकाने {typed}", 50, ["नको"]).reply() == too_long(60, protected: [typed])
 }
+
+test "a full form that's typed another way is abbreviated, or else keeps its bytes and width" {
+  headline = "पुण्यात ड\u{93e}\u{945}क्टर पाटील यांना अटक"
+  short = on_phone(headline, 75).cuttable().fitted()
+  expect short.lines == ["पुण्यात डॉ. पाटील यांना अटक"] and short.bytes == 71
+  whole = on_phone(headline).cuttable().fitted()
+  expect whole.lines == [headline] and whole.bytes == 85 and whole.widths == [42]
+}
+
+// Negations
+
+test "a negative verb is neither cut nor dropped" {
+  expect_rewrites([
+    ("रुग्णालयात रुग्णांवर उपचार होईनासे", 90, 96),
+    ("गावात एसटी बस येईनाशी झाली", 50, 61),
+    ("आज तुम्ही घराबाहेर पडू नकात", 70, 73),
+    ("तू आज घराबाहेर पडू नयेस", 55, 61),
+  ])
+  expect on_phone("गावात नळाला पाणी येईनासे झाले", 70, ["येईनासे"]).reply()
+    == too_long(79, protected: ["येईनासे"])
+}
+
+test "a word whose ना is only an ending can be cut or abbreviated" {
+  women = on_phone("एसटीचा मोफत प्रवास आता महिलांनाही", 80).cuttable().fitted()
+  expect women.lines == ["एसटीचा मोफत प्रवास आता …"] and women.bytes == 64
+  quoted = on_phone("सिलिंडर ‘५०० रुपयां’ना मिळणार", 75).cuttable().fitted()
+  expect quoted.lines == ["सिलिंडर ‘५०० रु.’ना मिळणार"] and quoted.bytes == 70
+}
+
+fn election_ending_with(word: Str) -> Request {
+  on_phone("पुणे महानगरपालिका निवडणुकीसाठी सज्ज झाली {word}", 95).cuttable()
+}
+
+test "a word that only looks like a negation can be cut" {
+  word = each("शिंदेसेना", "उद्धवसेना", "युवासेना", "नाच", "विनाश", "विनाशकारी")
+  fitted = election_ending_with(word).fitted()
+  expect fitted.lines == ["पुणे मनपा निवडणुकीसाठी सज्ज झाली …"] and fitted.bytes == 92
+}
+
+test "a negation that looks like an ordinary word isn't cut" {
+  (word, least_bytes) =
+    each(("दिसेना", 107), ("विनाशुल्क", 116), ("होणारनाही", 116), ("झालंनाही", 113), ("'ना'", 97))
+  expect election_ending_with(word).reply() == too_long(least_bytes)
+}
+
+// Sources and speakers
 
 test "a speaker takes its abbreviation unless it's marked essential, and is still protected" {
   headline = "पाणीकपात होणार नाही: महानगरपालिका"
@@ -115,7 +218,7 @@ test "a speaker takes its abbreviation unless it's marked essential, and is stil
   expect fitted.lines == ["पाणीकपात होणार नाही: मनपा"] and fitted.bytes == 67
   expect fitted.changes
     == [Edit { kind: :abbreviated, word: 3, original: "महानगरपालिका", replacement: "मनपा" }]
-  expect Request { ..on_phone(headline, 80), essential: speaker }.reply() == too_long(91)
+  expect on_phone(headline, 80).marking(speaker).reply() == too_long(91)
   expect on_phone(headline, 60, speaker).reply() == too_long(67, protected: speaker)
 }
 
@@ -132,19 +235,6 @@ test "a saying verb's clause and the last word after a colon take their abbrevia
   expect dated.lines == ["नाशिक: कांद्याला दोन हजार रु."] and dated.bytes == 75
 }
 
-fn on_ticker(headline: Str, max_width: Limit = 999) -> Request {
-  Request { id: "a", headline, display: "ticker", max_bytes: 999, max_width }
-}
-
-test "a consonant with a visible virama takes its whole width on a ticker" {
-  expect on_ticker("अर्थात्").fitted().widths == [35]
-  expect on_ticker("पुनर्").fitted().widths == [25]
-  expect on_ticker("सत्कार").fitted().widths == [38]
-  expect on_ticker("सत्\u{200d}कार").fitted().widths == [38]
-  expect on_ticker("सत्\u{200c}कार").fitted().widths == [42]
-  expect on_ticker("अर्थात्", max_width: 34).reply() == too_long(23, least_lines: 2)
-}
-
 test "a time or a span of years doesn't protect the words after it" {
   timed = on_phone("पुण्यात उद्या सकाळी १०:३० पासून पाणी पूर्ण बंद", 110, ["पूर्ण"]).fitted()
   expect timed.lines == ["पुण्यात उद्या सकाळी १०:३० पासून पाणी बंद"]
@@ -153,6 +243,12 @@ test "a time or a span of years doesn't protect the words after it" {
   spanned = on_phone("अर्थसंकल्प २०२७-२८ सादर होणार आज", 80, ["आज"]).fitted()
   expect spanned.lines == ["अर्थसंकल्प २०२७-२८ सादर होणार"]
   expect spanned.bytes == 79 and spanned.protected.is_empty()
+}
+
+test "a time that's typed with a visarga protects nothing" {
+  fitted = on_phone("सभा १०ः३० वाजता होणार आज", 60, ["आज"]).fitted()
+  expect fitted.lines == ["सभा १०ः३० वाजता होणार"]
+  expect fitted.bytes == 57 and fitted.protected.is_empty()
 }
 
 test "a speaker is still protected after a time" {
@@ -168,13 +264,7 @@ test "a visarga may stand alone for a colon, but may not begin a word" {
   expect on_phone("कर्जमाफी होणार ःपवार").reply() is :refused(_)
 }
 
-test "a time that's typed with a visarga protects nothing" {
-  fitted = on_phone("सभा १०ः३० वाजता होणार आज", 60, ["आज"]).fitted()
-  expect fitted.lines == ["सभा १०ः३० वाजता होणार"]
-  expect fitted.bytes == 57 and fitted.protected.is_empty()
-}
-
-fn Request.reply_with(self, file: style.File) -> Reply { reply_to(Style(file), json.encode(self)) }
+// Stems
 
 test "a stem is abbreviated before a phrase is dropped, and only if that's needed" {
   headline = "पुणे महानगरपालिकेत मोठी भरती"
@@ -189,9 +279,9 @@ test "a full form outranks a stem, even where only the stem's short form would f
   var file = sample_file()
   file.abbreviations["महानगरपालिकेत"] = "पालिकेत"
   headline = "पुणे महानगरपालिकेत मोठी भरती"
-  :fitted(fitted) = on_phone(headline, 70, ["मोठी"]).reply_with(file) else panic("it wasn't fitted")
+  fitted = on_phone(headline, 70, ["मोठी"]).fitted(file)
   expect fitted.lines == ["पुणे पालिकेत मोठी भरती"] and fitted.bytes == 60
-  expect on_phone(headline, 59).reply_with(file) == too_long(60)
+  expect on_phone(headline, 59).reply(file) == too_long(60)
 }
 
 test "a stem's short form keeps its quotes, its particle and its full stop" {
@@ -201,10 +291,23 @@ test "a stem's short form keeps its quotes, its particle and its full stop" {
   expect stopped.lines == ["शाळा आता जि.प.कडे."] and stopped.bytes == 44
 }
 
+test "a short stem swaps some endings, and never takes others" {
+  swapped = on_phone("माजी आमदार भारतीय जनता पक्षातच", 70).fitted()
+  expect swapped.lines == ["माजी आमदार भाजपमध्येच"] and swapped.bytes == 59
+  taken = on_phone("कांदा ५० रुपयांवर", 40).fitted()
+  expect taken.lines == ["कांदा ५० रु.वर"] and taken.bytes == 36
+  expect on_phone("कांदा ५० रुपयांत", 40).reply() == too_long(44)
+}
+
+test "a stem with ना and ही isn't abbreviated" {
+  fitted = on_phone("कांदा शंभर रुपयांनाही मिळणे कठीण", 85).cuttable().fitted()
+  expect fitted.lines == ["कांदा शंभर रुपयांनाही मिळणे …"] and fitted.bytes == 79
+}
+
 test "a stem isn't abbreviated in a marked word, or before an unlisted ending" {
   request = on_phone("महानगरपालिकेने कर वाढवला", 60)
   expect request.fitted().lines == ["मनपाने कर वाढवला"] and request.fitted().bytes == 44
-  expect Request { ..request, essential: ["महानगरपालिकेने"] }.reply() == too_long(68)
+  expect request.marking(["महानगरपालिकेने"]).reply() == too_long(68)
   expect on_phone("महानगरपालिकेसमोर आंदोलन", 60).reply() == too_long(67)
 }
 
@@ -215,15 +318,7 @@ test "a source's stem is abbreviated, but a negation's isn't" {
 
   var file = sample_file()
   file.endings.push("शिवाय")
-  expect on_phone("महाविकास आघाडीशिवाय लढणार", 60).reply_with(file) == too_long(71)
-}
-
-test "a short stem swaps some endings, and never takes others" {
-  swapped = on_phone("माजी आमदार भारतीय जनता पक्षातच", 70).fitted()
-  expect swapped.lines == ["माजी आमदार भाजपमध्येच"] and swapped.bytes == 59
-  taken = on_phone("कांदा ५० रुपयांवर", 40).fitted()
-  expect taken.lines == ["कांदा ५० रु.वर"] and taken.bytes == 36
-  expect on_phone("कांदा ५० रुपयांत", 40).reply() == too_long(44)
+  expect on_phone("महाविकास आघाडीशिवाय लढणार", 60).reply(file) == too_long(71)
 }
 
 test "an essential stem isn't dropped when it has an ending" {
@@ -235,16 +330,12 @@ test "an essential stem isn't abbreviated, by its short stem or by a full form" 
   var file = sample_file()
   file.essential_stems.push("महानगरपालिके")
   headline = each("महानगरपालिकेने", "महानगरपालिकेची", "‘महानगरपालिके’तही")
-  expect on_phone(headline, 30).reply_with(file) == too_long(headline.size)
+  expect on_phone(headline, 30).reply(file) == too_long(headline.size)
 }
 
+// How a headline is cut
+
 const water_cut: Str = "पुणे महानगरपालिका उद्या पाणी बंद ठेवणार, कोथरूड आणि वारजे भागाला फटका"
-
-fn Request.cuttable(self) -> Request { Request { ..self, may_cut: true } }
-
-fn cut(word: Int, original: Str) -> Edit { Edit { kind: :cut, word, original, replacement: "…" } }
-
-fn Fitted.outline(self) -> List<Text> { @changes.map(change => "{change.kind.name} {change.word}") }
 
 test "a headline is cut by the fewest words, and only if its request allows that" {
   fitted = on_phone(water_cut, 140).cuttable().fitted()
@@ -280,7 +371,7 @@ test "the ellipsis is laid out as a word, and a display without one gets no cut"
   expect fitted.widths == [139, 143] and fitted.bytes == 117
 
   without = json.decode_strict<style.File>(sample_json.replace("…", ""))
-  expect request.reply_with(without) == too_long(161, least_lines: 3)
+  expect request.reply(without) == too_long(161, least_lines: 3)
 }
 
 test "the ellipsis is counted in the request's encoding" {
@@ -298,6 +389,15 @@ test "a word that can't be shown is cut, if it's in the second half" {
     == :rewrite(Rewrite { id: "a", reason: :no_width, word: "IPL", protected: [] })
 }
 
+test "a short form that's an ellipsis isn't reported as a cut" {
+  var file = sample_file()
+  file.abbreviations["इत्यादी"] = "…"
+  fitted = on_phone("कांदा बटाटा इत्यादी", 40).cuttable().fitted(file)
+  expect fitted.lines == ["कांदा बटाटा …"] and fitted.outline() == ["abbreviated 2"]
+}
+
+// What a cut may not take
+
 test "a cut never takes an essential word" {
   headline = each(
     "शाळा उद्या बंद राहणार नाही",
@@ -312,60 +412,13 @@ test "a cut never takes an essential word" {
 }
 
 test "a cut may begin just after an essential word" {
-  request = Request { ..on_phone(water_cut, 133), essential: ["वारजे"] }.cuttable()
+  request = on_phone(water_cut, 133).marking(["वारजे"]).cuttable()
   expect request.fitted().changes.last() == cut(9, "भागाला फटका")
   expect Request { ..request, max_bytes: 132 }.reply() == too_long(133)
 }
 
-test "a short form that's an ellipsis isn't reported as a cut" {
-  var file = sample_file()
-  file.abbreviations["इत्यादी"] = "…"
-  :fitted(fitted) = on_phone("कांदा बटाटा इत्यादी", 40).cuttable().reply_with(file) else {
-    panic("it wasn't fitted")
-  }
-
-  expect fitted.lines == ["कांदा बटाटा …"] and fitted.outline() == ["abbreviated 2"]
-}
-
-test "a negative verb is neither cut nor dropped" {
-  (headline, max_bytes, least_bytes) = each(
-    ("रुग्णालयात रुग्णांवर उपचार होईनासे", 90, 96),
-    ("गावात एसटी बस येईनाशी झाली", 50, 61),
-    ("आज तुम्ही घराबाहेर पडू नकात", 70, 73),
-    ("तू आज घराबाहेर पडू नयेस", 55, 61),
-  )
-
-  expect on_phone(headline, max_bytes).cuttable().reply() == too_long(least_bytes)
-  expect on_phone("गावात नळाला पाणी येईनासे झाले", 70, ["येईनासे"]).reply()
-    == too_long(79, protected: ["येईनासे"])
-}
-
-test "an essential word isn't cut when it's typed another way" {
-  (headline, max_bytes, least_bytes) = each(
-    ("शहरात नवीन दारू दुकानांना परवानगी नक\u{93e}\u{947}", 95, 104),
-    ("नागरिकांनी आज घराबाहेर पडू नय\u{947}\u{947}", 80, 85),
-    ("मुख्यमंत्री भ्रष्ट आहेत, राऊतांचा अ\u{93e}रोप", 80, 107),
-    ("खुनाच्या प्रकरणात पाटील स\u{902}\u{902}शयित", 75, 87),
-  )
-
-  expect on_phone(headline, max_bytes).cuttable().reply() == too_long(least_bytes)
-}
-
-test "an optional phrase matches another typing, and is protected as the headline types it" {
-  typed = "नक\u{93e}\u{947}"
-  expect on_phone("शहरात दारू दुकाने {typed}", 50, ["नको"]).reply() == too_long(60, protected: [typed])
-}
-
-test "a full form that's typed another way is abbreviated, or else keeps its bytes and width" {
-  headline = "पुण्यात ड\u{93e}\u{945}क्टर पाटील यांना अटक"
-  short = on_phone(headline, 75).cuttable().fitted()
-  expect short.lines == ["पुण्यात डॉ. पाटील यांना अटक"] and short.bytes == 71
-  whole = on_phone(headline).cuttable().fitted()
-  expect whole.lines == [headline] and whole.bytes == 85 and whole.widths == [42]
-}
-
 test "a cut doesn't take an accuser from an accusation" {
-  (headline, max_bytes, least_bytes) = each(
+  expect_rewrites([
     ("मुख्यमंत्री भ्रष्ट आहेत, राऊतांचा हल्लाबोल", 80, 116),
     ("मुख्यमंत्री भ्रष्ट आहेत, राऊतांचे टीकास्त्र", 80, 119),
     ("मुख्यमंत्री भ्रष्ट आहेत, राऊतांचा घणाघात", 80, 110),
@@ -373,9 +426,7 @@ test "a cut doesn't take an accuser from an accusation" {
     ("मुख्यमंत्र्यांनी राजीनामा द्यावा, विरोधकांची मागणी", 100, 140),
     ("सरकार कोसळणार, असा दावा करतात संजय राऊत", 85, 103),
     ("मुख्यमंत्री भ्रष्ट असल्याचा आरोप काँग्रेसतर्फे करण्यात आला", 100, 162),
-  )
-
-  expect on_phone(headline, max_bytes).cuttable().reply() == too_long(least_bytes)
+  ])
 }
 
 test "the clause after an attribution's can still be cut" {
@@ -390,15 +441,13 @@ test "a word of an attribution's clause can still be dropped" {
 }
 
 test "a cut doesn't turn a rumor or a question into a fact" {
-  (headline, max_bytes, least_bytes) = each(
+  expect_rewrites([
     ("राज्यातील सर्व शाळा उद्या बंद राहणार ही अफवा", 105, 118),
     ("राज्यातील सर्व शाळा उद्या बंद राहणार हे खोटे", 105, 118),
     ("राज्यातील सर्व शाळा उद्या बंद ठेवण्याचा निर्णय अखेर रद्द", 140, 152),
     ("मुख्यमंत्री आज राजीनामा देणार का?", 85, 89),
     ("मुख्यमंत्री राजीनामा देणार ? चर्चांना उधाण", 78, 80),
-  )
-
-  expect on_phone(headline, max_bytes).cuttable().reply() == too_long(least_bytes)
+  ])
 }
 
 test "a cut may begin just after a question mark" {
@@ -414,40 +463,5 @@ test "a cut takes all of a number or none of it" {
 
   total = on_phone("शेतकऱ्यांसाठी राज्य सरकारकडून मदत जाहीर, एकूण ५ हजार कोटी", 150).cuttable().fitted()
   expect total.lines == ["शेतकऱ्यांसाठी राज्य सरकारकडून मदत जाहीर, एकूण …"] and total.bytes == 127
-  expect Request { ..on_phone("यंदा वीज दरात ५० % वाढ", 47), essential: ["५०%"] }.cuttable().reply()
-    == too_long(48)
-}
-
-test "a word whose ना is only an ending can be cut or abbreviated" {
-  women = on_phone("एसटीचा मोफत प्रवास आता महिलांनाही", 80).cuttable().fitted()
-  expect women.lines == ["एसटीचा मोफत प्रवास आता …"] and women.bytes == 64
-  quoted = on_phone("सिलिंडर ‘५०० रुपयां’ना मिळणार", 75).cuttable().fitted()
-  expect quoted.lines == ["सिलिंडर ‘५०० रु.’ना मिळणार"] and quoted.bytes == 70
-}
-
-test "a stem with ना and ही isn't abbreviated" {
-  fitted = on_phone("कांदा शंभर रुपयांनाही मिळणे कठीण", 85).cuttable().fitted()
-  expect fitted.lines == ["कांदा शंभर रुपयांनाही मिळणे …"] and fitted.bytes == 79
-}
-
-fn election_ending_with(word: Str) -> Request {
-  on_phone("पुणे महानगरपालिका निवडणुकीसाठी सज्ज झाली {word}", 95).cuttable()
-}
-
-test "a word that only looks like a negation can be cut" {
-  word = each("शिंदेसेना", "उद्धवसेना", "युवासेना", "नाच", "विनाश", "विनाशकारी")
-  fitted = election_ending_with(word).fitted()
-  expect fitted.lines == ["पुणे मनपा निवडणुकीसाठी सज्ज झाली …"] and fitted.bytes == 92
-}
-
-test "a negation that looks like an ordinary word isn't cut" {
-  (word, least_bytes) =
-    each(("दिसेना", 107), ("विनाशुल्क", 116), ("होणारनाही", 116), ("झालंनाही", 113), ("'ना'", 97))
-  expect election_ending_with(word).reply() == too_long(least_bytes)
-}
-
-test "a pasted no-break space or zero-width space costs no words on the ticker" {
-  (headline, bytes) = each(("पुण्यात उद्या पाणी बंद\u{200b}", 63), ("पुण्यात उद्या पाणी\u{a0}बंद", 61))
-  fitted = on_ticker(headline).cuttable().fitted()
-  expect fitted.lines == [headline] and fitted.bytes == bytes and fitted.widths == [123]
+  expect on_phone("यंदा वीज दरात ५० % वाढ", 47).marking(["५०%"]).cuttable().reply() == too_long(48)
 }
