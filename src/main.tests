@@ -133,6 +133,13 @@ test "a misspelled field, an unknown display or a limit below 1 is refused" {
   })
 }
 
+test "an unknown encoding is refused" {
+  with_server(() => {
+    expect ask(request("पाऊस", 12).replace(`"id"`, `"encoding":"ucs2","id"`))
+      == `{"status":"refused","id":"a","error":"\"encoding\": must be utf8 or utf16"}`
+  })
+}
+
 test "a request that's wrong is refused, with its id if it has one" {
   with_server(() => {
     expect ask(`{"id":"a"}`) == `{"status":"refused","id":"a","error":"\"headline\": is needed"}`
@@ -149,6 +156,13 @@ test "a request and its id may be exactly as long as their limits" {
     expect ask(longest_id + " ".repeat(16_384 - longest_id.size)).contains(`"lines":["पाऊस"]`)
     expect ask(longest_id + " ".repeat(16_385 - longest_id.size)).contains("at most 16384 bytes")
     expect ask(request("पाऊस", 12, id: "a".repeat(65))).contains("at most 64 bytes")
+  })
+}
+
+test "a request may begin with whitespace" {
+  with_server(() => {
+    reply = ask(" \n" + request("पाऊस", 12))
+    expect reply.contains(`"lines":["पाऊस"]`) and reply == ask(request("पाऊस", 12))
   })
 }
 

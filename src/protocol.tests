@@ -68,6 +68,18 @@ test "any text and any limits get a reply" (text: Text, bytes: Limit, width: Lim
   expect answer(Style(sample_file()), json.encode(request)) is not none
 }
 
+test "a reply can be too large for any padding" {
+  request = Request { ..on_ticker("", max_width: 17), id: "x", max_bytes: 99_999, max_lines: 9999 }
+  replies = [4900, 5000].map(count => {
+    datagram = json.encode(Request { ..request, headline: "क".repeat(count) })
+    sent = answer(Style(sample_file()), datagram + " ".repeat(16_384 - datagram.size))
+    json.decode<Reply>(sent else panic("no reply"))
+  })
+
+  expect replies[0] is :fitted(fitted) and fitted.lines.size == 4900 and fitted.bytes == 24_498
+  expect replies[1] == :refused(Refused { id: "x", error: "the reply would be too large to send" })
+}
+
 // Widths and lines
 
 // The search adds up a word at a time, and the final check measures whole lines. They'd be
@@ -389,6 +401,12 @@ test "a word that can't be shown is cut, if it's in the second half" {
     == :rewrite(Rewrite { id: "a", reason: :no_width, word: "IPL", protected: [] })
 }
 
+test "a cut takes a closing quote" {
+  fitted = on_phone("सरकारकडून महिलांसाठी आजपासून सुरू ‘माझी लाडकी बहीण’", 130).cuttable().fitted()
+  expect fitted.lines == ["सरकारकडून महिलांसाठी आजपासून सुरू ‘माझी लाडकी …"] and fitted.bytes == 129
+  expect fitted.changes == [cut(6, "बहीण’")]
+}
+
 test "a short form that's an ellipsis isn't reported as a cut" {
   var file = sample_file()
   file.abbreviations["इत्यादी"] = "…"
@@ -455,6 +473,12 @@ test "a cut may begin just after a question mark" {
     == ["मुख्यमंत्री राजीनामा देणार ? …"]
 }
 
+test "a question mark that bars a cut can still be dropped" {
+  fitted = on_phone("मुख्यमंत्री आज राजीनामा देणार का?", 85, ["का?"]).cuttable().fitted()
+  expect fitted.lines == ["मुख्यमंत्री आज राजीनामा देणार"] and fitted.bytes == 81
+  expect fitted.changes == [Edit { kind: :dropped, word: 4, original: "का?", replacement: none }]
+}
+
 test "a cut takes all of a number or none of it" {
   for amount in ["५० हजार", "दोन लाख"] {
     fitted = on_phone("शेतकऱ्यांना हेक्टरी मदत मिळणार {amount}", 100).cuttable().fitted()
@@ -464,4 +488,48 @@ test "a cut takes all of a number or none of it" {
   total = on_phone("शेतकऱ्यांसाठी राज्य सरकारकडून मदत जाहीर, एकूण ५ हजार कोटी", 150).cuttable().fitted()
   expect total.lines == ["शेतकऱ्यांसाठी राज्य सरकारकडून मदत जाहीर, एकूण …"] and total.bytes == 127
   expect on_phone("यंदा वीज दरात ५० % वाढ", 47).marking(["५०%"]).cuttable().reply() == too_long(48)
+}
+
+// README.md's known limits, and its remedies for them
+
+test "a mark keeps an unlisted word from a cut" {
+  (headline, max_bytes, word, bytes, least_bytes) = each(
+    ("पुण्यात उद्या मुसळधार पावसाची शक्यता कमी", 105, "कमी", 104, 110),
+    ("शाळा बंद राहणार या बातम्या खोट्या", 80, "खोट्या", 74, 89),
+  )
+
+  request = on_phone(headline, max_bytes).cuttable()
+  expect request.fitted().changes == [cut(5, word)] and request.fitted().bytes == bytes
+  expect request.marking([word]).reply() == too_long(least_bytes)
+}
+
+test "a mark keeps a leading speaker from being dropped" {
+  request = on_phone("फडणवीस: निर्णय उद्या होणार", 60, ["फडणवीस:"])
+  expect request.fitted().lines == ["निर्णय उद्या होणार"] and request.fitted().bytes == 50
+  expect request.marking(["फडणवीस"]).reply() == too_long(70, protected: ["फडणवीस:"])
+}
+
+test "a speaker can be cut after a bar, but not after a dash" {
+  fitted = on_phone("मुख्यमंत्री भ्रष्ट आहेत | राऊत", 70).cuttable().fitted()
+  expect fitted.lines == ["मुख्यमंत्री भ्रष्ट आहेत …"] and fitted.bytes == 69
+  expect on_phone("मुख्यमंत्री भ्रष्ट आहेत – राऊत", 70).cuttable().reply() == too_long(82)
+}
+
+test "an emoji breaks a marked phrase, but not a mark on each of its words" {
+  request = on_phone("कोकणात आज रेड अलर्ट, घाटात रेड 🚨 अलर्ट", 95).cuttable()
+  fitted = request.marking(["रेड अलर्ट"]).fitted()
+  expect fitted.changes == [cut(7, "अलर्ट")] and fitted.bytes == 87
+  expect request.marking(["रेड", "अलर्ट"]).reply() == too_long(99)
+}
+
+test "a full form is abbreviated after a plain space, but not after a no-break space" {
+  fitted = on_phone("कांदा प्रतिकिलो ५० रुपये", 62).fitted()
+  expect fitted.lines == ["कांदा प्रतिकिलो ५० रु."] and fitted.bytes == 58
+  expect on_phone("कांदा प्रतिकिलो ५०\u{a0}रुपये", 62).reply() == too_long(67)
+}
+
+test "a full form is abbreviated before a colon, but not before a visarga" {
+  fitted = on_phone("महानगरपालिका: उद्या पाणी बंद", 60).cuttable().fitted()
+  expect fitted.lines == ["मनपा: उद्या पाणी बंद"] and fitted.bytes == 52
+  expect on_phone("महानगरपालिकाः उद्या पाणी बंद", 60).cuttable().reply() == too_long(78)
 }

@@ -190,7 +190,14 @@ def check_refused(style, named):
     assert broken.returncode == 2 and named.encode() in broken.stderr, broken
 
 
+def with_glyph_width(width):
+    return {"displays": {"led": {"space": 1, "hyphen": 1, "glyphs": {"क": width}}}}
+
+
 for fields, named in [
+    (with_glyph_width(65536), "65535"),
+    (with_glyph_width(-1), "65535"),
+    ({"abbreviations": {"डॉक्टर": "डॉ.", "ड\u093e\u0945क्टर": "डॉ."}}, "is listed twice"),
     ({"essential": [""]}, "essential[0] is blank"),
     ({"endings": ["ात"]}, "ात"),
     ({"endings": ["च्या वर"]}, "च्या वर"),
@@ -205,6 +212,14 @@ for fields, named in [
 ENTRY = '"महाराष्ट्र नवनिर्माण सेने":{"short":"मनसे"}'
 check_refused('{"displays":{},"stems":{%s,%s}}' % (ENTRY, ENTRY), "महाराष्ट्र नवनिर्माण सेने")
 check_refused("{}", "displays")
+
+without_file = command(STYLE)
+os.remove("style.json")
+missing = subprocess.run(without_file, capture_output=True, timeout=30)
+assert missing.returncode == 2 and b"style.json" in missing.stderr, missing
+
+with serving(with_glyph_width(65535)):
+    assert ask("क", max_bytes=3, max_width=65535)["widths"] == [65535]
 
 with serving(STYLE):
     for check in [longest_clause, longest_number, longest_word, longest_syllable, most_marks,
