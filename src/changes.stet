@@ -1,20 +1,5 @@
-// The changes that may be made to a headline, none of which drops an essential word.
-import ./forms
-import ./stems { Stems }
-import ./words
-
-pub type Protection =
-  | ordinary
-  | kept      // never dropped, though it may be abbreviated
-  | verbatim  // never changed at all
-
-pub data Word { text: Text, protection: Protection }
-
-pub fn Word.is_essential(self) -> Bool { @protection != :ordinary }
-
-pub spec fn verbatim_in(headline: [Word]) -> [Word] {
-  headline.filter(word => word.protection == :verbatim)
-}
+// A change to a headline, and how changes are made. None may drop an essential word.
+import ./protection { Word, phrase_of, verbatim_in }
 
 pub type Kind = abbreviated | dropped | cut
 
@@ -22,9 +7,7 @@ pub type Kind = abbreviated | dropped | cut
 pub data Change { kind: Kind, start: Size, end: Size, replacement: List<Text> }
   where start < end and replacement.is_empty() == (kind == :dropped)
 
-pub fn Change.original(self, headline: [Word]) -> Text {
-  headline[@start..@end].map(word => word.text).join(" ")
-}
+pub fn Change.original(self, headline: [Word]) -> Text { phrase_of(headline[@start..@end]) }
 
 // Whether this puts an ellipsis in place of a headline's last words, and at most half of them.
 pub spec fn Change.cuts_end_of(self, word_count: Int) -> Bool {
@@ -120,63 +103,4 @@ pub fn apply(headline: [Word], changes: [Change]) -> List<Word> {
   proof untouched_words_stay(headline, changes, at, headline.size)
   changed.extend(headline[at..])
   changed
-}
-
-// The approved abbreviations, by the spelling of their full forms or their stems.
-pub type Abbreviations { short_forms: Map<Text, Text>, stems: Stems, most_words: Int }
-
-pub fn Abbreviations.new(approved: Stems) -> Abbreviations {
-  Abbreviations { short_forms: Map(), stems: approved, most_words: approved.most_words }
-}
-
-pub fn Abbreviations.approve(edit self, full: Str, short: Str) fails forms.Fault {
-  full_form = forms.parse(full)
-  short_form = forms.parse(short)
-  key = forms.key_of(full_form)
-  if @short_forms.has(key) { fail :listed_twice }
-  @short_forms[key] = short_form
-  @most_words = max(@most_words, full_form.words().count())
-}
-
-fn Abbreviations.short_form_of(self, spelled: Str) -> Text? {
-  if @short_forms.get(spelled) is some(short) { short } else { @stems.shorten(spelled) }
-}
-
-// The punctuation around the full form stays, so that no question mark or quote is lost.
-fn Abbreviations.shorten(self, phrase: Str) -> List<Text>? {
-  claim (result is not none)
-    == (@short_forms.has(words.bare_spelling(phrase))
-      or @stems.shorten(words.bare_spelling(phrase)) is not none)
-
-  spelled = words.spelling(phrase)
-  parts = words.punctuated(spelled)
-  short = try @short_form_of(parts.bare)
-  has_full_stop = parts.closing.starts_with(".") and not parts.closing.starts_with("..")
-  closing = if short.ends_with(".") and has_full_stop { parts.closing[1..] } else { parts.closing }
-  "{parts.opening}{short}{closing}".words().map(word => copy word)
-}
-
-// Whether the change replaces a listed full form or inflected stem with what `shorten` makes of it.
-pub spec fn Abbreviations.approves(self, change: Change, headline: [Word]) -> Bool {
-  change.kind == :abbreviated
-    and change.end <= headline.size
-    and @shorten(change.original(headline)) == change.replacement
-}
-
-// Lists every place where one can be used, beginning with those that save the most bytes.
-pub fn Abbreviations.find(self, headline: [Word]) -> List<Change> {
-  claim every change in result { @approves(change, headline) }
-
-  var found = List<Change>()
-  for start in 0..headline.size {
-    for end in start + 1..min(start + @most_words, headline.size) + 1 {
-      phrase = headline[start..end].map(word => word.text).join(" ")
-      if @shorten(phrase) is some(replacement) {
-        found.push(Change { kind: :abbreviated, start, end, replacement })
-      }
-    }
-  }
-
-  found.sort_by(change => change.replacement.join(" ").size - change.original(headline).size)
-  found
 }

@@ -1,8 +1,9 @@
 // A headline with its essential words marked, and the changes that are allowed to it.
-import ./changes { Change, Word }
+import ./changes { Change }
 import ./cuts
 import ./essential
 import ./named { Runs, protects, runs_by_word }
+import ./protection { Word }
 import ./style { Style }
 import ./words
 

@@ -47,7 +47,7 @@ test "an essential word stays when the colon after it is typed as a visarga" {
 }
 
 // What's decided about a headline, without its text.
-fn Draft.outline(self) -> (List<changes.Protection>, List<Change>) {
+fn Draft.outline(self) -> (List<protection.Protection>, List<Change>) {
   (@words.map(word => word.protection), @allowed)
 }
 

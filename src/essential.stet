@@ -3,8 +3,8 @@
 // It errs toward finding too many. A word that's kept needlessly costs at most a rewrite, but a
 // lost "not" reverses the news.
 import unicode
-import ./changes { Protection }
 import ./endings { particles }
+import ./protection { Protection }
 import ./words { runs_of }
 
 // In these lists, * stands for any letters, since Marathi joins endings to its words.

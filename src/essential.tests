@@ -3,8 +3,8 @@ import ./samples { retypings }
 fn found_in(text: Str) -> Text {
   headline = words.parse(text)
   var kept = List<Text>()
-  for at, protection in find(headline) {
-    if protection != :ordinary { kept.push(headline[at]) }
+  for at, found in find(headline) {
+    if found != :ordinary { kept.push(headline[at]) }
   }
 
   kept.join(" ")

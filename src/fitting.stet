@@ -1,7 +1,8 @@
 // Fits a headline into a space.
-import ./changes { Change, verbatim_in }
+import ./changes { Change }
 import ./draft { Draft }
 import ./layout { Piece, Space, syllables_in }
+import ./protection { verbatim_in }
 import ./search { Shortfall }
 import ./syllables
 import ./widths { Table }

@@ -1,6 +1,6 @@
 // Finds the words that a request or the house style names as essential. A phrase is found by its
 // runs, whatever punctuation is around them or joins them to a neighbor.
-import ./changes { Word }
+import ./protection { Word }
 import ./words
 
 pub fn runs_by_word(texts: [Text]) -> List<List<Text>> { texts.map(text => words.runs_of(text)) }

@@ -106,13 +106,14 @@ spec fn Stems.is_faithful(self, short: Str, reading: Reading) -> Bool {
     and (reading.particle == "" or syllables.stay_apart(ending, reading.particle))
 }
 
-// Takes the spelling of whole words, without the punctuation around them.
-pub fn Stems.shorten(self, spelled: Str) -> Text? {
+pub fn Stems.short_form_of(self, bare_spelling: Str) -> Text? {
   claim if result is some(short) {
-    @best_reading(spelled) is some(best) and best.is_of(spelled) and @is_faithful(short, best)
+    @best_reading(bare_spelling) is some(best)
+      and best.is_of(bare_spelling)
+      and @is_faithful(short, best)
   }
 
-  reading = try @best_reading(spelled)
+  reading = try @best_reading(bare_spelling)
   ending = try @short_ending(reading)
 
   // With ना and ही, a short form such as रु.नाही would read as "not".

@@ -1,6 +1,6 @@
 // The newsroom's house style, which the operator supplies in a JSON file.
 import json { Json }
-import ./changes { Abbreviations }
+import ./abbreviations { Abbreviations }
 import ./endings { Endings }
 import ./essential_stems { EssentialStems }
 import ./stems { Stems }
@@ -76,9 +76,9 @@ pub fn Style.new(file: File) -> Style fails Mistake {
   }
 
   listed = read_endings(file.endings)
-  var abbreviations = Abbreviations(read_stems(file.stems, listed))
+  var approved = Abbreviations(read_stems(file.stems, listed))
   for full, short in file.abbreviations {
-    abbreviations.approve(full, short) catch e {
+    approved.approve(full, short) catch e {
       fail Mistake { message: "the abbreviation of {full} {e}" }
     }
   }
@@ -94,7 +94,7 @@ pub fn Style.new(file: File) -> Style fails Mistake {
 
   Style {
     displays,
-    abbreviations,
+    abbreviations: approved,
     essential,
     essential_stems: read_essential_stems(file.essential_stems, listed),
   }

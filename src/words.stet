@@ -121,6 +121,7 @@ pub fn punctuated(text: Str) -> Punctuated {
   Punctuated { opening, bare, closing }
 }
 
+// The spelling of whole words, without the punctuation around them.
 pub fn bare_spelling(text: Str) -> Text { punctuated(spelling(text)).bare }
 
 type Kind = letter | digit | other
