@@ -1,8 +1,8 @@
-// A headline with its essential words marked, and the changes that are allowed to it.
+// A headline with the protection of each word, and the changes that are allowed to it.
 import ./changes { Change }
 import ./cuts
 import ./essential
-import ./named { Runs, protects, runs_by_word }
+import ./marking { Runs, protects, runs_by_word }
 import ./protection { Word }
 import ./style { Style }
 import ./words
@@ -34,7 +34,7 @@ fn parse(text: Str, name: Str) -> List<Text> fails Mistake {
   words.parse(text) catch fault { fail Mistake { message: "{name} {fault}" } }
 }
 
-// A mark that matches nothing is refused, since the editor meant something that wouldn't happen.
+// A phrase that matches nothing is refused, since the editor meant something that wouldn't happen.
 fn require_found(places: [Size], name: Str) fails Mistake {
   if places.is_empty() {
     fail Mistake { message: "{name} isn't in the headline as whole words" }
@@ -63,7 +63,7 @@ fn parse_marks(marks: [Text], texts: [Text], runs: Runs) -> List<List<Text>> fai
   phrases
 }
 
-fn mark_essentials(texts: [Text], marks: [Text], house: Style) -> List<Word> fails Mistake {
+fn protect_words(texts: [Text], marks: [Text], house: Style) -> List<Word> fails Mistake {
   claim if succeeds { result.map(word => word.text) == texts }
   claim if succeeds {
     every phrase in house.essential { protects(result, runs_by_word(texts), phrase) }
@@ -106,10 +106,10 @@ fn mark_essentials(texts: [Text], marks: [Text], house: Style) -> List<Word> fai
 fn spellings(texts: [Text]) -> List<Text> { texts.map(text => words.spelling(text)) }
 
 // Whether the change takes out this phrase, and no more.
-spec fn is_drop_of(change: Change, mark: Str, texts: [Text]) -> Bool {
+spec fn is_drop_of(change: Change, offered: Str, texts: [Text]) -> Bool {
   change.kind == :dropped
     and change.replacement.size == 0
-    and words.parse(mark) returns phrase
+    and words.parse(offered) returns phrase
     and change.end == change.start + phrase.size
     and words.stands_at(spellings(phrase), spellings(texts), change.start)
 }
@@ -119,14 +119,14 @@ spec fn is_drop_of(change: Change, mark: Str, texts: [Text]) -> Bool {
 fn find_drops(texts: [Text], optional: [Text]) -> List<Change> fails Mistake {
   claim if succeeds {
     every change in result {
-      any mark in optional { is_drop_of(change, mark, texts) }
+      any offered in optional { is_drop_of(change, offered, texts) }
     }
   }
 
   spelled = spellings(texts)
   var drops = List<Change>()
-  for index, mark in optional {
-    phrase = spellings(parse(mark, "optional[{index}]"))
+  for index, offered in optional {
+    phrase = spellings(parse(offered, "optional[{index}]"))
     places = words.places_of(phrase, spelled)
     require_found(places, "optional[{index}]")
     for start in places {
@@ -143,19 +143,19 @@ fn find_drops(texts: [Text], optional: [Text]) -> List<Change> fails Mistake {
 
 pub fn Draft.new(sent: Submission, house: Style) -> Draft fails Mistake {
   claim if succeeds {
-    result.words == mark_essentials(words.parse(sent.headline), sent.essential, house)
+    result.words == protect_words(words.parse(sent.headline), sent.essential, house)
   }
 
   claim if succeeds {
     every change in result.allowed {
       house.abbreviations.approves(change, result.words)
-        or any mark in sent.optional { is_drop_of(change, mark, words.parse(sent.headline)) }
+        or any offered in sent.optional { is_drop_of(change, offered, words.parse(sent.headline)) }
         or (change.kind == :cut and sent.may_cut)
     }
   }
 
   texts = parse(sent.headline, "the headline")
-  headline = mark_essentials(texts, sent.essential, house)
+  headline = protect_words(texts, sent.essential, house)
   drops = find_drops(texts, sent.optional)
   safe_cuts = if sent.may_cut { cuts.find(texts) } else { [] }
   allowed = (house.abbreviations.find(headline) + drops + safe_cuts).filter(

@@ -168,7 +168,7 @@ test "a repeated phrase is optional in each place, unless that place is marked e
     == ["0 मोठा>"]
 }
 
-test "a mark that isn't in the headline is refused" {
+test "a mark or an optional phrase that isn't in the headline is refused" {
   expect draft_of("शाळा बंद", essential: ["बंद", "शाळ"]) fails Mistake {
     message: "essential[1] isn't in the headline as whole words",
   }
@@ -180,7 +180,7 @@ test "a mark that isn't in the headline is refused" {
   expect draft_of("शाळा बंद", optional: [""]) fails Mistake { message: "optional[0] is blank" }
 }
 
-test "an essential question mark isn't taken to be some other mark" {
+test "an essential question mark isn't taken to be some other sign" {
   expect draft_of("आज सरकार पडणार? पहा / वाचा", optional: ["पडणार?"], essential: [
     "?",
   ]) fails Mistake { message: "essential[0] isn't in the headline as whole words" }

@@ -62,7 +62,7 @@ test "a word that can't be shown is dropped if it may be, and otherwise named" {
   expect fitted("z १२३४ बंद zz", ["z", "zz"], 3, lines: 9) fails :blocked("१२३४", :too_wide)
 }
 
-test "a negation stays, even if the editor marked it optional and dropping it would fit" {
+test "a negation stays, even if it's optional and dropping it would fit" {
   expect fitted("शाळा बंद नाही", ["नाही"], 5) fails :too_long(35, 2)
 }
 

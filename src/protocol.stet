@@ -180,18 +180,18 @@ fn reply_to(house: Style, datagram: [u8]) -> Reply {
     return refusal(datagram, "a request must be at most {max_request_size} bytes")
   }
 
-  // A strict reading, so that a misspelled field can't silently lose what the editor marked.
+  // A strict reading, so that a misspelled field can't silently lose an editor's marks.
   request = json.decode_strict<Request>(datagram) catch e { return refusal(datagram, "{e}") }
   Request { id, headline, essential, optional, may_cut, display, .. } = request
   Request { max_bytes, max_width, max_lines, encoding, .. } = request
   widths = house.displays.get(display) else return refusal(datagram, "there's no such display")
-  marked = Draft(Submission { headline, essential, optional, may_cut }, house) catch mistake {
+  drafted = Draft(Submission { headline, essential, optional, may_cut }, house) catch mistake {
     return refusal(datagram, mistake.message)
   }
 
   // A fit only makes allowed changes, so this is why a cut needs the request's consent.
-  prove may_cut or every change in marked.allowed { change.kind != :cut }
-  fit_or_rewrite(id, marked, widths, Space { max_bytes, max_width, max_lines, encoding })
+  prove may_cut or every change in drafted.allowed { change.kind != :cut }
+  fit_or_rewrite(id, drafted, widths, Space { max_bytes, max_width, max_lines, encoding })
 }
 
 fn fit_or_rewrite(id: Id, headline: Draft, widths: Table, space: Space) -> Reply {

@@ -10,7 +10,7 @@ import ./words
 pub data File is Json {
   displays: Map<Text, widths.Listing>,
   abbreviations: Map<Text, Text> = Map(),  // from each full form to its short form
-  essential: List<Text> = [],              // words and phrases that are essential in any headline
+  essential: List<Text> = [],              // the marks that apply to every headline
   endings: List<Text> = [],                // those that any stem may take
   stems: Map<Text, stems.Listing> = Map(),
   essential_stems: List<Text> = [],

@@ -1,5 +1,6 @@
-// Finds the words that a request or the house style names as essential. A phrase is found by its
-// runs, whatever punctuation is around them or joins them to a neighbor.
+// Finds the words that a mark covers. A mark is a phrase that the request or the style file gives
+// as essential. It's found by its runs, whatever punctuation is around them or joins them to a
+// neighbor.
 import ./protection { Word }
 import ./words
 
