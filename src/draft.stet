@@ -50,13 +50,15 @@ fn parse_marks(marks: [Text], texts: [Text], runs: Runs) -> List<List<Text>> fai
   for index, mark in marks {
     name = "essential[{index}]"
     phrase = words.parse_runs(mark) catch fault { fail Mistake { message: "{name} {fault}" } }
-    require_found(words.places_of(phrase, runs.texts), name)
 
-    // All punctuation has the same empty run, so that alone doesn't show that this mark is there.
-    if phrase.all(run => run.is_empty()) {
-      require_found(words.places_of(spellings(parse(mark, name)), spellings(texts)), name)
+    // By its runs, a mark that's only punctuation would be found at any other punctuation.
+    places = if phrase.all(run => run == words.punctuation_run) {
+      words.places_of(spellings(parse(mark, name)), spellings(texts))
+    } else {
+      words.places_of(phrase, runs.texts)
     }
 
+    require_found(places, name)
     phrases.push(phrase)
   }
 

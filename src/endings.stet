@@ -1,5 +1,4 @@
 // The endings that Marathi joins to a stem, such as ने in महानगरपालिकेने.
-import unicode
 import ./syllables
 import ./words
 
@@ -26,12 +25,9 @@ pub Fault is Shown {
 // An ending as the style file writes it. It joins neither its stem's last syllable nor a particle.
 pub type Ending = Text where syllables.begins_syllable(it) and not syllables.ends_with_virama(it)
 
-fn may_be_in_ending(c: Char) -> Bool {
-  c != '\u{903}' and (unicode.is_letter(c) or syllables.is_sign(c))
-}
-
 pub fn parse(text: Str) -> Ending fails Fault {
-  if not text.char_list().all(may_be_in_ending) { fail :stray_character }
+  // An ending has to stay in its stem's run.
+  if not text.char_list().all(words.continues_letters) { fail :stray_character }
 
   // A few letters are invisible, and so aren't in the spelling.
   for form in [text, words.spelling(text)] {
@@ -107,7 +103,7 @@ fn ends_with_plural_stem(spelled: Str) -> Bool {
 fn has_at_most_particle(spelled: Str) -> Bool {
   particles_or_none.any(particle => {
     spelled.strip_prefix(particle) is some(rest)
-      and not rest.first_chars(1).char_list().any(may_be_in_ending)
+      and not rest.first_chars(1).char_list().any(words.continues_letters)
   })
 }
 

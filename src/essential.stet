@@ -250,7 +250,7 @@ fn source_around(clues: [Clue], verb: Size) -> List<Size> {
 }
 
 fn is_colon_or_dash(c: Char) -> Bool {
-  c is ':' | '\u{903}' or unicode.category(c) == :dash_punctuation
+  words.may_be_colon(c) or unicode.category(c) == :dash_punctuation
 }
 
 // The colon of १०:३० or the hyphen of २०२७-२८ is part of a number.
@@ -272,8 +272,8 @@ fn speaker_marks(word: Str) -> List<Char> {
 // Inside a word, a hyphen or a visarga is more likely to be part of it, as in मुंबई-पुणे or दुःख.
 fn introduces_speaker(word: Str) -> Bool {
   word.trim_chars("-") != word
-    or word.ends_with("\u{903}")
-    or speaker_marks(word).any(c => c is not '-' | '\u{903}')
+    or word.ends_with("{words.visarga}")
+    or speaker_marks(word).any(c => c != '-' and c != words.visarga)
 }
 
 // Finds the mark in a headline such as निर्णय उद्या होणार : मुख्यमंत्री. If many words follow the mark,

@@ -27,8 +27,15 @@ pub fn is_blank(text: Str) -> Bool {
   text.char_list().all(c => c.is_space() or unicode.is_default_ignorable(c))
 }
 
-// Desks type a visarga by itself for a colon.
-pub fn is_lone_visarga(word: Str) -> Bool { word == "\u{903}" }
+// A visarga looks like a colon, and desks type each for the other. So it ends a run of letters, it
+// may introduce a speaker, and by itself it's a word that ends a clause.
+pub const visarga: Char = '\u{903}'
+
+pub fn may_be_colon(c: Char) -> Bool { c == ':' or c == visarga }
+
+const lone_visarga: Text = "{visarga}"
+
+pub fn is_lone_visarga(word: Str) -> Bool { word == lone_visarga }
 
 pub type Origin = request | style_file
 
@@ -124,12 +131,14 @@ pub fn punctuated(text: Str) -> Punctuated {
 // The spelling of whole words, without the punctuation around them.
 pub fn bare_spelling(text: Str) -> Text { punctuated(spelling(text)).bare }
 
+pub fn continues_letters(c: Char) -> Bool {
+  not may_be_colon(c) and (unicode.is_letter(c) or syllables.is_sign(c))
+}
+
 type Kind = letter | digit | other
 
-// A visarga looks like a colon, and each is often typed for the other.
 fn kind_of(c: Char) -> Kind {
-  if c == '\u{903}' { return :other }
-  if unicode.is_letter(c) or syllables.is_sign(c) { return :letter }
+  if continues_letters(c) { return :letter }
   if unicode.is_digit(c) { :digit } else { :other }
 }
 
@@ -137,12 +146,15 @@ pub fn has_letter_or_digit(text: Str) -> Bool {
   text.char_list().any(c => unicode.is_letter(c) or unicode.is_digit(c))
 }
 
+// The run of any word that's only punctuation. They all share it, so any one matches any other.
+pub const punctuation_run: Str = ""
+
 // Spells a word's runs of letters or of digits, so that punctuation or a no-break space can't hide
-// one, as in नाही,मंत्री. A word with none, such as a dash or an emoji, counts as one run,
-// unless it's invisible.
+// one, as in नाही,मंत्री. An invisible word has no runs. Any other word with no letter or digit has
+// one: its symbols, such as an emoji, or else `punctuation_run`.
 pub fn runs_of(word: Str) -> List<Text> {
   if is_blank(word) { return [] }
-  if is_lone_visarga(word) { return [""] }  // as for a colon, or any other punctuation
+  if is_lone_visarga(word) { return [punctuation_run] }
   var runs = List<Text>(), previous = Kind.other
   for c in spelling(word).chars {
     kind = kind_of(c)
@@ -154,10 +166,12 @@ pub fn runs_of(word: Str) -> List<Text> {
     previous = kind
   }
 
-  if runs.is_empty() { [bare_spelling(word)] } else { runs }
+  if not runs.is_empty() { return runs }
+  symbols = bare_spelling(word)
+  if symbols.is_empty() { [punctuation_run] } else { [symbols] }
 }
 
-// Reads an essential phrase as the runs of all its words.
+// Reads a mark as the runs of all its words.
 pub fn parse_runs(text: Str, origin: Origin = :request) -> List<Text> fails Fault {
   parse(text, origin).flat_map(word => runs_of(word))
 }
