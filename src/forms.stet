@@ -28,11 +28,10 @@ pub fn key_of(full: Str) -> Text fails Fault {
   key
 }
 
-// A form that an ending can follow without joining its last syllable.
-pub type Stem = Text where not syllables.ends_with_virama(it)
+// A form that an ending can follow without joining its last syllable. Both of its versions count:
+// an ending is joined to a short stem as it's written, but is matched after a stem's spelling,
+// where an invisible character such as U+200B no longer stands between it and a virama.
+pub type Stem = Text
+  where not syllables.ends_with_virama(it) and not syllables.ends_with_virama(words.spelling(it))
 
-pub fn parse_stem(text: Str) -> Stem fails Fault {
-  form = parse(text)
-  if syllables.ends_with_virama(words.spelling(form)) { fail :final_virama }
-  Stem.of(form) else fail :final_virama
-}
+pub fn parse_stem(text: Str) -> Stem fails Fault { Stem.of(parse(text)) else fail :final_virama }

@@ -17,7 +17,7 @@ pub data Listing is Json {
 pub type Table {
   pub readonly space: Width,
   pub readonly hyphen: Width,
-  glyphs: Map<List<Char>, Width>,  // by the `chars` of their Spelling
+  glyphs: Map<List<Char>, Width>,  // by the `chars` of their Strokes
   longest_glyph: Size,
   other: Width?,
 }
@@ -34,21 +34,24 @@ ListingError is Shown {
   }
 }
 
-// A glyph or a syllable, where `chars` is the same however it was typed. NFD does that for a nukta,
-// but not for the eyelash र or ॲ. `typed` lines up with `chars`, and still has the eyelash र's
-// joiner, which shows that it's a half form.
-type Spelling { chars: List<Char>, typed: List<Char> } where chars.size == typed.size
+// A glyph or a syllable, as a display draws it. Unlike `words.spelling`, which is for matching
+// words, this keeps each joiner and each stroke of a vowel or a sign, since they affect its width.
+//
+// `chars` only evens out the typings that are drawn alike. NFD does that for a nukta, but not for
+// the eyelash र or ॲ. `typed` lines up with `chars`, and still has the eyelash र's joiner, which
+// shows that it's a half form.
+type Strokes { chars: List<Char>, typed: List<Char> } where chars.size == typed.size
 
-fn Spelling.new(text: Str) -> Spelling {
+fn Strokes.new(text: Str) -> Strokes {
   typed = unicode.nfd(text).replace("अ\u{200d}\u{945}", "अ\u{945}").replace("ॲ", "अ\u{945}")
-  Spelling {
+  Strokes {
     chars: typed.replace("र\u{94d}\u{200d}", "र\u{93c}\u{94d}").char_list(),
     typed: typed.char_list(),
   }
 }
 
 // A display draws such a virama under a whole letter, and not as a half form.
-fn Spelling.has_visible_virama(self, at: Size) -> Bool {
+fn Strokes.has_visible_virama(self, at: Size) -> Bool {
   @typed[at] == syllables.virama
     and not (@typed.get(at + 1) is some(next)
       and (syllables.is_consonant(next) or next == '\u{200d}'))
@@ -60,7 +63,7 @@ pub fn Table.new(listing: Listing) -> Table fails ListingError {
   glyphs[['-']] = listing.hyphen
   for row, width in listing.glyphs {
     for glyph in row.words() {
-      chars = Spelling(glyph).chars
+      chars = Strokes(glyph).chars
       if syllables.split(glyph).size > 1 { fail :several_syllables(glyph) }
       if glyphs.has(chars) { fail :listed_twice(glyph) }
       longest_glyph = max(longest_glyph, chars.size)
@@ -79,7 +82,7 @@ pub fn Table.new(listing: Listing) -> Table fails ListingError {
 
 // Whether a listed glyph may stand for the characters from `start` up to `end`. One that ends with
 // a letter's virama only may before a consonant or a zero-width joiner.
-spec fn Spelling.allows_glyph(self, start: Int, end: Int) -> Bool {
+spec fn Strokes.allows_glyph(self, start: Int, end: Int) -> Bool {
   end - start == 1
     or @typed.get(end - 1) != '\u{94d}'
     or @typed.get(end)
@@ -89,7 +92,7 @@ spec fn Spelling.allows_glyph(self, start: Int, end: Int) -> Bool {
 // README.md's rule for measuring, from `at` on, which takes the longest listed glyph that's allowed
 // each time. `size` is the longest that's still to be tried. Keep it apart from the code, so that
 // one slip can't change both.
-spec fn Table.width_by_rule(self, text: Spelling, at: Int, size: Int) -> Int? {
+spec fn Table.width_by_rule(self, text: Strokes, at: Int, size: Int) -> Int? {
   decreases (text.chars.size - at, size)
 
   left = text.chars.size - at
@@ -106,14 +109,14 @@ spec fn Table.width_by_rule(self, text: Spelling, at: Int, size: Int) -> Int? {
   @width_by_rule(text, at, size - 1)
 }
 
-spec fn Table.width_from(self, text: Spelling, at: Int) -> Int? {
+spec fn Table.width_from(self, text: Strokes, at: Int) -> Int? {
   @width_by_rule(text, at, text.chars.size - at)
 }
 
 spec fn plus(width: Int, rest: Int?) -> Int? { width + try rest }
 
 // Finds the longest glyph that counts at this place, and returns its size and its width.
-fn Table.glyph_at(self, text: Spelling, at: Size) -> (Int, Width)? {
+fn Table.glyph_at(self, text: Strokes, at: Size) -> (Int, Width)? {
   require at < text.chars.size
   claim match result {
     some((size, width)) => 1 <= size <= text.chars.size - at
@@ -132,7 +135,7 @@ fn Table.glyph_at(self, text: Spelling, at: Size) -> (Int, Width)? {
   (1, if syllables.is_joiner(text.chars[at]) { 0 } else { try @other })
 }
 
-proof fn longer_is_not_listed(widths: Table, text: Spelling, at: Int, size: Int) {
+proof fn longer_is_not_listed(widths: Table, text: Strokes, at: Int, size: Int) {
   require 0 <= at, 0 <= size <= text.chars.size - at
   claim widths.width_by_rule(text, at, size)
     == widths.width_by_rule(text, at, min(size, widths.longest_glyph))
@@ -140,9 +143,9 @@ proof fn longer_is_not_listed(widths: Table, text: Spelling, at: Int, size: Int)
 
 // Returns none if the table has no width for some part of the syllable.
 pub fn Table.measure(self, syllable: Syllable) -> Int? {
-  claim result == @width_from(Spelling(syllable.text()), 0)
+  claim result == @width_from(Strokes(syllable.text()), 0)
 
-  text = Spelling(syllable.text())
+  text = Strokes(syllable.text())
   var at = 0, total = 0
   while at < text.chars.size {
     invariant @width_from(text, 0) == plus(total, @width_from(text, at))

@@ -99,14 +99,26 @@ fn join_strokes(text: Str) -> Text {
   Text.from_chars(chars)
 }
 
-// Writes the eyelash र with a nukta in place of its joiner, even if its virama was struck twice.
+// Writes the eyelash र with a nukta in place of its joiner, however often its virama was struck.
+// Other joiners are left out.
 fn respell_eyelash(text: Str) -> Text {
-  if not text.contains("\u{200d}") { return text }
-  join_strokes(text).replace("र\u{94d}\u{200d}", "ऱ\u{94d}")
+  var respelled = "", rest = text
+  while rest.cut_text("\u{200d}") is (before, some(after)) {
+    (letters, viramas) = unicode.split_suffix_where(before, c => c == syllables.virama)
+    respelled.add(letters)
+    if letters.ends_with("र") and not viramas.is_empty() { respelled.push_char('\u{93c}') }
+    respelled.add(viramas)
+    rest = after
+  }
+
+  respelled + rest
 }
 
 // The form in which texts are compared. Keyboards differ in how they type the eyelash र, a vowel
 // and a nukta, and in the invisible characters that they leave behind.
+//
+// It's no use for measuring, since a display draws every stroke that was typed, and a joiner
+// changes a letter's shape. `Strokes` in widths.stet keeps those.
 pub fn spelling(text: Str) -> Text {
   var visible = ""
   visible.reserve(text.size)

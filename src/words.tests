@@ -49,6 +49,8 @@ test "an invisible character changes neither a text's runs nor its fault" {
 test "the ways of typing a word have one spelling" {
   expect spelling("सुर्\u{200d}या") == spelling("सुऱ्या")
   expect spelling("सुर\u{93c}\u{94d}या") == spelling("सुऱ्या")
+  expect spelling("सुर्\u{94d}\u{200d}या") == spelling("सुऱ्या")
+  expect spelling("सुर\u{200d}या") == "सुरया"
   expect spelling("सुर्या") != spelling("सुऱ्या")
   expect spelling("अ\u{200d}\u{945}प") == "ॲप"
   expect spelling("ना\u{200b}ही") == "नाही"
