@@ -4,10 +4,10 @@ import ./words
 
 // Any word may end with one of these, which mean "only" or "also", as in नकाच and दावाही.
 pub const particles: List<Text> = ["च", "ही", "सुद्धा", "देखील"]
-const particles_or_none: List<Text> = particles + [""]
+pub const particles_or_none: List<Text> = particles + [""]
 
 // What may stand between a stem and its ending, as in ‘महाविकास आघाडी’ला.
-const quotes_or_none: List<Text> = ["’", "”", "'", "\"", ""]
+pub const quotes_or_none: List<Text> = ["’", "”", "'", "\"", ""]
 
 pub type Fault = no_first_letter | stray_character | final_virama | listed_twice
 
@@ -88,33 +88,4 @@ pub fn Endings.is_tail(self, spelled: Str) -> Bool {
   particles_or_none.any(
     particle => spelled.strip_suffix(particle) is some(ending) and @written.has(ending)
   )
-}
-
-// Whether this ends with a vowel sign and an anusvara, as महिलां does, and at most one closing
-// quote.
-fn ends_with_plural_stem(spelled: Str) -> Bool {
-  quotes_or_none.any(quote => {
-    spelled.strip_suffix("\u{902}{quote}") is some(rest)
-      and rest.last_bytes(3).char_list() is ['\u{93e}'..='\u{94c}']
-  })
-}
-
-// Whether the only letters that this begins with, if any, are one particle.
-fn has_at_most_particle(spelled: Str) -> Bool {
-  particles_or_none.any(particle => {
-    spelled.strip_prefix(particle) is some(rest)
-      and not rest.first_chars(1).char_list().any(words.continues_letters)
-  })
-}
-
-// Takes out each ना that's only the ending for "to", as in महिलांनाही or रुपयां’ना.
-pub fn without_dative(spelled: Str) -> Text {
-  var kept = "", rest = spelled
-  while rest.cut_text("ना") is (before, some(after)) {
-    kept.add(before)
-    if not (ends_with_plural_stem(kept) and has_at_most_particle(after)) { kept.add("ना") }
-    rest = after
-  }
-
-  kept + rest
 }

@@ -3,126 +3,22 @@
 // It errs toward finding too many. A word that's kept needlessly costs at most a rewrite, but a
 // lost "not" reverses the news.
 import unicode
-import ./endings { particles }
 import ./protection { Protection }
-import ./words { runs_of }
-
-// In these lists, * stands for any letters, since Marathi joins endings to its words.
-// U+0947 is the vowel sign of मिळेना.
-const negations: Str = """
-  न ना *नाही* *नाहि* नहीं नव्ह* नको* नका नकात नये नयेत नयेस नाय नो नॉट
-  नसत* नसल* नसण* नसे* नसू* नसा* नसो* नसशील
-  *\u{0947}ना *\u{0947}नात *\u{0947}नास* *\u{0947}नाश* *ईना *ईनात *ईनास* *ईनाश*
-  विना* बिना* बिगर*
-  नकार* नाकार* नामंजूर अमान्य इन्कार* खंडन* फेटाळ*
-  अफवा खोटा खोटी खोटे खोटं रद्द
-  """
-
-// Common names and words that only look like negations.
-const lookalikes: Str = """
-  सेना शिवसेना शिंदेसेना उद्धवसेना युवासेना वायुसेना नौसेना विनायक* नाच विनाश विनाशकारी
-  """
-
-// These mean "without", even on such a name.
-const negative_endings: Str = "*विना *शिवाय*"
-
-// Each of these has a source, as in पोलिसांचा दावा.
-const attributions: Str = """
-  म्हणाल* म्हणत* म्हणण* म्हणे म्हटल* म्हंटल* सांगितल* सांगत* सांगण* *नुसार मते मत
-  दावा दावे दाव्या* आरोप आरोपा* माहिती* वृत्त वृत्ता* अहवाल* वक्तव्य* विधान विधाना* विधाने
-  प्रतिक्रिय* इशार* इशाऱ्या* अंदाज* संशय संशया* टीका टीके* खुलास* खुलाश* स्पष्टीकरण* कबुली*
-  ग्वाही* आश्वासन* घोषण* गौप्यस्फोट* भाकीत भाकित* प्रतिपादन*
-  टीकास्त्र* हल्लाबोल* घणाघात घणाघाता* टोला टोल्या* मागणी*
-  """
-
-// The attributions whose source has no ending, so that any word near one could be the name.
-const saying_verbs: Str = "म्हणाल* म्हणत* म्हणे सांगत*"
-
-// These name no source, or are the source.
-const hedges: Str = "कथित* तथाकथित सूत्र*"
-
-// The endings of whoever claims something, as in पोलिसांचा दावा or पोलिसांनी सांगितले.
-const owner_endings: Str = "*चा *ची *चे *चं *च्या"
-const agent_endings: Str = "*ने *नी *नं *कडून"
-
-// The endings of where, when or how it's said, or to or about whom, as in पवार पुण्यात म्हणाले. Some
-// names end this way too, such as थोरात. U+093E is the vowel sign of पुण्यात.
-const circumstance_endings: Str = """
-  *\u{093e}त *\u{0940}त *\u{0947}त *ईत *मध्ये *वर *ला *ना *शी *बाबत *बद्दल *वेळी *पणे
-  """
-
-// These stand between a source and its attribution, and are never the source. गंभीर isn't here,
-// since it's also a name.
-const modifiers: Str = """
-  मोठा मोठी मोठे मोठं नवा नवी नवे नवं खळबळजनक धक्कादायक जोरदार थेट स्पष्ट सूचक
-  असा अशी असे असं आज काल पुन्हा काय
-  """
-
-// One of these follows a name, and takes its ending, as in पवार यांचा दावा.
-const honorifics: Str = "यां* ह्यां*"
+import ./vocabulary { Role, Token, tokens_of }
+import ./words
 
 // The most words that are taken for a speaker's name after a closing colon or dash.
 const max_speaker_words = 4
 
-fn matches(run: Str, pattern: Str) -> Bool {
-  stem = pattern.trim_chars("*")
-  match (pattern.starts_with("*"), pattern.ends_with("*")) {
-    (true, true) => run.contains(stem)
-    (true, false) => run.ends_with(stem)
-    (false, true) => run.starts_with(stem)
-    (false, false) => run == stem
-  }
-}
-
-fn is_listed(run: Str, list: Str) -> Bool {
-  plain = particles.filter_map(particle => run.strip_suffix(particle)).first()
-  list.words().any(pattern => {
-    matches(run, pattern) or (plain is some(word) and matches(word, pattern))
-  })
-}
-
-fn has_listed(runs: [Text], list: Str) -> Bool { runs.any(run => is_listed(run, list)) }
-
-fn is_negation(word: Str) -> Bool {
-  runs = runs_of(endings.without_dative(words.spelling(word)))
-  has_listed(runs, negative_endings)
-    or runs.any(run => is_listed(run, negations) and not is_listed(run, lookalikes))
-}
-
-type Role = owner | agent | circumstance | modifier | unknown
-
-// What a word's form says about whether it names a source. One that `follows_name` is an honorific,
-// or an ending that's written apart, as in IMD चा इशारा. A word with no letter or digit can't be a
-// name, so it counts as a modifier.
+// What a word's form says about whether it names a source.
 data Clue { role: Role, follows_name: Bool, is_saying_verb: Bool, ends_clause: Bool }
 
-fn role_of(runs: [Text]) -> Role {
-  if runs.all(run => is_listed(run, modifiers)) { return :modifier }
-  if has_listed(runs, agent_endings) { return :agent }
-  if has_listed(runs, owner_endings) { return :owner }
-  if has_listed(runs, circumstance_endings) { :circumstance } else { :unknown }
-}
-
-fn is_only_ending(run: Str) -> Bool {
-  is_listed(run, "{owner_endings} {agent_endings}".replace("*", ""))
-}
-
-fn ends_clause(word: Str) -> Bool {
-  words.spelling(word) == "की"
-    or words.is_lone_visarga(word)
-    or [",", ";", ":", "?", "!", "।"].any(mark => word.ends_with(mark))
-}
-
-fn clues_in(headline: [Text]) -> List<Clue> {
-  headline.map(word => {
-    runs = runs_of(word)
-    Clue {
-      role: if words.has_letter_or_digit(word) { role_of(runs) } else { :modifier },
-      follows_name: has_listed(runs, honorifics)
-        or runs.first_items(1).any(run => is_only_ending(run)),
-      is_saying_verb: has_listed(runs, saying_verbs),
-      ends_clause: ends_clause(word),
-    }
+fn clues_in(tokens: [Token]) -> List<Clue> {
+  tokens.map(token => Clue {
+    role: token.role(),
+    follows_name: token.follows_name(),
+    is_saying_verb: token.is_saying_verb(),
+    ends_clause: token.ends_clause(),
   })
 }
 
@@ -290,15 +186,13 @@ fn start_of_speaker(headline: [Text]) -> Size? {
 }
 
 // Returns the position of each attribution, and of the words that name its source.
-fn attributed(headline: [Text], is_attribution: [Bool]) -> List<Size> {
+fn attributed(tokens: [Token], is_attribution: [Bool]) -> List<Size> {
   claim every at in 0..is_attribution.size {
-    if is_attribution[at] {
-      result.has(at) and has_source(result, clues_in(headline), at)
-    }
+    if is_attribution[at] { result.has(at) and has_source(result, clues_in(tokens), at) }
   }
 
   if not is_attribution.has(true) { return [] }
-  clues = clues_in(headline)
+  clues = clues_in(tokens)
   var found = List<Size>()
   for at in 0..is_attribution.size {
     if is_attribution[at] {
@@ -327,33 +221,32 @@ spec fn has_source(found: [Size], clues: [Clue], attribution: Int) -> Bool {
 pub fn find(headline: [Text]) -> List<Protection> {
   claim result.size == headline.size
   claim every at, word in headline {
-    runs = runs_of(word)
-    (result[at] == :verbatim)
-      == (is_negation(word) or has_listed(runs, hedges) or has_listed(runs, attributions))
+    token = Token(word)
+    (result[at] == :verbatim) == (token.is_negation() or token.is_hedge() or token.is_attribution())
   }
 
   claim every at, word in headline {
-    if has_listed(runs_of(word), attributions) {
+    if Token(word).is_attribution() {
       every i in 0..at {
-        result[i] != :ordinary or not names_source(clues_in(headline), i, at)
+        result[i] != :ordinary or not names_source(clues_in(tokens_of(headline)), i, at)
       }
     }
   }
 
   claim every at, word in headline {
-    if has_listed(runs_of(word), attributions) {
+    if Token(word).is_attribution() {
       every i in 0..headline.size {
-        result[i] != :ordinary or not may_be_source(clues_in(headline), i, at)
+        result[i] != :ordinary or not may_be_source(clues_in(tokens_of(headline)), i, at)
       }
     }
   }
 
-  runs = headline.map(word => runs_of(word))
-  is_attribution = runs.map(word => has_listed(word, attributions))
-  sourced = attributed(headline, is_attribution)
+  tokens = tokens_of(headline)
+  is_attribution = tokens.map(token => token.is_attribution())
+  sourced = attributed(tokens, is_attribution)
   speaker = start_of_speaker(headline) else headline.size
   List.filled_by(headline.size, at => {
-    if is_attribution[at] or is_negation(headline[at]) or has_listed(runs[at], hedges) {
+    if is_attribution[at] or tokens[at].is_negation() or tokens[at].is_hedge() {
       Protection.verbatim
     } else if sourced.has(at) or at >= speaker {
       Protection.kept
@@ -363,13 +256,11 @@ pub fn find(headline: [Text]) -> List<Protection> {
   })
 }
 
-fn has_attribution(word: Str) -> Bool { has_listed(runs_of(word), attributions) }
-
 // Whether no clause ends between this word and some attribution, on either side of it.
 pub spec fn shares_clause_with_attribution(headline: [Text], at: Int) -> Bool {
   0 <= at < headline.size and any other, word in headline {
-    has_attribution(word)
-      and every i in min(at, other)..max(at, other) { not ends_clause(headline[i]) }
+    Token(word).is_attribution()
+      and every i in min(at, other)..max(at, other) { not Token(headline[i]).ends_clause() }
   }
 }
 
@@ -378,9 +269,9 @@ pub fn end_of_attributed_clauses(headline: [Text]) -> Size {
   claim every at in result..headline.size { not shares_clause_with_attribution(headline, at) }
   claim result == 0 or shares_clause_with_attribution(headline, result - 1)
 
-  last = headline.find_last_where(word => has_attribution(word)) else return 0
+  last = headline.find_last_where(word => Token(word).is_attribution()) else return 0
   for at in last..headline.size {
-    if ends_clause(headline[at]) { return at + 1 }
+    if Token(headline[at]).ends_clause() { return at + 1 }
   }
 
   headline.size

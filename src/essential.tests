@@ -1,4 +1,8 @@
 import ./samples { retypings }
+import ./word_examples {
+  agent_examples, attribution_examples, circumstance_examples, hedge_examples, lookalike_examples,
+  modifier_examples, negation_examples, owner_examples, saying_verb_examples,
+}
 
 fn found_in(text: Str) -> Text {
   headline = words.parse(text)
@@ -9,43 +13,6 @@ fn found_in(text: Str) -> Text {
 
   kept.join(" ")
 }
-
-// Real words for every entry of the lists. They're written out, so that a lost entry fails a test.
-const negation_examples: Str = """
-  न ना नच नाही नाहीत नाहीच होणारनाही नहीं नव्हते नव्हे नको नकोच नका नये नयेत नाय नाहिये नाहित नो नॉट
-  नसताना नसल्याने नसणार नसेल नसून नसावा नसो नसोत नसशील
-  मिळेना दिसेना मिळेनाच मिळेनात दिसेनासा दिसेनाशी होईना होईनाच होईनात होईनासे येईनाशी नकात नयेस
-  विनापरवाना पाण्याविना चर्चेविनाच बिनाशर्त बिगरशेती परवानगीशिवाय चर्चेशिवायच
-  नकार नकारघंटा नाकारली नामंजूर अमान्य इन्कार इन्कारानंतर खंडन खंडनानंतर फेटाळला
-  अफवा खोटा खोटी खोटे खोटं रद्द
-  """
-
-const attribution_examples: Str = """
-  म्हणाले म्हणतात म्हणणे म्हणे म्हटले सांगितले सांगतात सांगण्यावरून सर्वेक्षणानुसार मते मत
-  दावा दावे दाव्याने आरोप आरोपानंतर माहिती वृत्त अहवाल अहवालात वक्तव्य वक्तव्यावर विधान प्रतिक्रिया
-  इशारा अंदाज संशय टीका खुलासा स्पष्टीकरण कबुली ग्वाही आश्वासन घोषणा
-  वृत्तावर विधानावर विधाने इशाऱ्यानंतर संशयावरून टीकेनंतर खुलाशानंतर
-  म्हंटले गौप्यस्फोट भाकीत भाकिताने प्रतिपादन
-  टीकास्त्र हल्लाबोल घणाघात घणाघातानंतर टोला टोल्यावर मागणी
-  """
-
-const saying_verb_examples: Str = "म्हणाले म्हणतात म्हणे सांगतात"
-const hedge_examples: Str = "कथित कथितरीत्या तथाकथित सूत्र सूत्रांकडून"
-const lookalike_examples: Str = """
-  सेना शिवसेना शिंदेसेना उद्धवसेना युवासेना वायुसेना नौसेना विनायक विनायकराव नाच विनाश विनाशकारी
-  """
-
-const owner_examples: Str = "सरकारचा सरकारची सरकारचे सरकारचं सरकारच्या"
-const agent_examples: Str = "सरकारने मंत्र्यांनी सरकारनं सरकारकडून"
-const circumstance_examples: Str = """
-  पुण्यात दिल्लीत सभेत मुंबईत नाशिकमध्ये निकालावर सरकारला बोलताना पत्रकारांशी युतीबाबत युतीबद्दल
-  यावेळी ठामपणे
-  """
-
-const modifier_examples: Str = """
-  मोठा मोठी मोठे मोठं नवा नवी नवे नवं खळबळजनक धक्कादायक जोरदार थेट स्पष्ट स्पष्टच सूचक
-  असा अशी असे असं आज काल पुन्हा काय
-  """
 
 test "a negation or a hedge is found in each of its forms" {
   for word in each(negation_examples, hedge_examples).words() {
@@ -83,25 +50,6 @@ test "a name that's listed as a lookalike isn't a negation" {
 test "a lookalike name can still take a negative ending" {
   negation = each("विनायकशिवाय", "विनायकरावांशिवायच", "विनायकाविना", "विनायकाविनाच")
   expect found_in("सभा {negation} झाली") == negation
-}
-
-test "every entry of a list has an example that no other entry matches" {
-  (list, examples) = each(
-    (negations, negation_examples),
-    (negative_endings, negation_examples),
-    (attributions, attribution_examples),
-    (saying_verbs, saying_verb_examples),
-    (hedges, hedge_examples),
-    (lookalikes, lookalike_examples),
-    (owner_endings, owner_examples),
-    (agent_endings, agent_examples),
-    (circumstance_endings, circumstance_examples),
-    (modifiers, modifier_examples),
-  )
-
-  matched =
-    examples.words().map(word => list.words().filter(entry => matches(word, entry)).join(" "))
-  for entry in list.words() { expect matched.has(entry) }
 }
 
 test "punctuation and invisible characters don't hide a negation" {
@@ -398,9 +346,4 @@ test "a visarga keeps the last word, unless it's directly between digits" {
   expect found_in("सभा उद्या १०ः३० वाजता होणार") == ""
   expect found_in("सभा उद्या {each("१०ःक", "कः३०", "१०ःः३०")} वाजता होणार") == "होणार"
   expect found_in("सभा उद्या १०ः ३० वाजता होणार") == "१०ः ३० वाजता होणार"
-}
-
-test "every listed word is in the spelling that words are compared in" {
-  list = each(negations, negative_endings, lookalikes, attributions, hedges)
-  expect words.spelling(list) == list
 }
