@@ -1,7 +1,7 @@
 // Finds the places where a headline can be cut short without changing its news.
 import unicode
 import ./changes { Change }
-import ./essential
+import ./vocabulary { Token }
 import ./words
 
 // The usual one, and then the Arabic, doubled, emoji, small and full-width ones.
@@ -34,6 +34,27 @@ fn parts_number(kept: [Text], taken: [Text]) -> Bool {
       and begins_with_multiplier(first))
 }
 
+// Whether no clause ends between this word and some attribution, on either side of it.
+spec fn shares_clause_with_attribution(headline: [Text], at: Int) -> Bool {
+  0 <= at < headline.size and any other, word in headline {
+    Token(word).is_attribution()
+      and every i in min(at, other)..max(at, other) { not Token(headline[i]).ends_clause() }
+  }
+}
+
+// Returns the position after the last clause that has an attribution, or 0 if none has.
+fn end_of_attributed_clauses(headline: [Text]) -> Size {
+  claim every at in result..headline.size { not shares_clause_with_attribution(headline, at) }
+  claim result == 0 or shares_clause_with_attribution(headline, result - 1)
+
+  last = headline.find_last_where(word => Token(word).is_attribution()) else return 0
+  for at in last..headline.size {
+    if Token(headline[at]).ends_clause() { return at + 1 }
+  }
+
+  headline.size
+}
+
 // Whether a reader sees this word as the last before `start`, or as the first from there on.
 spec fn is_beside(texts: [Text], at: Int, start: Int) -> Bool {
   0 <= at < texts.size
@@ -50,7 +71,7 @@ pub spec fn is_safe(texts: [Text], start: Int) -> Bool {
       not (is_beside(texts, at, start) and ends_with_number(word))
     } else {
       not has_question_mark(word)
-        and not essential.shares_clause_with_attribution(texts, at)
+        and not shares_clause_with_attribution(texts, at)
         and not (is_beside(texts, at, start) and begins_with_multiplier(word))
     }
   }
@@ -66,7 +87,7 @@ pub fn find(texts: [Text]) -> List<Change> {
     if 2 * start >= texts.size and is_safe(texts, start) { result.any(cut => cut.start == start) }
   }
 
-  earliest = max(texts.size - texts.size / 2, essential.end_of_attributed_clauses(texts))
+  earliest = max(texts.size - texts.size / 2, end_of_attributed_clauses(texts))
   var cuts = List<Change>()
   for start in reverse earliest..texts.size {
     if has_question_mark(texts[start]) { break }

@@ -2,8 +2,10 @@
 import json
 import random
 import ./draft { Draft, Submission }
+import ./essential
 import ./style { Style }
 import ./widths
+import ./words
 
 // The sample style file that README.md describes.
 pub const sample_json: Str = embed "../style.json"
@@ -68,6 +70,17 @@ pub fn narrow_listing() -> widths.Listing {
 
 pub fn narrow_table() -> widths.Table {
   widths.Table(narrow_listing()) catch e { panic("{e}") }
+}
+
+// The words of a headline that are essential without a mark.
+pub fn found_in(text: Str) -> Text {
+  headline = words.parse(text)
+  var kept = List<Text>()
+  for at, found in essential.find(headline) {
+    if found != :ordinary { kept.push(headline[at]) }
+  }
+
+  kept.join(" ")
 }
 
 // Each of these letters and vowel signs can also be typed in two strokes.
