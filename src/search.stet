@@ -14,15 +14,9 @@ pub type Shortfall =
   | too_long(least_bytes: Int, least_lines: Int)  // which may be those of different versions
   | blocked(word: Text, obstacle: Obstacle)
 
-// One way to show the words up to `end`: a word as it's written, or else a change.
-data Step {
-  end: Size,
-  pieces: List<Piece>,
-  bytes: Int,
-  is_readable: Bool,
-  is_cut: Bool,
-  change: Size?,
-}
+// One way to show the words up to `end`: a word as it's written, or else a change, which is given
+// by its position among those allowed.
+data Step { end: Size, pieces: List<Piece>, bytes: Int, is_readable: Bool, change: Size? }
 
 // The room that one version of the words so far takes, and whether it has a word to read yet.
 data Extent { position: Position, bytes: Int, is_readable: Bool }
@@ -32,6 +26,7 @@ type Versions {
   steps: List<List<Step>>,     // by the word that they start at
   obstacles: List<Obstacle?>,  // for each word that can't be shown as it's written
   needs_readable: Bool,        // unless the headline was sent with no word to read
+  headline: read Draft,
   widths: read Table,
   space: Space,
 }
@@ -43,7 +38,6 @@ fn step_over(texts: [Text], end: Size, widths: Table, space: Space) -> Step fail
     pieces,
     bytes: pieces.sum(piece => space.encoding.size_of(piece.text())),
     is_readable: texts.any(text => words.has_letter_or_digit(text)),
-    is_cut: false,
     change: none,
   }
 }
@@ -61,11 +55,15 @@ fn Versions.new(headline: Draft, widths: Table, space: Space) -> Versions {
   for index, change in headline.allowed {
     // An abbreviation or an ellipsis that this display can't show is of no use.
     step = step_over(change.replacement, change.end, widths, space) catch _ { continue }
-    steps[change.start].push(Step { ..step, is_cut: change.kind == :cut, change: index })
+    steps[change.start].push(Step { ..step, change: index })
   }
 
   needs_readable = headline.words.any(word => words.has_letter_or_digit(word.text))
-  Versions { steps, obstacles, needs_readable, widths, space }
+  Versions { steps, obstacles, needs_readable, headline, widths, space }
+}
+
+fn Versions.is_cut(self, step: Step) -> Bool {
+  step.change is some(index) and @headline.allowed[index].kind == :cut
 }
 
 fn Versions.after(self, extent: Extent, step: Step) -> Extent {
@@ -106,7 +104,7 @@ fn Versions.explore(self, is_permitted: [Bool]) -> List<List<Extent>> {
       if step.change is some(index) and not is_permitted[index] { continue }
       for extent in extents {
         // An ellipsis by itself isn't a headline.
-        if step.is_cut and extent.position.is_empty() { continue }
+        if extent.position.is_empty() and @is_cut(step) { continue }
         reached[step.end].push(@after(extent, step))
       }
     }
@@ -125,8 +123,8 @@ fn Versions.any_fits(self, is_permitted: [Bool]) -> Bool {
   })
 }
 
-fn Versions.shortfall(self, headline: Draft) -> Shortfall {
-  reached = @explore(List.filled(headline.allowed.size, true))
+fn Versions.shortfall(self) -> Shortfall {
+  reached = @explore(List.filled(@headline.allowed.size, true))
   whole = reached[@steps.size]
   if whole.map(extent => extent.bytes).min() is some(least_bytes)
       and whole.map(extent => extent.position.lines).min() is some(least_lines) {
@@ -136,7 +134,7 @@ fn Versions.shortfall(self, headline: Draft) -> Shortfall {
   // The last such word that any version reaches is the one that no change gets around.
   for at in reverse 0..@steps.size {
     if @obstacles[at] is some(obstacle) and not reached[at].is_empty() {
-      return :blocked(headline.words[at].text, obstacle)
+      return :blocked(@headline.words[at].text, obstacle)
     }
   }
 
@@ -146,6 +144,18 @@ fn Versions.shortfall(self, headline: Draft) -> Shortfall {
 // Whether the search finds a version that fits, when it may make any allowed change but a cut.
 pub spec fn fits_uncut(headline: Draft, widths: Table, space: Space) -> Bool {
   Versions(headline, widths, space).any_fits(headline.allowed.map(change => change.kind != :cut))
+}
+
+// Returns the position of the cut that takes the fewest words, among those not yet permitted.
+fn next_cut(allowed: [Change], is_permitted: [Bool]) -> Size? {
+  var shortest: Size? = none
+  for index, change in allowed {
+    if change.kind != :cut or is_permitted[index] { continue }
+    if shortest is some(other) and allowed[other].start >= change.start { continue }
+    shortest = index
+  }
+
+  shortest
 }
 
 // Returns the changes to make, in the headline's order.
@@ -169,8 +179,8 @@ pub fn choose(headline: Draft, widths: Table, space: Space) -> List<Change> fail
   var is_permitted = headline.allowed.map(change => change.kind != :cut)
   spec uncut = is_permitted
   while not versions.any_fits(is_permitted) {
-    next_cut = is_permitted.find(false) else fail versions.shortfall(headline)
-    is_permitted[next_cut] = true
+    cut = next_cut(headline.allowed, is_permitted) else fail versions.shortfall()
+    is_permitted[cut] = true
   }
 
   var chosen = List<Change>()
