@@ -2,7 +2,7 @@
 import ./changes { Change }
 import ./draft { Draft }
 import ./layout { Piece, Space, syllables_in }
-import ./protection { verbatim_in }
+import ./protection { Word, verbatim_in }
 import ./search { Shortfall }
 import ./syllables
 import ./widths { Table }
@@ -13,6 +13,32 @@ pub fn Fit.texts(self) -> List<Text> {
   claim result == @lines.map(line => line.map(piece => piece.bytes()).join(" "))
 
   @lines.map(line => layout.text_of(line))
+}
+
+// Whether each line, and each piece of it, is within the width by the layout's own measure.
+spec fn Fit.is_within(self, widths: Table, max_width: Int) -> Bool {
+  (every line in @lines { layout.width_of_line(line, widths) <= max_width })
+    and every piece in @lines.flat_map(line => line) { piece.is_within(widths, max_width) }
+}
+
+// Whether each listed change is made once, and the lines have every syllable that the changes
+// leave, each whole and in its order.
+spec fn Fit.shows_changed(self, headline: [Word]) -> Bool {
+  changes.are_apart(@changes)
+    and syllables_in(@lines.flat_map(line => line))
+      == changes.shown(headline, @changes, headline.size).flat_map(text => syllables.split(text))
+}
+
+// Whether any change that covers an essential word puts a short form in its place, and every
+// verbatim word is left as it was, and in its order.
+spec fn Fit.keeps_essentials(self, headline: [Word]) -> Bool {
+  is_none_dropped = every change in @changes {
+    every at in change.start..change.end {
+      if headline[at].is_essential() { change.kind == :abbreviated and change.replacement.size > 0 }
+    }
+  }
+
+  is_none_dropped and verbatim_in(changes.apply(headline, @changes)) == verbatim_in(headline)
 }
 
 // Whether any cut is the last change, and a reader can see that something is missing.
@@ -28,55 +54,19 @@ spec fn Fit.shows_cut(self, word_count: Int) -> Bool {
 }
 
 pub fn fit(headline: Draft, widths: Table, space: Space) -> Fit fails Shortfall {
-  // This one rests on the check at the end.
+  // It fits. The first of these rests on the check at the end, and the second doesn't.
   claim if succeeds { space.is_met_by(result.texts(), widths) }
+  claim if succeeds { result.is_within(widths, space.max_width) }
 
-  // These two don't: the layout never makes a line too wide.
-  claim if succeeds {
-    every line in result.lines { layout.width_of_line(line, widths) <= space.max_width }
-  }
-
-  claim if succeeds {
-    every piece in result.lines.flat_map(line => line) { piece.is_within(widths, space.max_width) }
-  }
-
+  // It's the same headline, apart from allowed changes.
   claim if succeeds {
     every change in result.changes { headline.allowed.has(change) }
   }
 
-  // No essential word is dropped: a change that covers one puts a short form in its place.
-  claim if succeeds {
-    every change in result.changes {
-      every at in change.start..change.end {
-        if headline.words[at].is_essential() {
-          change.kind == :abbreviated and change.replacement.size > 0
-        }
-      }
-    }
-  }
+  claim if succeeds { result.shows_changed(headline.words) }
+  claim if succeeds { result.keeps_essentials(headline.words) }
 
-  // The changes leave every verbatim word as it was, and in its order.
-  claim if succeeds {
-    verbatim_in(changes.apply(headline.words, result.changes)) == verbatim_in(headline.words)
-  }
-
-  // The lines have every syllable that the changes leave, each whole and in its order.
-  claim if succeeds {
-    syllables_in(result.lines.flat_map(line => line))
-      == changes.apply(headline.words, result.changes)
-        .map(word => word.text)
-        .flat_map(text => syllables.split(text))
-  }
-
-  // Each listed change is made once, and the other words are left alone.
-  claim if succeeds { changes.are_apart(result.changes) }
-  claim if succeeds {
-    syllables_in(result.lines.flat_map(line => line))
-      == changes.shown(headline.words, result.changes, headline.words.size)
-        .flat_map(text => syllables.split(text))
-  }
-
-  // A cut is the last resort.
+  // A cut is the last resort, and a reader can see it.
   claim if succeeds and search.fits_uncut(headline, widths, space) {
     every change in result.changes { change.kind != :cut }
   }
@@ -99,13 +89,10 @@ pub fn fit(headline: Draft, widths: Table, space: Space) -> Fit fails Shortfall 
 }
 
 proof fn a_cut_shows(fitted: Fit, headline: Draft) {
-  require changes.are_apart(fitted.changes)
+  require fitted.shows_changed(headline.words)
   require every change in fitted.changes { headline.allowed.has(change) }
   require every line in fitted.lines { line.size > 0 }
   require layout.ends_whole(fitted.lines.flat_map(line => line))
-  require syllables_in(fitted.lines.flat_map(line => line))
-    == changes.shown(headline.words, fitted.changes, headline.words.size)
-      .flat_map(text => syllables.split(text))
   claim fitted.shows_cut(headline.words.size)
 
   if fitted.changes.find_where(change => change.kind == :cut) is some(at) {
