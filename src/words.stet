@@ -99,19 +99,28 @@ fn join_strokes(text: Str) -> Text {
   Text.from_chars(chars)
 }
 
-// Writes the eyelash र with a nukta in place of its joiner, however often its virama was struck.
-// Other joiners are left out.
-fn respell_eyelash(text: Str) -> Text {
-  var respelled = "", rest = text
-  while rest.cut_text("\u{200d}") is (before, some(after)) {
-    (letters, viramas) = unicode.split_suffix_where(before, c => c == syllables.virama)
-    respelled.add(letters)
-    if letters.ends_with("र") and not viramas.is_empty() { respelled.push_char('\u{93c}') }
-    respelled.add(viramas)
-    rest = after
+// Leaves out the invisible characters. A joiner after र and a virama makes the eyelash र, so that's
+// written with its nukta instead.
+fn visible_part(text: Str) -> Text {
+  var visible = ""
+  visible.reserve(text.size)
+
+  // Where the last र begins, so long as only viramas follow it. One may be struck several times.
+  var last_ra: Size? = none
+  for c in text.chars {
+    if c == '\u{200d}' and last_ra is some(start) and visible.ends_with("\u{94d}") {
+      visible.truncate(start)
+      visible.add("ऱ\u{94d}")
+    }
+
+    if c != syllables.virama {
+      last_ra = if c == 'र' { visible.size } else { none }
+    }
+
+    if not unicode.is_default_ignorable(c) { visible.push_char(c) }
   }
 
-  respelled + rest
+  visible
 }
 
 // The form in which texts are compared. Keyboards differ in how they type the eyelash र, a vowel
@@ -119,15 +128,7 @@ fn respell_eyelash(text: Str) -> Text {
 //
 // It's no use for measuring, since a display draws every stroke that was typed, and a joiner
 // changes a letter's shape. `Strokes` in widths.stet keeps those.
-pub fn spelling(text: Str) -> Text {
-  var visible = ""
-  visible.reserve(text.size)
-  for c in respell_eyelash(text).chars {
-    if not unicode.is_default_ignorable(c) { visible.push_char(c) }
-  }
-
-  join_strokes(unicode.nfc(visible))
-}
+pub fn spelling(text: Str) -> Text { join_strokes(unicode.nfc(visible_part(text))) }
 
 fn is_punctuation(c: Char) -> Bool { unicode.category(c).label.starts_with("P") }
 
