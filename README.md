@@ -1,36 +1,63 @@
 # Headline Fitting Service
 
-A UDP server that fits Devanagari headlines into byte and width limits, for tickers, phone alerts
-and text messages. It tries approved abbreviations, then drops optional phrases, then cuts the
-headline short if the request allows that, and otherwise asks for a rewrite. It never breaks a
-syllable or removes an essential word.
+A Marathi news service sends each headline to tickers, phone alerts and text messages, which all have
+different limits. This UDP server fits a Devanagari headline into such a limit, in bytes, width and
+lines. It tries approved abbreviations first, and then drops the phrases that the editor gave as
+optional. If that isn't enough, it cuts the headline short where the request allows that, and
+otherwise asks for a rewrite.
+
+## What you can rely on
+- A fitted headline is within its limits. That's checked on every call.
+- A vowel sign or a joined consonant is never parted from its syllable. That's proved.
+- A word that's known to be essential is never dropped or cut. That's proved too. You can mark such
+  words yourself, and the server also looks for negations, attributions and their sources. Finding
+  those is only tested, and it misses some, so read [What can still be lost](#what-can-still-be-lost).
+- Every change is an approved abbreviation, an optional phrase that's dropped or a cut that the
+  request allows, and the reply lists them all. That's proved.
+- A headline gets fitted if it can be, and with no needless change. That's only tested.
+
+[The last section](#whats-proved-checked-and-tested) has the details, and what the proofs rely on.
 
 ## Running it
+From the project's folder, build the server and start it with the sample style file:
 
-    stet build
-    tmp/main --listen 127.0.0.1:7400 --style style.json
+```sh
+stet build
+tmp/main --listen 127.0.0.1:7400 --style style.json
+```
 
-It doesn't check who is asking, so listen only on a network that you trust. To try it:
+It prints `listening on 127.0.0.1:7400`, and keeps that terminal until you press Ctrl-C. It doesn't
+check who is asking, so listen only on a network that you trust.
 
-    python3 - <<'END'
-    import socket
-    client = socket.socket(socket.AF_INET, socket.SOCK_DGRAM)
-    client.settimeout(2)
-    client.sendto("""{"id": "t1",
-      "headline": "पुणे महानगरपालिका उद्या सकाळपासून पाणी सोडणार नाही: आयुक्त",
-      "optional": ["सकाळपासून"], "essential": ["उद्या"],
-      "display": "ticker", "max_bytes": 120, "max_width": 160, "max_lines": 2
-    }""".encode(), ("127.0.0.1", 7400))
-    print(client.recv(65535).decode())
-    END
+Leave it running, and send it a headline from a second terminal:
 
-The reply is one line, which is spread out here:
+```sh
+python3 - <<'END'
+import socket
+client = socket.socket(socket.AF_INET, socket.SOCK_DGRAM)
+client.settimeout(2)
+client.sendto("""{"id": "t1",
+  "headline": "पुणे महानगरपालिका उद्या सकाळपासून पाणी सोडणार नाही: आयुक्त",
+  "optional": ["सकाळपासून"], "essential": ["उद्या"],
+  "display": "ticker", "max_bytes": 120, "max_width": 160, "max_lines": 2
+}""".encode(), ("127.0.0.1", 7400))
+print(client.recv(65535).decode())
+END
+```
 
-    {"status":"fitted","id":"t1",
-     "lines":["पुणे मनपा उद्या पाणी","सोडणार नाही: आयुक्त"],"widths":[116,128],"bytes":106,
-     "changes":[{"kind":"abbreviated","word":1,"original":"महानगरपालिका","replacement":"मनपा"},
-                {"kind":"dropped","word":3,"original":"सकाळपासून"}],
-     "protected":[]}
+The server abbreviates one word and drops another, to fit the headline in two lines. Its reply is one
+line, which is spread out here:
+
+```json
+{"status":"fitted","id":"t1",
+ "lines":["पुणे मनपा उद्या पाणी","सोडणार नाही: आयुक्त"],"widths":[116,128],"bytes":106,
+ "changes":[{"kind":"abbreviated","word":1,"original":"महानगरपालिका","replacement":"मनपा"},
+            {"kind":"dropped","word":3,"original":"सकाळपासून"}],
+ "protected":[]}
+```
+
+To check a change to the program, run `stet prove --thorough` and `stet test --thorough --scripts`.
+NOTES.md has the rules that must always hold, and AGENTS.md says where things are in the code.
 
 ## Requests
 A request is a JSON object in one datagram of at most 16,384 bytes. The server keeps nothing, so if
@@ -41,7 +68,7 @@ no reply comes, send it again.
 | `id` | Up to 64 bytes of text, which the reply repeats |
 | `headline` | Up to 100 words |
 | `optional` | Phrases that may be dropped, the least missed first. Each is whole words, with their punctuation. Default: none |
-| `essential` | Words or phrases that must stay as they are. Default: none |
+| `essential` | Marks, which are words or phrases that must stay as they are. Default: none |
 | `display` | The name of a width table in the style file |
 | `max_bytes` | The limit for all the lines together, with one line feed between each two |
 | `max_width` | The limit for each line, in the width table's units |
@@ -64,12 +91,13 @@ A sender's address can be forged, so a reply is at most three times the size of 
 spaces.
 
 ## How a headline is fitted
-- **Essential words** are those that the request marks, those that the style file lists, and the
-  negations and attributions that the server finds. It looks for the Marathi forms in
-  src/essential.stet, such as नाही, मिळेना and दावा, for a speaker after a closing colon or dash
-  (but not one between digits, as in १०:३० or १०ः३०), and for the last word of an attribution's source.
-  It knows a source by its ending, as in राऊत यांचा मोठा दावा, or by being in its verb's clause, as in
-  काय म्हणाले पवार.
+- **A word is marked** if the request's `essential` has it, or the style file's `essential` or
+  `essential_stems` does.
+- **Essential words** are those that are marked, and the negations and attributions that the server
+  finds. It looks for the Marathi forms that are listed in src/word_lists.stet, such as नाही, मिळेना
+  and दावा, for a speaker after a closing colon or dash (but not one between digits, as in १०:३० or
+  १०ः३०), and for the last word of an attribution's source. It knows a source by its ending, as in
+  राऊत यांचा मोठा दावा, or by being in its verb's clause, as in काय म्हणाले पवार.
 - **Spellings.** Wherever words are matched, in the server's lists, the request or the style file,
   invisible characters are ignored, and the spellings below are the same. Words that stay keep the
   editor's bytes, and a vowel or a sign is measured by the strokes that were typed.
@@ -79,18 +107,9 @@ spaces.
   - The eyelash र, ॲ and a letter with a nukta match however they're typed.
 - **A visarga that stands alone** counts as a colon, as in कर्जमाफी होणार ः पवार. Any other word that
   begins with a sign is refused.
-- **No essential word is dropped.** One that's marked or in the style file isn't abbreviated either,
-  and nor is a negation, an attribution or a hedge, such as नाही, दावा or कथित. A word that's only
-  essential as a source or a speaker may take its approved abbreviation.
-- **The word lists are a safety net,** and an editor's own marks are the guarantee. No Marathi editor
-  has reviewed the lists. Unless they're marked essential, these can be dropped with an optional
-  phrase, or taken by a cut that reaches them:
-  - a negation or an attribution that the lists lack, and that attribution's source
-  - a leading speaker, as in फडणवीस: निर्णय उद्या होणार
-  - the first words of a name, such as संजय in संजय राऊत यांचा दावा
-  - a word with a negative prefix, such as अपात्र
-  - another form of a marked word, such as शक्यताही for शक्यता, unless an essential stem covers it
-  - a source with no ending, outside the clause of a saying verb such as म्हणाले
+- **No essential word is dropped.** One that's marked isn't abbreviated either, and nor is a
+  negation, an attribution or a hedge, such as नाही, दावा or कथित. A word that's only essential as a
+  source or a speaker may take its approved abbreviation.
 - **Changes.** A phrase is dropped only if abbreviations can't do the job, and only if the phrases
   listed before it can't either. No change is made that isn't needed.
 - **Lines** break at spaces. A word that's wider than a whole line starts a new one, and is split
@@ -126,14 +145,26 @@ The cut is the last of the `changes`, and its `word` is the first word cut:
 - If no cut will do, the reply is a rewrite, and its `least_bytes` and `least_lines` count the allowed
   cuts too.
 
-### Known limits
-| Limit | What to do about it |
+## What can still be lost
+The server's word lists are a safety net, and no Marathi editor has reviewed them. Your own marks are
+the guarantee. Each of these can be dropped with an optional phrase, or taken by a cut that reaches
+it.
+
+| What can be lost | What to do about it |
 |-|-|
-| A cut can take an unlisted word that matters, such as the कमी of शक्यता कमी | Mark the word or the phrase `essential` in the request, or list it in the style file's `essential` |
-| A cut can take a speaker after `\|`, as in भ्रष्ट आहेत \| राऊत, or in another clause, as in भ्रष्टाचाराचा आरोप; राऊतांनी डागली तोफ | Put the speaker last, after a colon or a dash. Or mark the name `essential`, or leave out `may_cut` |
-| A mark doesn't cover a sign that stands apart, so ५०% doesn't protect the % of ५० % | Join the sign to its word in the headline, or write the mark with the same space |
-| An emoji breaks an essential phrase, so रेड अलर्ट doesn't protect रेड 🚨 अलर्ट | Put the emoji outside the phrase, or mark or list each word by itself |
-| A full form isn't abbreviated if a no-break space or a visarga is joined to it, as in महानगरपालिकाः | Type a plain space or a colon. Or list the joined form in `abbreviations` |
+| A negation or an attribution that the lists lack, such as अफवांवर, खोट्या, टोले or मागण्या, and that attribution's source | Mark them in the request, or in the style file for every headline |
+| A word with a negative prefix, such as अपात्र, or another unlisted word that matters, such as the कमी of शक्यता कमी | Mark the word or the phrase |
+| A leading speaker, as in फडणवीस: निर्णय उद्या होणार, since it's taken for a place or a topic | Mark the name, or put it last, after a colon or a dash |
+| A speaker after `\|`, as in भ्रष्ट आहेत \| राऊत, or in another clause, as in भ्रष्टाचाराचा आरोप; राऊतांनी डागली तोफ | Mark the name, or put it last, after a colon or a dash. Without `may_cut`, it can only go if it's optional |
+| A source with no ending, outside the clause of a saying verb such as म्हणाले | Mark the name |
+| The first words of a name, such as संजय in संजय राऊत यांचा दावा | Mark the whole name |
+| Another form of a marked word, such as शक्यताही for शक्यता | Mark that form too, or give an essential stem that covers it |
+| A sign that stands apart from a marked word, since ५०% doesn't protect the % of ५० % | Join the sign to its word in the headline, or write the mark with the same space |
+| A marked phrase with an emoji inside it, since रेड अलर्ट doesn't protect रेड 🚨 अलर्ट | Put the emoji outside the phrase, or mark each word by itself |
+
+An abbreviation can be missed too. A full form isn't abbreviated if a no-break space or a visarga is
+joined to it, as in महानगरपालिकाः. Type a plain space or a colon, or add the joined form to
+`abbreviations`.
 
 ## The style file
 style.json is a sample. Its widths are made up, so replace them with those of your fonts.
@@ -150,7 +181,7 @@ style.json is a sample. Its widths are made up, so replace them with those of yo
   them, as the sample `ticker` does, or give `other`.
 - `abbreviations` maps each full form to its short form. They match whole words, so list each
   inflected form, or else its stem.
-- `essential` lists words and phrases that are essential in every headline.
+- `essential` marks words and phrases in every headline.
 - `endings` lists the endings that any stem may take, such as ने, ला and च्या.
 - `stems` maps each stem, which is the form of a word or phrase before an ending, to its `short` stem.
   An entry may also have `swap`, which maps an ending to the one that the short stem takes instead,
@@ -215,9 +246,9 @@ It isn't proved that every negation, attribution or source is found, and some ar
 them, their endings and the end of a clause is only tested, with an example for each listed negation,
 attribution and ending.
 - Proved: once a word is known to be essential, it's never dropped or cut. At most it's abbreviated.
-- Proved: a phrase that the request or the style file lists as essential is never changed or
-  reordered, wherever its words stand together in the headline. They don't count as together if a
-  dash or a symbol stands alone between them.
+- Proved: a phrase that the request or the style file marks is never changed or reordered, wherever
+  its words stand together in the headline. They don't count as together if a dash or a symbol
+  stands alone between them.
 - Proved: the same holds for an essential stem, bare or with a listed ending and at most one particle.
   Working out those forms is only tested, against a style that lists them all.
 - Proved: a word that's recognized as a negation, an attribution or a hedge is never changed either.
@@ -232,8 +263,8 @@ attribution and ending.
   digits protects nothing, and that a lone visarga does what a colon does.
 
 **Changes**
-- Proved: each change is a cut, drops a phrase that the editor marked optional, or replaces words that
-  have an approved abbreviation.
+- Proved: each change is a cut, drops an optional phrase, or replaces words that have an approved
+  abbreviation.
 - Proved: a stem's short form is worked out as its short stem, the same quote, the same ending or that
   stem's own swap for it, and the same particle. There's none for an ending in that stem's `never`.
 - Checked on every call: no two changes overlap, and they're in the headline's order.
@@ -265,8 +296,9 @@ attribution and ending.
 - Proved: a `fitted` reply has its request's `id`, and the `widths` and `bytes` of its own lines.
 - Proved: a reply is at most three times the size of its request, plus 128 bytes.
 
-**Only tested**
-- That abbreviations come before drops, that no change is needless, and that a rewrite is asked for
-  only when nothing fits. Whole replies are compared with those of a model that tries every cut and
-  every set of changes, and has its own widths.
-- The protocol, on a simulated network, and the largest requests and many clients, on real sockets.
+**The search and the server**
+- Only tested: that abbreviations come before drops, that no change is needless, and that a rewrite
+  is asked for only when nothing fits. Whole replies are compared with those of a model that tries
+  every cut and every set of changes, and has its own widths.
+- Only tested: the protocol, on a simulated network, and the largest requests and many clients, on
+  real sockets.
