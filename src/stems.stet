@@ -106,6 +106,13 @@ spec fn Stems.is_faithful(self, short: Str, reading: Reading) -> Bool {
     and (reading.particle == "" or syllables.stay_apart(ending, reading.particle))
 }
 
+proof fn particle_stays_apart(ending: Str, particle: Str) {
+  require not syllables.ends_with_virama(ending), particle is "" | "च" | "ही" | "सुद्धा" | "देखील"
+  claim particle == "" or syllables.stay_apart(ending, particle)
+
+  if particle != "" { syllables.apart_without_virama(ending, particle) }
+}
+
 pub fn Stems.short_form_of(self, bare_spelling: Str) -> Text? {
   claim if result is some(short) {
     @best_reading(bare_spelling) is some(best)
@@ -115,6 +122,10 @@ pub fn Stems.short_form_of(self, bare_spelling: Str) -> Text? {
 
   reading = try @best_reading(bare_spelling)
   ending = try @short_ending(reading)
+
+  // Neither the short stem nor the ending ends with a virama, so nothing joins either of them.
+  proof syllables.apart_without_virama(@entries[reading.stem].short, ending)
+  proof particle_stays_apart(ending, reading.particle)
 
   // With ना and ही, a short form such as रु.नाही would read as "not".
   if [reading.ending, words.spelling(ending)].any(each => each + reading.particle == "नाही") {

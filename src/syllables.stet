@@ -90,6 +90,11 @@ pub spec fn stay_apart(before: Str, after: Str) -> Bool {
     and not is_joined(before.char_list(), first)
 }
 
+pub proof fn apart_without_virama(before: Str, after: Str) {
+  require not ends_with_virama(before), begins_syllable(after)
+  claim stay_apart(before, after)
+}
+
 pub fn split(text: Str) -> List<Syllable> {
   // Nothing is lost, added or moved.
   claim result.flat_map(syllable => syllable.chars) == text.char_list()
