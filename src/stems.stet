@@ -109,8 +109,6 @@ spec fn Stems.is_faithful(self, short: Str, reading: Reading) -> Bool {
 proof fn particle_stays_apart(ending: Str, particle: Str) {
   require not syllables.ends_with_virama(ending), particle is "" | "च" | "ही" | "सुद्धा" | "देखील"
   claim particle == "" or syllables.stay_apart(ending, particle)
-
-  if particle != "" { syllables.apart_without_virama(ending, particle) }
 }
 
 pub fn Stems.short_form_of(self, bare_spelling: Str) -> Text? {
