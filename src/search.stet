@@ -102,9 +102,10 @@ fn Versions.explore(self, is_permitted: [Bool]) -> List<List<Extent>> {
     extents = unbeaten(reached[start])
     for step in steps {
       if step.change is some(index) and not is_permitted[index] { continue }
+      is_cut = @is_cut(step)
       for extent in extents {
         // An ellipsis by itself isn't a headline.
-        if extent.position.is_empty() and @is_cut(step) { continue }
+        if is_cut and extent.position.is_empty() { continue }
         reached[step.end].push(@after(extent, step))
       }
     }
